@@ -1,0 +1,40 @@
+// These tests break each rule in `State.rules` on purpose. The routes never do, so nothing else
+// would notice if a rule were weakened or removed.
+
+// Returns whether the rules let `user_id` make this edit, starting from a State in which Ann has
+// published for AS1.
+fn is_allowed(user_id: Str, make_edit: fn(edit State)) -> Bool {
+  var before = State {}
+  publish_as(edit before, "ann", 1)
+  var after = copy before, tx = saved_state.fake_tx(user_id, Moment.epoch())
+  make_edit(edit after)
+  saved_state.run_rules(before, after, edit tx)
+  tx.broken_rule is none
+}
+
+fn publish_as(edit state: State, owner: Str, asn: Asn) {
+  version = (state.publications.get(asn)?.version else 0) + 1
+  row = Publication { owner, operator: "Example", version, published_at: Moment.epoch() }
+  state.publications.put(asn, row)
+}
+
+test "only its owner can change a dictionary" {
+  expect is_allowed("ann", state => publish_as(edit state, "ann", 1))
+  expect is_allowed("ann", state => state.publications.remove(1))
+  expect not is_allowed("bo", state => publish_as(edit state, "bo", 1))
+  expect not is_allowed("bo", state => publish_as(edit state, "ann", 2))
+  expect not is_allowed("bo", state => state.publications.remove(1))
+}
+
+test "a member has at most 20 dictionaries" {
+  expect is_allowed("ann", state => for asn in 2..=20 { publish_as(edit state, "ann", asn) })
+  expect not is_allowed("ann", state => for asn in 2..=21 { publish_as(edit state, "ann", asn) })
+}
+
+test "a removed member's rows are deleted, and nobody else's are" {
+  var state = State {}, tx = saved_state.fake_tx("ann", Moment.epoch())
+  publish_as(edit state, "ann", 1)
+  publish_as(edit state, "bo", 2)
+  state.remove_member(edit tx, "ann")
+  expect state.publications.all().keys() == [2]
+}
