@@ -1,0 +1,80 @@
+// A dictionary, which gives each value that it describes just one meaning.
+import json { Json }
+import server/store
+import ./community { Community }
+import ./pattern { Pattern }
+
+pub type Meaning = Text
+  where not it.is_blank() and it.char_count() <= 500, "must have 1 to 500 characters"
+
+// Such as "origin", "action" or "informational". Operators may choose others.
+pub type Category = Text
+  where not it.is_blank() and it.char_count() <= 40, "must have 1 to 40 characters"
+
+pub data Entry is Json { pattern: Pattern, meaning: Meaning, category: Category }
+
+// Every pair is compared for a tie, at each publish and again at startup, which is what limits
+// this.
+pub const max_entries = 10_000
+
+pub type Dictionary { pub readonly entries: List<Entry> } where entries.size <= max_entries
+  claim every later in 0..@entries.size {
+    every earlier in 0..later {
+      not are_tied(@entries[earlier].pattern, @entries[later].pattern)
+    }
+  }
+
+pub Dictionary is store.Row
+
+// Whether there's a value for which neither pattern would win.
+fn are_tied(a: Pattern, b: Pattern) -> Bool { a.overlaps(b) and a.coverage() == b.coverage() }
+
+// The positions of two entries that overlap and cover equally many values.
+pub data Tie { earlier: Size, later: Size }
+
+pub fn Dictionary.new(entries: [Entry]) -> Dictionary {
+  require entries.size <= max_entries
+  claim if succeeds { result.entries == entries }
+  claim if fails Tie { earlier, later } {
+    earlier < later < entries.size
+      and entries[earlier].pattern.overlaps(entries[later].pattern)
+      and entries[earlier].pattern.coverage() == entries[later].pattern.coverage()
+  }
+
+  for later in 0..entries.size {
+    for earlier in 0..later {
+      if are_tied(entries[earlier].pattern, entries[later].pattern) { fail Tie { earlier, later } }
+    }
+  }
+
+  Dictionary { entries: copy entries }
+}
+
+// Returns the position of the most specific entry that matches, or none if no entry does.
+pub fn Dictionary.find(self, community: Community) -> Size? {
+  claim (result is none) == (every entry in @entries { not entry.pattern.matches(community) })
+  claim if result is some(best) {
+    best < @entries.size and @entries[best].pattern.matches(community)
+  }
+
+  // Every other match covers more, so the order of the entries never decides a meaning.
+  claim if result is some(best) {
+    every at, other in @entries {
+      if at != best and other.pattern.matches(community) {
+        @entries[best].pattern.coverage() < other.pattern.coverage()
+      }
+    }
+  }
+
+  var best: Size? = none
+  for at, entry in @entries {
+    if not entry.pattern.matches(community) { continue }
+    if best is some(rival) and @entries[rival].pattern.coverage() <= entry.pattern.coverage() {
+      continue
+    }
+
+    best = at
+  }
+
+  best
+}
