@@ -2,20 +2,20 @@
 import server/access_test { Customer }
 import server/request_search
 import server/scenarios { day, wait }
-import ./scenes { log_in, sign_up, with_server }
+import ./scenes { log_in, put_dictionary, sign_up, with_server }
 
 with scenarios
 
 fn set_up_customer(name: Str) -> Customer {
   (owner, spare) = (sign_up(name), log_in(name))
   asn = 64500 + name.bytes.sum(byte => Int(byte))
-  _ = owner.put("/dictionaries/{asn}", `{"operator":"Example"}`)
+  _ = put_dictionary(owner, asn, [("{asn}:1", "Customer route"), ("*:*", "Anything else")])
   Customer { people: [owner], leavers: [(spare, spare.new_request("POST", "/logout", ""))] }
 }
 
 test "each route keeps customers apart" {
   set_time_limit(5m)
-  access_test.run(with_server, set_up_customer)
+  access_test.run(with_server, set_up_customer, [:shared("GET /dictionaries/*")])
 }
 
 // This sends thousands of generated requests, and fails if one breaks a rule in state.stet, causes

@@ -79,9 +79,6 @@ pub Pattern is Shown {
 }
 
 pub Pattern is FromText {
-  misfit =
-    "must be like 64500:100, 64500:100-199, 64500:* or 64500:1:*, with each part in its width"
-
   fn read(text: Str) -> Pattern? {
     match text.split(':').list() {
       [first, second] => Pattern {

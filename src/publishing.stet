@@ -1,24 +1,87 @@
-// The routes that publish dictionaries and show them.
+// The routes that publish dictionaries and show them. Anyone may read a dictionary.
+import error
 import json { Json }
-import server/http { Request, Response, SignedIn }
+import server/http { Anyone, Request, Response, SignedIn }
+import server/rate
 import server/verbs { Verbs }
 import ./access
+import ./dictionary { Category, Dictionary, Entry, max_entries, Meaning, Tie }
+import ./pattern { Pattern }
 import ./state { Asn, database, OperatorName, Publication }
 
 pub fn add_routes(edit router: http.Router<Text>) {
-  router.write("PUT /dictionaries/:asn", publish)
+  router.read("GET /dictionaries", list)
+  router.read("GET /dictionaries/:asn", show)
+  router.write("DELETE /dictionaries/:asn", withdraw)
+  router.with(http.Options { max_body: 4 << 20 }, group => {
+    group.write("PUT /dictionaries/:asn", publish)
+  })
 }
 
-data Summary is Json { asn: Asn, operator: Text, version: Int, published_at: Moment }
+data Summary is Json {
+  asn: Asn,
+  operator: Text,
+  version: Int,
+  published_at: Moment,
+  entry_count: Int,
+}
 
 fn summary(asn: Asn, publication: Publication) -> Summary {
-  Publication { operator, version, published_at, .. } = publication
-  Summary { asn, operator, version, published_at }
+  Publication { operator, version, published_at, dictionary, .. } = publication
+  Summary { asn, operator, version, published_at, entry_count: dictionary.entries.size }
 }
 
-data Draft is Json { operator: OperatorName }
+type PageSize = Int where 1 <= it <= 200
+data Wanted is http.Query { from: Text = "", limit: PageSize = 50 }
+
+data Listing { dictionaries: List<Summary>, next: Text? }
+Listing is Json { writes_null = true }
+
+fn list(_: Anyone, request: Request, wanted: Wanted) -> Listing {
+  database.read(request, state => {
+    page = state.publications.all().page(wanted.from, wanted.limit, (asn, row) => summary(asn, row))
+    Listing { dictionaries: page.items, next: page.next }
+  })
+}
+
+data Contents is Json {
+  asn: Asn,
+  operator: Text,
+  version: Int,
+  published_at: Moment,
+  entries: List<Entry>,
+}
+
+fn show(_: Anyone, request: Request, asn: Asn) -> Response {
+  database.read(request, state => {
+    Publication { operator, version, published_at, dictionary, .. } =
+      error.found(state.publications.get(asn))
+    http.json_of(200, Contents {
+      asn,
+      operator,
+      version,
+      published_at,
+      entries: dictionary.entries,
+    })
+  })
+}
+
+// The pattern is kept as text, so that a refusal can quote it as its author wrote it.
+data DraftEntry is Json { pattern: Text, meaning: Meaning, category: Category }
+
+type DraftEntries = List<DraftEntry> where it.size <= max_entries
+data Draft is Json { operator: OperatorName, entries: DraftEntries }
+
+// Looking for ties in a large dictionary is slow enough that one member could keep a core busy.
+const publishes = rate.Rate { name: "publishes", n: 60, per: 1m }
 
 fn publish(caller: SignedIn<Text>, request: Request, asn: Asn, draft: Draft) -> Response {
+  rate.enforce(publishes, caller.id)
+  dictionary = match request.compute(() => check_draft(draft)) {
+    :accepted(accepted) => accepted
+    :refused(refusal) => return http.json(422, json.encode(refusal))
+  }
+
   database.write(request, caller, (state, tx) => {
     access.permit_changing(state, tx, asn)
     version = (state.publications.get(asn)?.version else 0) + 1
@@ -27,9 +90,49 @@ fn publish(caller: SignedIn<Text>, request: Request, asn: Asn, draft: Draft) -> 
       operator: draft.operator,
       version,
       published_at: tx.now,
+      dictionary,
     }
 
     state.publications.put(asn, publication)
     http.json_of(if version == 1 { 201 } else { 200 }, summary(asn, publication))
+  })
+}
+
+data TieRefusal is Json { error: Text, message: Text, patterns: List<Text>, positions: List<Int> }
+
+type Verdict = accepted(Frozen<Dictionary>) | refused(TieRefusal)
+
+fn check_draft(draft: Draft) -> Verdict {
+  var entries = List<Entry>()
+  for at, DraftEntry { pattern: written, meaning, category } in draft.entries {
+    pattern = error.check_field(
+      "entries[{at}].pattern",
+      Pattern.read(written),
+      "must be like 64500:100, 64500:100-199, 64500:* or 64500:1:*, with each part in its width",
+    )
+
+    entries.push(Entry { pattern, meaning, category })
+  }
+
+  dictionary = Dictionary(entries) catch Tie { earlier, later } {
+    (one, other) = (draft.entries[earlier].pattern, draft.entries[later].pattern)
+    count = entries[earlier].pattern.coverage()
+    return :refused(TieRefusal {
+      error: "tied_patterns",
+      message: "{one} and {other} overlap and cover equally many values ({count}), so neither would win.",
+      patterns: [one, other],
+      positions: [earlier, later],
+    })
+  }
+
+  :accepted(Frozen.of(dictionary))
+}
+
+fn withdraw(caller: SignedIn<Text>, request: Request, asn: Asn) -> Response {
+  database.write(request, caller, (state, tx) => {
+    if not state.publications.has(asn) { fail error.not_found() }
+    access.permit_changing(state, tx, asn)
+    state.publications.remove(asn)
+    http.empty(204)
   })
 }

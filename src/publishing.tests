@@ -1,29 +1,27 @@
 import tasks
 import server/scenarios { anonymous, kill, start }
-import ./scenes { sign_up, with_server }
+import ./scenes { draft, put_dictionary, sign_up, with_server }
 
 with scenarios
-
-const draft = `{"operator":"Example"}`
 
 test "each publish is a new version, and survives a crash" {
   with_server(() => {
     ann = sign_up("ann")
-    first = ann.put("/dictionaries/64500", draft)
+    first = put_dictionary(ann, 64500, [])
     expect first.status() == 201 and first.int_at("version") == 1
 
     kill()
     start([])
-    second = ann.put("/dictionaries/64500", draft)
+    second = put_dictionary(ann, 64500, [])
     expect second.status() == 200 and second.int_at("version") == 2
   })
 }
 
 test "only its owner can replace a dictionary" {
   with_server(() => {
-    expect sign_up("ann").put("/dictionaries/64500", draft).status() == 201
-    expect sign_up("bo").put("/dictionaries/64500", draft).status() == 403
-    expect anonymous().put("/dictionaries/64500", draft).status() == 401
+    expect put_dictionary(sign_up("ann"), 64500, []).status() == 201
+    expect put_dictionary(sign_up("bo"), 64500, []).status() == 403
+    expect put_dictionary(anonymous(), 64500, []).status() == 401
   })
 }
 
@@ -31,7 +29,7 @@ test "nobody can publish for a reserved AS number" {
   with_server(() => {
     ann = sign_up("ann")
     for asn in ["0", "65535", "4294967295", "4294967296", "-1", "x"] {
-      expect ann.put("/dictionaries/{asn}", draft).status() == 404
+      expect ann.put("/dictionaries/{asn}", draft("Example", [])).status() == 404
     }
   })
 }
@@ -40,9 +38,88 @@ test "when two members publish for a new AS at once, only one gets it" {
   with_server(() => {
     rivals = [sign_up("ann"), sign_up("bo")]
     statuses = simulate(only: [], () => {
-      tasks.map_index(2, i => rivals[i].put("/dictionaries/64500", draft).status())
+      tasks.map_index(2, i => put_dictionary(rivals[i], 64500, []).status())
     })
 
     expect statuses.sorted() == [201, 403]
+  })
+}
+
+test "anyone can read a dictionary, and a new version replaces all of the old one" {
+  with_server(() => {
+    ann = sign_up("ann")
+    expect anonymous().get("/dictionaries/64500").status() == 404
+    _ = put_dictionary(ann, 64500, [("64500:1", "Customer"), ("64500:2", "Peer")])
+    _ = put_dictionary(ann, 64500, [("64500:1:*", "Learned in Zürich")])
+
+    kill()
+    start([])
+    shown = anonymous().get("/dictionaries/64500")
+    expect shown.text_at("operator") == "Network 64500" and shown.int_at("version") == 2
+    expect shown.json_at("entries")
+      == `[{"pattern":"64500:1:*","meaning":"Learned in Zürich","category":"origin"}]`
+  })
+}
+
+test "a tie is refused with both patterns as they were sent, and the old version stays" {
+  with_server(() => {
+    ann = sign_up("ann")
+    _ = put_dictionary(ann, 64500, [("64500:1", "Customer")])
+    refusal = put_dictionary(ann, 64500, [("64500:0-65535", "a"), ("64500:7", "b"), ("*:666", "c")])
+    expect refusal.status() == 422 and refusal.text_at("error") == "tied_patterns"
+    expect refusal.json_at("patterns") == `["64500:0-65535","*:666"]`
+    expect refusal.json_at("positions") == "[0,2]"
+    expect refusal.text_at("message")
+      == "64500:0-65535 and *:666 overlap and cover equally many values (65536), so neither would win."
+
+    expect anonymous().get("/dictionaries/64500").int_at("version") == 1
+  })
+}
+
+test "a bad entry is refused by its position" {
+  with_server(() => {
+    ann = sign_up("ann")
+    too_wide = put_dictionary(ann, 64500, [("64500:1", "Customer"), ("64500:65536", "Peer")])
+    expect too_wide.status() == 400 and too_wide.text_at("field") == "entries[1].pattern"
+    blank = put_dictionary(ann, 64500, [("64500:1", " ")])
+    expect blank.status() == 400 and blank.text_at("field") == "entries[0].meaning"
+    expect anonymous().get("/dictionaries/64500").status() == 404
+  })
+}
+
+test "dictionaries are listed in pages, by AS number" {
+  with_server(() => {
+    ann = sign_up("ann")
+    for asn in [4200000000, 7, 64500] { _ = put_dictionary(ann, asn, [("1:1", "Customer")]) }
+    first = anonymous().get("/dictionaries?limit=2")
+    expect first.int_at("dictionaries.0.asn") == 7 and first.int_at("dictionaries.1.asn") == 64500
+    expect first.int_at("dictionaries.0.entry_count") == 1
+    rest = anonymous().get("/dictionaries?limit=2&from={first.text_at("next")}")
+    expect rest.int_at("dictionaries.0.asn") == 4200000000 and rest.json_at("next") == "null"
+  })
+}
+
+test "only its owner can withdraw a dictionary, which frees its AS number" {
+  with_server(() => {
+    (ann, bo) = (sign_up("ann"), sign_up("bo"))
+    _ = put_dictionary(ann, 64500, [])
+    expect bo.delete("/dictionaries/64500").status() == 403
+    expect ann.delete("/dictionaries/64500").status() == 204
+    expect ann.delete("/dictionaries/64500").status() == 404
+    expect put_dictionary(bo, 64500, []).status() == 201
+  })
+}
+
+// This runs many times, each with a different crash, power loss or disk fault.
+test "whatever fails, an acknowledged publish is kept and a retry doesn't count twice" {
+  with_server(() => {
+    ann = sign_up("ann").with_header("idempotency-key", "first")
+    reply = simulate(() => put_dictionary(ann, 64500, [("64500:1", "Customer")]))
+    if reply.end is :status(201) {
+      expect anonymous().get("/dictionaries/64500").text_at("entries.0.meaning") == "Customer"
+    }
+
+    expect put_dictionary(ann, 64500, [("64500:1", "Customer")]).status() == 201
+    expect anonymous().get("/dictionaries/64500").int_at("version") == 1
   })
 }

@@ -1,5 +1,6 @@
 // Helpers for the tests that run the real server on a simulated network, disk and clock.
-import server/scenarios { TestClient, anonymous, as_user }
+import json
+import server/scenarios { Reply, TestClient, anonymous, as_user }
 import ./main
 
 pub fn with_server(scene: fn()) { scenarios.run(main.main, scene) }
@@ -11,4 +12,16 @@ pub fn sign_up(name: Str) -> TestClient {
 pub fn log_in(name: Str) -> TestClient {
   as_user(name)
     .with_login(anonymous().post("/login", "name={name}&password={name}+password", :form))
+}
+
+data DraftEntry is json.Json { pattern: Text, meaning: Text, category: Text = "origin" }
+
+// The body of a publish, from pairs of a pattern and its meaning.
+pub fn draft(operator: Str, entries: [(Str, Str)]) -> Text {
+  listed = entries.map(((pattern, meaning)) => DraftEntry { pattern, meaning })
+  json.object().put("operator", operator).put("entries", listed).finish()
+}
+
+pub fn put_dictionary(client: TestClient, asn: Int, entries: [(Str, Str)]) -> Reply {
+  client.put("/dictionaries/{asn}", draft("Network {asn}", entries))
 }

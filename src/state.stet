@@ -2,6 +2,7 @@
 // synced to a log on disk before its response is sent.
 import server/saved_state { Tx }
 import server/store
+import ./dictionary { Dictionary }
 
 // An AS number that a network can have. RFC 7607 and RFC 7300 reserve the three that are left out.
 pub type Asn = Int where 1 <= it <= 0xffff_fffe and it != 0xffff
@@ -9,7 +10,13 @@ pub type Asn = Int where 1 <= it <= 0xffff_fffe and it != 0xffff
 pub type OperatorName = Text where 1 <= it.char_count() <= 100
 
 // The current version of an AS's dictionary. `owner` is a member's id, and isn't shown to anyone.
-pub data Publication { owner: Text, operator: OperatorName, version: Int, published_at: Moment }
+pub data Publication {
+  owner: Text,
+  operator: OperatorName,
+  version: Int,
+  published_at: Moment,
+  dictionary: Frozen<Dictionary>,
+}
 
 pub data PublicationIndexes { owner: store.Index<Text> }
 

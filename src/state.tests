@@ -14,7 +14,14 @@ fn is_allowed(user_id: Str, make_edit: fn(edit State)) -> Bool {
 
 fn publish_as(edit state: State, owner: Str, asn: Asn) {
   version = (state.publications.get(asn)?.version else 0) + 1
-  row = Publication { owner, operator: "Example", version, published_at: Moment.epoch() }
+  row = Publication {
+    owner,
+    operator: "Example",
+    version,
+    published_at: Moment.epoch(),
+    dictionary: Frozen.of(Dictionary([])),
+  }
+
   state.publications.put(asn, row)
 }
 

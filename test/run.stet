@@ -20,7 +20,7 @@ fn start() -> exec.Child {
 }
 
 fn publish(api: web.Client) -> Published {
-  body = web.Body.json(`{"operator":"Example"}`)
+  body = web.Body.json(`{"operator":"Example","entries":[]}`)
   json.decode<Published>(
     api.request("/dictionaries/64500", web.Request { method: "PUT", body }).body
   )
