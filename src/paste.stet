@@ -1,0 +1,102 @@
+// Reads a community list as a router prints it.
+import ./community { Community, read_part }
+
+// A value as it was pasted. `community` is none if it isn't a standard or a large community.
+pub data Value { text: Text, community: Community? }
+
+// Returns the list's values in order. Only punctuation and labels are left out.
+pub fn read(pasted: Str) -> List<Value> {
+  spaced = pasted.replace("\u{a0}", " ")  // Text that's copied from a web page has no-break spaces.
+  words = split(spaced).filter(word => not is_label(word))
+  var values = List<Value>(), at = 0
+  while at < words.size {
+    word = words[at]
+    if is_extended_type(word) and words.get(at + 1) is some(next) {
+      values.push(Value { text: "{word} {next}", community: none })
+      at += 2
+    } else {
+      values.push(Value { text: word, community: read_any_notation(word) })
+      at += 1
+    }
+  }
+
+  values
+}
+
+const separators = ascii_set(" \t\r\n,;=\"'[]\{}<>()")
+
+// Splits the text at separators, but keeps a tuple such as BIRD's "(64500, 1, 2)" in one piece.
+fn split(text: Str) -> List<Str> {
+  var words = List<Str>(), at = 0
+  while at < text.size {
+    rest = text[at..]
+    size = tuple_size(rest) else (rest.find_in(separators) else rest.size)
+    if size > 0 { words.push(rest[..size]) }
+    at += max(size, 1)
+  }
+
+  words
+}
+
+const tuple_ends = ascii_set("():")
+
+// Returns the size of the tuple that the text begins with, if it begins with one.
+fn tuple_size(text: Str) -> Size? {
+  rest = try text.strip_prefix("(")
+  end = try rest.find_in(tuple_ends)
+  if rest[end] == ')' and rest[..end].has(',') { end + 2 } else { none }
+}
+
+// Whether the word is part of a label, such as "Large Community:" or "BGP.community:".
+fn is_label(word: Str) -> Bool {
+  if word.bytes.any(byte => byte.is_digit()) { return false }
+  name = word.trim_suffix(":").lower_ascii()
+  name.contains("community")
+    or name.contains("communities")
+    or name is "large" | "extended" | "ext." | ""
+}
+
+// Some routers print an extended community as "rt 64500:1", whose second word looks like a standard
+// community but isn't one.
+fn is_extended_type(word: Str) -> Bool { word.lower_ascii() is "rt" | "ro" | "soo" }
+
+fn read_any_notation(word: Str) -> Community? {
+  if word.strip_prefix("(")?.strip_suffix(")") is some(tuple) {
+    return community.read(tuple.split(',').map(part => part.trim()).join(":"))
+  }
+
+  // Junos marks a large community.
+  if word.strip_prefix("large:") is some(rest) {
+    return if community.read(rest) is some(found) and found is :large(_, _, _) {
+      found
+    } else {
+      none
+    }
+  }
+
+  community.read(word) else read_one_number(word) else read_name(word)
+}
+
+// Unless it's told otherwise, Cisco IOS prints both halves as one 32-bit number. A number that fits
+// in one half is more likely a piece of something else, so it isn't guessed at.
+fn read_one_number(word: Str) -> Community? {
+  number = try read_part(word)
+  if number <= 0xffff { none } else { :standard(u16(number >> 16), u16(number & 0xffff)) }
+}
+
+// Routers print the well-known communities by name, and differ in case and punctuation.
+fn read_name(word: Str) -> Community? {
+  match word.lower_ascii().replace("-", "").replace("_", "") {
+    "internet" => :standard(0, 0)
+    "gracefulshutdown" | "gshut" => :standard(0xffff, 0)
+    "acceptown" => :standard(0xffff, 1)
+    "llgrstale" => :standard(0xffff, 6)
+    "nollgr" => :standard(0xffff, 7)
+    "blackhole" => :standard(0xffff, 666)
+    "noexport" => :standard(0xffff, 0xff01)
+    "noadvertise" => :standard(0xffff, 0xff02)
+    "noexportsubconfed" | "localas" => :standard(0xffff, 0xff03)
+    "nopeer" => :standard(0xffff, 0xff04)
+    else => none
+  }
+}
