@@ -18,10 +18,24 @@ pub data Publication {
   dictionary: Frozen<Dictionary>,
 }
 
-pub data PublicationIndexes { owner: store.Index<Text> }
+// A lookup searches the dictionaries that name a value's first part exactly, and all of those that
+// have a range or a wildcard there. No dictionary is in both of those indexes.
+pub data PublicationIndexes {
+  owner: store.Index<Text>,
+  first_part: store.Index<Int>,
+  has_first_range: store.Index<Asn>,
+}
 
 pub PublicationIndexes is store.Indexes<Asn, Publication> {
-  fn add_keys(edit self, _asn: Asn, publication: Publication) { @owner.add(publication.owner) }
+  fn add_keys(edit self, asn: Asn, publication: Publication) {
+    @owner.add(publication.owner)
+    spans = publication.dictionary.entries.map(entry => entry.pattern.first)
+    if spans.any(span => span.low < span.high) {
+      @has_first_range.add(asn)
+    } else {
+      for number in Set.of(spans.map(span => span.low)) { @first_part.add(number) }
+    }
+  }
 }
 
 pub type State {

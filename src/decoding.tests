@@ -1,0 +1,85 @@
+import ./community
+import ./dictionary { Dictionary, Tie }
+import ./pattern { Pattern }
+
+fn add(edit state: State, asn: Asn, patterns: [Str]) {
+  entries = patterns.map(text => Entry {
+    pattern: Pattern.read(text) else panic("that isn't a pattern"),
+    meaning: "meaning",
+    category: "origin",
+  })
+
+  dictionary = Frozen.of(Dictionary(entries))
+  row = Publication {
+    owner: "ann",
+    operator: "Example",
+    version: 1,
+    published_at: Moment.epoch(),
+    dictionary,
+  }
+
+  state.publications.put(asn, row)
+}
+
+fn decode(state: State, communities: [Community]) -> Map<Community, Decoded> {
+  planned = searches(state, Set.of(communities))
+  combine(planned, planned.map(search => search.run()))
+}
+
+fn answer(state: State, text: Str) -> Text {
+  value = community.read(text) else panic("that isn't a community")
+  decoded = decode(state, [value])
+  found = decoded.get(value) else return "unknown"
+  "{found.entry.pattern} of AS{found.asn}, also {found.others}"
+}
+
+test "a stranger's narrower pattern doesn't override an operator on its own values" {
+  var state = State {}
+  add(edit state, 100, ["100:0-999", "100:*:*"])
+  add(edit state, 7, ["100:5", "100:1000", "100:1:1"])
+  expect answer(state, "100:5") == "100:0-999 of AS100, also [7]"
+  expect answer(state, "100:1:1") == "100:*:* of AS100, also [7]"
+  expect answer(state, "100:1000") == "100:1000 of AS7, also []"
+  expect answer(state, "100:1001") == "unknown"
+}
+
+test "among other operators the most specific pattern wins, and then the lowest AS number" {
+  var state = State {}
+  add(edit state, 9, ["65000:1", "65000:2"])
+  add(edit state, 8, ["65000:1"])
+  add(edit state, 1, ["64512-65534:*"])
+  expect answer(state, "65000:1") == "65000:1 of AS8, also [1, 9]"
+  expect answer(state, "65000:2") == "65000:2 of AS9, also [1]"
+  expect answer(state, "64512:2") == "64512-65534:* of AS1, also []"
+}
+
+type Small = u8 where 1 <= it <= 3
+type Part = one(Small) | up_to(Small) | any_number
+
+fn Part.text(self) -> Text {
+  match self {
+    :one(n) => "{n}"
+    :up_to(n) => "0-{n}"
+    :any_number => "*"
+  }
+}
+
+test "the indexes miss no dictionary, as versions replace each other" (
+  publishes: List<(Small, List<(Part, Part)>)>,
+) {
+  var state = State {}
+  for (asn, parts) in publishes {
+    texts = parts.first_items(3).map(((first, second)) => "{first.text()}:{second.text()}")
+    add(edit state, asn, texts.map(text => text[..])) catch Tie { .. } {}
+  }
+
+  var communities = List<Community>()
+  for first in 0..=4 {
+    for second in 0..=4 { communities.push(:standard(u16(first), u16(second))) }
+  }
+
+  everywhere = state.publications.all()
+    .to_list()
+    .map(((asn, publication)) => Search { asn, publication, communities })
+  expect decode(state, communities) == combine(everywhere, everywhere.map(search => search.run()))
+}
