@@ -15,7 +15,10 @@ fn set_up_customer(name: Str) -> Customer {
 
 test "each route keeps customers apart" {
   set_time_limit(5m)
-  access_test.run(with_server, set_up_customer, [:shared("GET /dictionaries/*")])
+  access_test.run(with_server, set_up_customer, [
+    :shared("GET /dictionaries/*"),
+    :shared("/lookup"),
+  ])
 }
 
 // This sends thousands of generated requests, and fails if one breaks a rule in state.stet, causes

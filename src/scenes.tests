@@ -25,3 +25,7 @@ pub fn draft(operator: Str, entries: [(Str, Str)]) -> Text {
 pub fn put_dictionary(client: TestClient, asn: Int, entries: [(Str, Str)]) -> Reply {
   client.put("/dictionaries/{asn}", draft("Network {asn}", entries))
 }
+
+pub fn decode(client: TestClient, pasted: Str) -> Reply {
+  client.post("/lookup", json.object().put("communities", pasted).finish())
+}
