@@ -1,8 +1,10 @@
 // Community values, and their text.
+import json { Json }
 
 // A standard community (RFC 1997) has two 16-bit halves, and a large one (RFC 8092) has three
 // 32-bit parts. By convention, the first is the AS number of the network that gives it its meaning.
 pub type Community = standard(u16, u16) | large(u32, u32, u32)
+pub Community is Json
 
 pub fn Community.first_part(self) -> Int {
   match self {

@@ -1,3 +1,4 @@
+import server/saved_state
 import ./community
 import ./dictionary { Dictionary, Tie }
 import ./pattern { Pattern }
@@ -9,16 +10,8 @@ fn add(edit state: State, asn: Asn, patterns: [Str]) {
     category: "origin",
   })
 
-  dictionary = Frozen.of(Dictionary(entries))
-  row = Publication {
-    owner: "ann",
-    operator: "Example",
-    version: 1,
-    published_at: Moment.epoch(),
-    dictionary,
-  }
-
-  state.publications.put(asn, row)
+  tx = saved_state.fake_tx("ann", Moment.epoch())
+  _ = state.publish(tx, asn, "Example", Frozen.of(Dictionary(entries)))
 }
 
 fn decode(state: State, communities: [Community]) -> Map<Community, Decoded> {

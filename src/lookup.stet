@@ -4,6 +4,7 @@ import json { Json }
 import server/http { Anyone, Request, SignedIn }
 import server/rate
 import server/verbs { Verbs }
+import ./answers
 import ./community { Community }
 import ./decoding { Decoded, Search }
 import ./dictionary { Entry }
@@ -44,7 +45,7 @@ fn look_up(request: Request, pasted: Str, only: Asn?) -> Results {
 
   communities = Set.of(values.filter_map(value => value.community))
   searches = database.read(request, state => searches_for(state, communities, only))
-  found = searches.map(search => request.compute(() => search.run()))
+  found = searches.map(search => answers.for_search(request, search))
   request.compute(() => Results { results: results(values, decoding.combine(searches, found)) })
 }
 

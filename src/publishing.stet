@@ -84,17 +84,8 @@ fn publish(caller: SignedIn<Text>, request: Request, asn: Asn, draft: Draft) -> 
 
   database.write(request, caller, (state, tx) => {
     access.permit_changing(state, tx, asn)
-    version = (state.publications.get(asn)?.version else 0) + 1
-    publication = Publication {
-      owner: tx.user_id,
-      operator: draft.operator,
-      version,
-      published_at: tx.now,
-      dictionary,
-    }
-
-    state.publications.put(asn, publication)
-    http.json_of(if version == 1 { 201 } else { 200 }, summary(asn, publication))
+    publication = state.publish(tx, asn, draft.operator, dictionary)
+    http.json_of(if publication.version == 1 { 201 } else { 200 }, summary(asn, publication))
   })
 }
 

@@ -10,10 +10,13 @@ pub type Asn = Int where 1 <= it <= 0xffff_fffe and it != 0xffff
 pub type OperatorName = Text where 1 <= it.char_count() <= 100
 
 // The current version of an AS's dictionary. `owner` is a member's id, and isn't shown to anyone.
+// `version` starts again if the dictionary is withdrawn, but `serial` counts the publishes of all
+// dictionaries, so it's never used twice.
 pub data Publication {
   owner: Text,
   operator: OperatorName,
   version: Int,
+  serial: Int,
   published_at: Moment,
   dictionary: Frozen<Dictionary>,
 }
@@ -41,6 +44,8 @@ pub PublicationIndexes is store.Indexes<Asn, Publication> {
 pub type State {
   pub publications: store.Table<Asn, Publication, store.InMemory, PublicationIndexes> =
     store.Table(),
+  // The last serial is a row and not a field, since changing a field wakes every event stream.
+  pub counters: store.Table<Text, Int> = store.Table(),
 }
 
 pub State is store.Tables
@@ -49,9 +54,36 @@ pub const database = saved_state.Database<State>.new()
 
 const max_dictionaries = 20
 
+pub fn State.last_serial(self) -> Int { @counters.get("serial") else 0 }
+
+// Saves the next version of an AS's dictionary, and returns it.
+pub fn State.publish(
+  edit self,
+  tx: Tx,
+  asn: Asn,
+  operator: OperatorName,
+  dictionary: Frozen<Dictionary>,
+) -> Publication {
+  version = (@publications.get(asn)?.version else 0) + 1
+  serial = @last_serial() + 1
+  publication = Publication {
+    owner: tx.user_id,
+    operator,
+    version,
+    serial,
+    published_at: tx.now,
+    dictionary,
+  }
+
+  @counters.put("serial", serial)
+  @publications.put(asn, publication)
+  publication
+}
+
 // Deletes a removed member's rows. The library calls it as that member.
 pub fn State.remove_member(edit self, edit tx: Tx, _member_id: Str) {
-  State { publications: _ } = self  // A new table won't compile until it's listed here.
+  // A new table won't compile until it's listed here.
+  State { publications: _, counters: _ } = self
   for asn in @publications.all_with_key(it => it.owner, tx.user_id).keys() {
     @publications.remove(asn)
   }
@@ -62,13 +94,23 @@ pub State is saved_state.Stored {
 
   // This runs after every change, whichever route made it. If a rule is broken, nothing is saved.
   fn rules(before: State, after: State, edit tx: Tx) {
-    State { publications } = after  // A new table won't compile until it's listed here.
+    // A new table won't compile until it's listed here.
+    State { publications, counters: _ } = after
 
     only_owner = publications.all_old_rows(before.publications, row => row.owner == tx.user_id)
       and publications.all_new_values(before.publications, row => row.owner, id => id == tx.user_id)
 
     kept_only_owner = tx.keeps_rule("only its owner can change a dictionary", only_owner)
     proved require kept_only_owner
+
+    // Decoded answers are kept under a dictionary's serial, so this is what ends them.
+    serials_are_new = before.last_serial() <= after.last_serial()
+      and publications.all_changes(before.publications, (_, _, saved) => {
+        saved is not some(row) or before.last_serial() < row.serial <= after.last_serial()
+      })
+
+    kept_serials_are_new = tx.keeps_rule("a changed dictionary gets a new serial", serials_are_new)
+    proved require kept_serials_are_new
 
     // A request may break a quota, so it has a message, which is sent with a 409.
     tx.guard_rule(

@@ -13,16 +13,8 @@ fn is_allowed(user_id: Str, make_edit: fn(edit State)) -> Bool {
 }
 
 fn publish_as(edit state: State, owner: Str, asn: Asn) {
-  version = (state.publications.get(asn)?.version else 0) + 1
-  row = Publication {
-    owner,
-    operator: "Example",
-    version,
-    published_at: Moment.epoch(),
-    dictionary: Frozen.of(Dictionary([])),
-  }
-
-  state.publications.put(asn, row)
+  tx = saved_state.fake_tx(owner, Moment.epoch())
+  _ = state.publish(tx, asn, "Example", Frozen.of(Dictionary([])))
 }
 
 test "only its owner can change a dictionary" {
@@ -31,6 +23,15 @@ test "only its owner can change a dictionary" {
   expect not is_allowed("bo", state => publish_as(edit state, "bo", 1))
   expect not is_allowed("bo", state => publish_as(edit state, "ann", 2))
   expect not is_allowed("bo", state => state.publications.remove(1))
+}
+
+test "a changed dictionary gets a new serial" {
+  expect not is_allowed(
+    "ann",
+    state => _ = state.publications.update(1, row => row.operator = "New"),
+  )
+  expect not is_allowed("ann", state => _ = state.publications.update(1, row => row.serial += 1))
+  expect not is_allowed("ann", state => state.counters.clear())
 }
 
 test "a member has at most 20 dictionaries" {
