@@ -4,6 +4,7 @@ import json { Json }
 import server/http { Anyone, Request, SignedIn }
 import server/rate
 import server/verbs { Verbs }
+import ./access
 import ./answers
 import ./community { Community }
 import ./decoding { Decoded, Search }
@@ -13,7 +14,7 @@ import ./state { Asn, database, State }
 
 pub fn add_routes(edit router: http.Router<Text>) {
   router.read("GET /lookup", look_up_publicly)
-  router.read("POST /lookup", look_up_signed_in)
+  router.with(access.with_any_key, group => group.read("POST /lookup", look_up_signed_in))
 }
 
 // `communities` is the list as a router prints it. With `dictionary`, only that AS's is used.

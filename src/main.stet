@@ -11,12 +11,14 @@ import server/http
 import server/members
 import server/saved_state
 import ./accounts
+import ./keys
 import ./lookup
 import ./publishing
 import ./state { database }
 
 fn add_routes(edit router: http.Router<Text>) {
   accounts.add_routes(edit router)
+  keys.add_routes(edit router)
   publishing.add_routes(edit router)
   lookup.add_routes(edit router)
   router.health("/healthz", () => true)
@@ -32,7 +34,7 @@ fn main() {
   host = settings.host("HOST") else "127.0.0.1"
   port = settings.port("PORT") else 8080
 
-  http_config = http.Config { max_body: 65_536, logged_params: ["asn"] }
+  http_config = http.Config { max_body: 65_536, logged_params: ["asn", "id"] }
 
   // Check the settings first, since opening the data may upgrade it, and that can't be undone.
   http_config.validate(host)

@@ -2,7 +2,7 @@
 import server/access_test { Customer }
 import server/request_search
 import server/scenarios { day, wait }
-import ./scenes { log_in, put_dictionary, sign_up, with_server }
+import ./scenes { log_in, new_key, put_dictionary, sign_up, with_key, with_server }
 
 with scenarios
 
@@ -10,7 +10,15 @@ fn set_up_customer(name: Str) -> Customer {
   (owner, spare) = (sign_up(name), log_in(name))
   asn = 64500 + name.bytes.sum(byte => Int(byte))
   _ = put_dictionary(owner, asn, [("{asn}:1", "Customer route"), ("*:*", "Anything else")])
-  Customer { people: [owner], leavers: [(spare, spare.new_request("POST", "/logout", ""))] }
+  keys = ["publish", "read"].map(scope => with_key(new_key(owner, scope)))
+  spare_key = new_key(owner, "publish")
+  Customer {
+    people: [owner] + keys,
+    leavers: [
+      (spare, spare.new_request("POST", "/logout", "")),
+      (with_key(spare_key), owner.new_request("DELETE", "/keys/{spare_key.text_at("id")}", "")),
+    ],
+  }
 }
 
 test "each route keeps customers apart" {

@@ -12,9 +12,12 @@ import ./state { Asn, database, OperatorName, Publication }
 pub fn add_routes(edit router: http.Router<Text>) {
   router.read("GET /dictionaries", list)
   router.read("GET /dictionaries/:asn", show)
-  router.write("DELETE /dictionaries/:asn", withdraw)
-  router.with(http.Options { max_body: 4 << 20 }, group => {
-    group.write("PUT /dictionaries/:asn", publish)
+  router.with(access.with_publish_key, group => {
+    group.write("DELETE /dictionaries/:asn", withdraw)
+    group.with(
+      http.Options { max_body: 4 << 20 },
+      large => large.write("PUT /dictionaries/:asn", publish),
+    )
   })
 }
 

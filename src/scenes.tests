@@ -29,3 +29,16 @@ pub fn put_dictionary(client: TestClient, asn: Int, entries: [(Str, Str)]) -> Re
 pub fn decode(client: TestClient, pasted: Str) -> Reply {
   client.post("/lookup", json.object().put("communities", pasted).finish())
 }
+
+pub fn new_key(client: TestClient, scope: Str) -> Reply {
+  body = json.object()
+    .put("label", "{client.name} {scope}")
+    .put("scope", scope)
+    .put("password", "{client.name} password")
+  client.post("/keys", body.finish())
+}
+
+// A script that signs in with the key in this reply.
+pub fn with_key(created: Reply) -> TestClient {
+  as_user(created.text_at("label")).with_header("authorization", "Bearer {created.text_at("key")}")
+}

@@ -1,5 +1,6 @@
 // The stored data, and the rules that it follows. Rows are kept in memory, and each change is
 // synced to a log on disk before its response is sent.
+import server/api_keys
 import server/saved_state { Tx }
 import server/store
 import ./dictionary { Dictionary }
@@ -81,12 +82,15 @@ pub fn State.publish(
 }
 
 // Deletes a removed member's rows. The library calls it as that member.
-pub fn State.remove_member(edit self, edit tx: Tx, _member_id: Str) {
+pub fn State.remove_member(edit self, edit tx: Tx, member_id: Str) {
   // A new table won't compile until it's listed here.
   State { publications: _, counters: _ } = self
   for asn in @publications.all_with_key(it => it.owner, tx.user_id).keys() {
     @publications.remove(asn)
   }
+
+  // The library ends a member's own keys, but their `read` keys belong to a team.
+  api_keys.revoke_team_keys(edit tx, member_id)
 }
 
 pub State is saved_state.Stored {
