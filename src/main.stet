@@ -11,6 +11,7 @@ import server/http
 import server/members
 import server/saved_state
 import ./accounts
+import ./following
 import ./keys
 import ./lookup
 import ./publishing
@@ -21,6 +22,7 @@ fn add_routes(edit router: http.Router<Text>) {
   keys.add_routes(edit router)
   publishing.add_routes(edit router)
   lookup.add_routes(edit router)
+  following.add_routes(edit router)
   router.health("/healthz", () => true)
 }
 

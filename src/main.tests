@@ -9,6 +9,8 @@ with scenarios
 fn set_up_customer(name: Str) -> Customer {
   (owner, spare) = (sign_up(name), log_in(name))
   asn = 64500 + name.bytes.sum(byte => Int(byte))
+  _ = put_dictionary(owner, asn, [])
+  _ = owner.put("/follows/{asn}", "")
   _ = put_dictionary(owner, asn, [("{asn}:1", "Customer route"), ("*:*", "Anything else")])
   keys = ["publish", "read"].map(scope => with_key(new_key(owner, scope)))
   spare_key = new_key(owner, "publish")
@@ -21,11 +23,13 @@ fn set_up_customer(name: Str) -> Customer {
   }
 }
 
+// Anyone may read a dictionary, decode with it and follow it.
 test "each route keeps customers apart" {
   set_time_limit(5m)
   access_test.run(with_server, set_up_customer, [
     :shared("GET /dictionaries/*"),
     :shared("/lookup"),
+    :shared_input("PUT /follows/:asn", "asn"),
   ])
 }
 

@@ -21,7 +21,7 @@ pub fn add_routes(edit router: http.Router<Text>) {
   })
 }
 
-data Summary is Json {
+pub data Summary is Json {
   asn: Asn,
   operator: Text,
   version: Int,
@@ -29,7 +29,7 @@ data Summary is Json {
   entry_count: Int,
 }
 
-fn summary(asn: Asn, publication: Publication) -> Summary {
+pub fn summary(asn: Asn, publication: Publication) -> Summary {
   Publication { operator, version, published_at, dictionary, .. } = publication
   Summary { asn, operator, version, published_at, entry_count: dictionary.entries.size }
 }

@@ -42,9 +42,13 @@ pub PublicationIndexes is store.Indexes<Asn, Publication> {
   }
 }
 
+// `since_serial` is the last serial when the member began to follow. Only later versions are news.
+pub data Follow { since_serial: Int }
+
 pub type State {
   pub publications: store.Table<Asn, Publication, store.InMemory, PublicationIndexes> =
     store.Table(),
+  pub follows: store.Table<(Text, Asn), Follow> = store.Table(),  // by member and AS number
   // The last serial is a row and not a field, since changing a field wakes every event stream.
   pub counters: store.Table<Text, Int> = store.Table(),
 }
@@ -54,6 +58,7 @@ pub State is store.Tables
 pub const database = saved_state.Database<State>.new()
 
 const max_dictionaries = 20
+const max_follows = 1_000
 
 pub fn State.last_serial(self) -> Int { @counters.get("serial") else 0 }
 
@@ -84,7 +89,8 @@ pub fn State.publish(
 // Deletes a removed member's rows. The library calls it as that member.
 pub fn State.remove_member(edit self, edit tx: Tx, member_id: Str) {
   // A new table won't compile until it's listed here.
-  State { publications: _, counters: _ } = self
+  State { publications: _, follows: _, counters: _ } = self
+  _ = @follows.remove_range(:under(tx.user_id))
   for asn in @publications.all_with_key(it => it.owner, tx.user_id).keys() {
     @publications.remove(asn)
   }
@@ -99,13 +105,18 @@ pub State is saved_state.Stored {
   // This runs after every change, whichever route made it. If a rule is broken, nothing is saved.
   fn rules(before: State, after: State, edit tx: Tx) {
     // A new table won't compile until it's listed here.
-    State { publications, counters: _ } = after
+    State { publications, follows, counters: _ } = after
 
     only_owner = publications.all_old_rows(before.publications, row => row.owner == tx.user_id)
       and publications.all_new_values(before.publications, row => row.owner, id => id == tx.user_id)
 
     kept_only_owner = tx.keeps_rule("only its owner can change a dictionary", only_owner)
     proved require kept_only_owner
+
+    only_own_follows = follows.all_changes(before.follows, ((id, _), _, _) => id == tx.user_id)
+    kept_only_own_follows =
+      tx.keeps_rule("a member can change only their own follows", only_own_follows)
+    proved require kept_only_own_follows
 
     // Decoded answers are kept under a dictionary's serial, so this is what ends them.
     serials_are_new = before.last_serial() <= after.last_serial()
@@ -121,6 +132,12 @@ pub State is saved_state.Stored {
       "a member has at most 20 dictionaries",
       publications.count_by(it => it.owner, tx.user_id) <= max_dictionaries,
       message: "You can publish at most 20 dictionaries.",
+    )
+
+    tx.guard_rule(
+      "a member follows at most 1,000 dictionaries",
+      follows.count_under(tx.user_id) <= max_follows,
+      message: "You can follow at most 1,000 dictionaries.",
     )
   }
 }

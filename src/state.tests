@@ -39,10 +39,22 @@ test "a member has at most 20 dictionaries" {
   expect not is_allowed("ann", state => for asn in 2..=21 { publish_as(edit state, "ann", asn) })
 }
 
+fn follow_as(edit state: State, member_id: Str, asn: Asn) {
+  state.follows.put((member_id, asn), Follow { since_serial: 0 })
+}
+
+test "a member can change only their own follows, and has at most 1,000" {
+  expect not is_allowed("bo", state => follow_as(edit state, "ann", 1))
+  expect is_allowed("bo", state => for asn in 1..=1_000 { follow_as(edit state, "bo", asn) })
+  expect not is_allowed("bo", state => for asn in 1..=1_001 { follow_as(edit state, "bo", asn) })
+}
+
 test "a removed member's rows are deleted, and nobody else's are" {
   var state = State {}, tx = saved_state.fake_tx("ann", Moment.epoch())
   publish_as(edit state, "ann", 1)
   publish_as(edit state, "bo", 2)
+  for member_id in ["ann", "bo"] { follow_as(edit state, member_id, 2) }
   state.remove_member(edit tx, "ann")
+  expect state.follows.size() == 1 and state.follows.has(("bo", 2))
   expect state.publications.all().keys() == [2]
 }
