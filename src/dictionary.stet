@@ -13,28 +13,31 @@ pub type Category = Text
 
 pub data Entry is Json { pattern: Pattern, meaning: Meaning, category: Category }
 
-// Every pair is compared for a tie, at each publish and again at startup, which is what limits
-// this.
+// A publish compares every pair of entries, which is what limits this.
 pub const max_entries = 10_000
 
-pub type Dictionary { pub readonly entries: List<Entry> } where entries.size <= max_entries
-  claim every later in 0..@entries.size {
-    every earlier in 0..later {
-      not are_tied(@entries[earlier].pattern, @entries[later].pattern)
-    }
-  }
-
+// Only `new` makes one, so it has no ties. That isn't a claim on the type, because the store would
+// then compare every pair again as it saves and loads the row, while other requests wait.
+pub type Dictionary { pub readonly entries: List<Entry> }
 pub Dictionary is store.Row
 
 // Whether there's a value for which neither pattern would win.
 fn are_tied(a: Pattern, b: Pattern) -> Bool { a.overlaps(b) and a.coverage() == b.coverage() }
 
+spec fn has_no_ties(entries: [Entry]) -> Bool {
+  every later in 0..entries.size {
+    every earlier in 0..later {
+      not entries[earlier].pattern.overlaps(entries[later].pattern)
+        or entries[earlier].pattern.coverage() != entries[later].pattern.coverage()
+    }
+  }
+}
+
 // The positions of two entries that overlap and cover equally many values.
 pub data Tie { earlier: Size, later: Size }
 
 pub fn Dictionary.new(entries: [Entry]) -> Dictionary {
-  require entries.size <= max_entries
-  claim if succeeds { result.entries == entries }
+  claim if succeeds { result.entries == entries and has_no_ties(entries) }
   claim if fails Tie { earlier, later } {
     earlier < later < entries.size
       and entries[earlier].pattern.overlaps(entries[later].pattern)
@@ -58,7 +61,7 @@ pub fn Dictionary.find(self, community: Community) -> Size? {
   }
 
   // Every other match covers more, so the order of the entries never decides a meaning.
-  claim if result is some(best) {
+  claim if result is some(best) and has_no_ties(@entries) {
     every at, other in @entries {
       if at != best and other.pattern.matches(community) {
         @entries[best].pattern.coverage() < other.pattern.coverage()
