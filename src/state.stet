@@ -92,6 +92,12 @@ pub fn State.remove_member(edit self, edit tx: Tx, member_id: Str) {
   State { publications: _, follows: _, counters: _ } = self
   _ = @follows.remove_range(:under(tx.user_id))
   for asn in @publications.all_with_key(it => it.owner, tx.user_id).keys() {
+    invariant every key: Asn {
+      identical(@publications.row(key), (old @publications).row(key))
+        or (@publications.row(key) is none and (old @publications).row(key)?.owner == tx.user_id)
+    }
+
+    if @publications.get(asn)?.owner != tx.user_id { panic("the index of owners is wrong") }
     @publications.remove(asn)
   }
 
