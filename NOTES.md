@@ -22,3 +22,28 @@
 5. After a publish, I get the same answer as decoding afresh against the new version.
 6. Nobody else can change my dictionary, or override what it says about my AS's values.
 7. If I follow a dictionary, I'm told of its newest version, even if I was away when it came.
+
+## Other rules
+- A standard pattern never matches a large community, or the other way round, so they never tie.
+- A tie is refused even if a third, narrower pattern would win on every value that the two share.
+  A refusal names one pair, as it was sent, with its `positions` counted from 0.
+- A pattern is shown in its shortest form, so `5-5:0-65535` becomes `5:*`.
+- A number can't have a sign or a leading zero, in a community or a pattern.
+- A category is any text of up to 40 characters. A meaning has up to 500, and an operator's name 100.
+- A lookup leaves out punctuation and labels, such as `Large Community:`, and nothing else. A value
+  that's pasted twice comes back twice.
+- A well-known name, such as `no-export`, is read as its value, and is unknown until someone
+  describes that value.
+- A bare number is read as Cisco's 32-bit form if it's at least 65536, and is otherwise unreadable.
+- Nobody can publish for the reserved AS numbers 0, 65535 and 4294967295, but any dictionary may
+  describe their values.
+- A publish replaces the whole dictionary, and is a new version even if nothing changed. Earlier
+  versions aren't kept. After a withdrawal, versions start again at 1.
+- Kept answers are in memory, so a restart or a full cache also drops them.
+- A follower is told only of versions published since they began to follow. If several come before
+  they're told, they get just the newest. Without `Last-Event-ID`, they may be told of it again.
+- A follow is of an AS number, so it outlasts a withdrawal, of which followers aren't told.
+- Deleting an account deletes its dictionaries, follows and keys.
+- A dictionary has at most 10,000 entries in a body of 4 MiB, and a lookup 2,000 values.
+- A member has at most 20 dictionaries, 1,000 follows and 100 keys of each scope, and can try 60
+  publishes a minute. An address can make 600 lookups a minute by `GET /lookup`.
