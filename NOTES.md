@@ -44,6 +44,7 @@
   they're told, they get just the newest. Without `Last-Event-ID`, they may be told of it again.
 - A follow is of an AS number, so it outlasts a withdrawal, of which followers aren't told.
 - Deleting an account deletes its dictionaries, follows and keys.
-- A dictionary has at most 10,000 entries in a body of 4 MiB, and a lookup 2,000 values.
+- A dictionary has at most 10,000 entries in a body of 4 MiB, and a lookup 2,000 values in a body of
+  128 KiB or a request of 32 KB.
 - A member has at most 20 dictionaries, 1,000 follows and 100 keys of each scope, and can try 60
   publishes a minute. An address can make 600 lookups a minute by `GET /lookup`.

@@ -14,7 +14,12 @@ import ./state { Asn, database, State }
 
 pub fn add_routes(edit router: http.Router<Text>) {
   router.read("GET /lookup", look_up_publicly)
-  router.with(access.with_any_key, group => group.read("POST /lookup", look_up_signed_in))
+  router.with(access.with_any_key, group => {
+    group.with(
+      http.Options { max_body: 128 << 10 },
+      large => large.read("POST /lookup", look_up_signed_in),
+    )
+  })
 }
 
 // `communities` is the list as a router prints it. With `dictionary`, only that AS's is used.

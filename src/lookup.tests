@@ -46,6 +46,8 @@ test "a list may be empty or have 2,000 values, and a longer one is refused whol
     ann = sign_up("ann")
     expect decode(ann, "").body == `{"results":[]}`
     expect decode(ann, "1:1 ".repeat(2_000)).int_at("results.size") == 2_000
+    widest = "(4294967295, 4294967295, 4294967295) "
+    expect decode(ann, widest.repeat(2_000)).int_at("results.size") == 2_000
     expect decode(ann, "1:1 ".repeat(2_001)).text_at("error") == "too_many_values"
   })
 }
