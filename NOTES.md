@@ -41,7 +41,7 @@
   versions aren't kept. After a withdrawal, versions start again at 1.
 - Kept answers are in memory, so a restart or a full cache also drops them.
 - A follower is told only of versions published since they began to follow. If several come before
-  they're told, they get just the newest. Without `Last-Event-ID`, they may be told of it again.
+  they ask, they get just the newest. Without `after`, they're told of it again.
 - A follow is of an AS number, so it outlasts a withdrawal, of which followers aren't told.
 - Deleting an account deletes its dictionaries, follows and keys.
 - A dictionary has at most 10,000 entries in a body of 4 MiB, and a lookup 2,000 values in a body of

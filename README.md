@@ -42,7 +42,7 @@ key can do whatever a `read` key can.
 | `DELETE /dictionaries/:asn` | `publish` key | Withdraws the dictionary |
 | `PUT`, `DELETE /follows/:asn` | `publish` key | Follows a dictionary, or stops |
 | `GET /follows` | `read` key | Lists what you follow |
-| `GET /events` | `read` key | Server-sent `published` events, which resume from `Last-Event-ID` |
+| `GET /news?after=` | `read` key | Waits up to 25 s for new versions of what you follow. `after` is the last reply's `next` |
 | `POST /keys` | session | Makes a key from a `label`, your `password` and a `scope` of `read` or `publish` |
 | `GET /keys`, `DELETE /keys/:id` | session | Lists your keys, or revokes one |
 | `POST /join`, `POST /login` | | Take a `name` and a `password`, and return a `token` |
@@ -67,7 +67,7 @@ Proved:
 Only tested:
 - That an answer after a publish is the same as decoding afresh, even if they race.
 - Reading patterns, and which values a pattern matches. The proofs take those as given.
-- The replies, including the text of a refusal, and keys, events and recovery from a crash.
+- The replies, including the text of a refusal, and keys, followers' news and recovery from a crash.
 - The routers' notations, against examples that were written by hand and not captured from routers.
 
 The quotas are checked at run time, on every change.

@@ -1,13 +1,11 @@
-// The routes that follow a dictionary, and the stream that tells its followers of new versions.
+// The routes that follow a dictionary, and the long poll that tells its followers of new versions.
 import error
 import json { Json }
-import sse
 import server/http { Request, Response, SignedIn }
-import server/rules
 import server/updates
 import server/verbs { Verbs }
 import ./access
-import ./publishing
+import ./publishing { Summary }
 import ./state { Asn, database, Follow, Publication, State }
 
 pub fn add_routes(edit router: http.Router<Text>) {
@@ -18,7 +16,7 @@ pub fn add_routes(edit router: http.Router<Text>) {
 
   router.with(access.with_any_key, group => {
     group.read("GET /follows", list)
-    group.stream("GET /events", watch)
+    group.stream("GET /news", wait_for_news)
   })
 }
 
@@ -51,39 +49,29 @@ fn list(caller: SignedIn<Text>, request: Request) -> Follows {
   })
 }
 
-const events_per_batch = 100
+// `after` is the last reply's `next`, which is a serial, so a client goes on where it left off.
+data Position is http.Query { after: Size = 0 }
+data News is Json { published: List<Summary>, next: Int }
 
-// An event's id is its publication's serial, so a client that reconnects goes on where it left off.
-fn watch(caller: SignedIn<Text>, edit out: http.Stream, request: Request) {
+// Replies as soon as there's news, or with none once the poll's time is up.
+fn wait_for_news(
+  caller: SignedIn<Text>,
+  edit out: http.Stream,
+  request: Request,
+  position: Position,
+) {
   member_id = access.member_behind(caller)
-  updates.stream(
-    request,
-    rules.caller(caller),
-    updates.Options {},
-    edit out,
-    last_serial_seen(request),
-    () => (database.state(), database.members()),
-    (state, seen, events) => {
-      unseen = news(state, member_id, seen)
-      for (asn, publication) in unseen.first_items(events_per_batch) {
-        summary = json.encode(publishing.summary(asn, publication))
-        events.push(sse.Event { name: "published", id: "{publication.serial}", data: summary })
-        seen = publication.serial
-      }
 
-      if unseen.size > events_per_batch { :more } else { :wait }
-    },
-  )
-}
+  // A serial that the store hasn't reached, as after a restore from a backup, would hide news.
+  seen = if position.after > database.state().last_serial() { 0 } else { position.after }
+  _ = updates.long_poll(request, member_id, updates.PollOptions {}, edit out, () => {
+    not news(database.state(), member_id, seen).is_empty()
+  })
 
-fn last_serial_seen(request: Request) -> Int {
-  id = request.header("last-event-id") else return 0
-  serial =
-    id.bytes.parse_digits(10) else fail error.bad_request("Last-Event-ID must be an event's id.")
-
-  // An id that this store hasn't reached, as after a restore from a backup, would hide new
-  // versions.
-  if serial > database.state().last_serial() { 0 } else { serial }
+  out.send(database.read(request, state => {
+    published = news(state, member_id, seen).map(((asn, row)) => publishing.summary(asn, row))
+    http.json_of(200, News { published, next: state.last_serial() })
+  }))
 }
 
 // Returns the followed dictionaries that were published after the serial `seen`, oldest first.

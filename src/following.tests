@@ -1,34 +1,53 @@
 import tasks
-import server/scenarios { OpenStream, anonymous, kill, start }
+import server/scenarios { Reply, TestClient, anonymous, kill, start, wait }
 import ./scenes { new_key, put_dictionary, sign_up, with_key, with_server }
 
 with scenarios
 
-// Returns the AS number and the version in each event that arrives in the next two seconds.
-fn told(live: OpenStream) -> List<(Int, Int)> {
-  live.read_for(2s).map(event => (event.int_at("asn"), event.int_at("version")))
+// Returns the AS number and the version of each publication in the reply.
+fn told(reply: Reply) -> List<(Int, Int)> {
+  List.filled_by(reply.int_at("published.size"), at => {
+    (reply.int_at("published.{at}.asn"), reply.int_at("published.{at}.version"))
+  })
+}
+
+// Takes these steps while the client is waiting for news, and returns the client's reply.
+fn poll_during(client: TestClient, after: Int, steps: concurrent fn()) -> Reply {
+  tasks.all(
+    () => client.get("/news?after={after}"),
+    () => {
+      wait(1s)
+      steps()
+    },
+  ).0
 }
 
 test "a follower is told of each new version of what they follow, and of nothing else" {
   with_server(() => {
     (ann, bo) = (sign_up("ann"), sign_up("bo"))
     for asn in [1, 2] { _ = put_dictionary(ann, asn, []) }
-    (live, bystander) = (bo.stream("/events"), ann.stream("/events"))
     expect bo.put("/follows/1", "").status() == 204 and bo.put("/follows/3", "").status() == 404
-    expect bo.get("/follows").body == `{"follows":[1]}` and told(live) == []
+    expect bo.get("/follows").body == `{"follows":[1]}` and told(bo.get("/news")) == []
 
+    var after = 0
     for version in [2, 3] {
-      for asn in [1, 2] { _ = put_dictionary(ann, asn, []) }
-      expect told(live) == [(1, version)]
+      reply = poll_during(bo.with_timeout(3s), after, () => {
+        for asn in [2, 1] { _ = put_dictionary(ann, asn, []) }
+      })
+
+      expect told(reply) == [(1, version)]
+      after = reply.int_at("next")
     }
 
     expect put_dictionary(ann, 1, [("1:1", "a"), ("1:1", "b")]).status() == 422
-    expect told(live) == []
+    expect told(bo.get("/news?after={after}")) == []
+
+    expect told(ann.get("/news")) == [] and ann.get("/follows").body == `{"follows":[]}`
 
     expect bo.delete("/follows/1").status() == 204
     _ = put_dictionary(ann, 1, [])
-    expect told(live) == [] and told(bystander) == []
-    expect anonymous().get("/events").status() == 401
+    expect told(bo.get("/news")) == []
+    expect anonymous().get("/news").status() == 401
   })
 }
 
@@ -41,22 +60,19 @@ test "a follower who was away is told of the newest versions, even after a resta
     }
 
     _ = put_dictionary(ann, 3, [])
-    first = bo.stream("/events")
-    id = first.next(2s).header("id")
-    first.close()
+    after = bo.get("/news").int_at("next")
     for asn in [2, 1, 1] { _ = put_dictionary(ann, asn, []) }
     _ = bo.put("/follows/1", "")
 
     kill()
     start([])
-    expect told(bo.with_header("last-event-id", id).stream("/events")) == [(2, 2), (1, 3)]
-    expect told(bo.with_header("last-event-id", "999").stream("/events"))
-      == [(3, 2), (2, 2), (1, 3)]
-    expect bo.with_header("last-event-id", "x").get("/events").status() == 400
+    expect told(bo.get("/news?after={after}")) == [(2, 2), (1, 3)]
+    expect told(bo.get("/news?after=999")) == [(3, 2), (2, 2), (1, 3)]
+    expect bo.get("/news?after=x").status() == 400
   })
 }
 
-test "a backlog of more than one batch arrives whole and in order" {
+test "a long backlog arrives whole and in order" {
   with_server(() => {
     follower = sign_up("follower")
     for member in 0..6 {
@@ -68,11 +84,11 @@ test "a backlog of more than one batch arrives whole and in order" {
       }
     }
 
-    expect told(follower.stream("/events")) == List.filled_by(120, at => (at + 1, 2))
+    expect told(follower.get("/news")) == List.filled_by(120, at => (at + 1, 2))
   })
 }
 
-test "publishes at the same time all reach a follower" {
+test "publishes at the same time all reach a follower who is polling" {
   with_server(() => {
     ann = sign_up("ann")
     for asn in [1, 2] {
@@ -80,9 +96,18 @@ test "publishes at the same time all reach a follower" {
       _ = ann.put("/follows/{asn}", "")
     }
 
-    live = ann.stream("/events")
-    _ = simulate(only: [], () => tasks.map_index(3, i => put_dictionary(ann, 1 + i % 2, [])))
-    expect Map.of_pairs(told(live)) == Map.of_pairs([(1, 3), (2, 2)])
+    (first, _) = simulate(
+      only: [],
+      () => tasks.all(
+        () => ann.get("/news"),
+        () => tasks.map_index(3, i => put_dictionary(ann, 1 + i % 2, [])),
+      ),
+    )
+
+    var newest = Map<Int, Int>()
+    rest = ann.get("/news?after={first.int_at("next")}")
+    for (asn, version) in told(first) + told(rest) { newest[asn] = version }
+    expect newest == Map.of_pairs([(1, 3), (2, 2)])
   })
 }
 
@@ -93,13 +118,14 @@ test "a read key hears its member's news until it's revoked" {
     _ = put_dictionary(ann, 1, [])
     _ = ann.put("/follows/1", "")
     expect with_key(created).delete("/follows/1").status() == 401
-    live = with_key(created).stream("/events")
-    _ = put_dictionary(ann, 1, [])
-    expect told(live) == [(1, 2)]
+    heard = poll_during(with_key(created), 0, () => _ = put_dictionary(ann, 1, []))
+    expect told(heard) == [(1, 2)]
 
-    _ = ann.delete("/keys/{created.text_at("id")}")
-    _ = put_dictionary(ann, 1, [])
-    expect told(live) == []
-    _ = live.wait_for_close(2s)
+    refused = poll_during(with_key(created), heard.int_at("next"), () => {
+      _ = ann.delete("/keys/{created.text_at("id")}")
+      _ = put_dictionary(ann, 1, [])
+    })
+
+    expect refused.status() == 401
   })
 }

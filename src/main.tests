@@ -23,13 +23,15 @@ fn set_up_customer(name: Str) -> Customer {
   }
 }
 
-// Anyone may read a dictionary, decode with it and follow it.
+// Anyone may read a dictionary, decode with it and follow it. The `next` in a reply to /news counts
+// everyone's publishes, which are public.
 test "each route keeps customers apart" {
   set_time_limit(5m)
   access_test.run(with_server, set_up_customer, [
     :shared("GET /dictionaries/*"),
     :shared("/lookup"),
     :shared_input("PUT /follows/:asn", "asn"),
+    :shared_reply("GET /news"),
   ])
 }
 

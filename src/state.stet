@@ -49,7 +49,7 @@ pub type State {
   pub publications: store.Table<Asn, Publication, store.InMemory, PublicationIndexes> =
     store.Table(),
   pub follows: store.Table<(Text, Asn), Follow> = store.Table(),  // by member and AS number
-  // The last serial is a row and not a field, since changing a field wakes every event stream.
+  // The last serial is a row and not a field, since changing a field wakes every long poll.
   pub counters: store.Table<Text, Int> = store.Table(),
 }
 
