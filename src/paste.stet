@@ -80,6 +80,16 @@ fn read_any_notation(word: Str) -> Community? {
 // Unless it's told otherwise, Cisco IOS prints both halves as one 32-bit number. A number that fits
 // in one half is more likely a piece of something else, so it isn't guessed at.
 fn read_one_number(word: Str) -> Community? {
+  claim every number: u32 {
+    if word.bytes == decimal(number) {
+      match result {
+        some(:standard(first, second)) => first > 0 and first * 65_536 + second == number
+        some(:large(_, _, _)) => false
+        none => number < 65_536
+      }
+    }
+  }
+
   number = try read_part(word)
   if number <= 0xffff { none } else { :standard(u16(number >> 16), u16(number & 0xffff)) }
 }

@@ -21,6 +21,38 @@ test "each router's output gives the same communities" {
   ) == "64500:100 65535:65281 64500:1:2"
 }
 
+// These are from IANA's registry of well-known communities, as 32-bit numbers. "internet", "gshut"
+// and "local-AS" are Cisco's names.
+const well_known: List<(Text, u32)> = [
+  ("internet", 0),
+  ("graceful-shutdown", 0xffff_0000),
+  ("gshut", 0xffff_0000),
+  ("accept-own", 0xffff_0001),
+  ("llgr-stale", 0xffff_0006),
+  ("no-llgr", 0xffff_0007),
+  ("blackhole", 0xffff_029a),
+  ("no-export", 0xffff_ff01),
+  ("no-advertise", 0xffff_ff02),
+  ("no-export-subconfed", 0xffff_ff03),
+  ("local-AS", 0xffff_ff03),
+  ("no-peer", 0xffff_ff04),
+]
+
+test "each well-known name is read as its value, however it's spelled" {
+  for (name, number) in well_known {
+    for text in [name, name.upper_ascii().replace("-", "_"), name.replace("-", "")] {
+      expect seen(text) == "{number / 65_536}:{number % 65_536}"
+    }
+  }
+
+  expect seen("no-exports black export") == "?no-exports ?black ?export"
+}
+
+test "a bare number is a community only if it needs both halves, and fits in them" {
+  expect seen("0 65535 65536 65537 131071") == "?0 ?65535 1:0 1:1 1:65535"
+  expect seen("4294967295 4294967296 065536") == "65535:65535 ?4294967296 ?065536"
+}
+
 test "a value keeps the text that it was pasted with" {
   expect read("(64500, 1, 2) NO_EXPORT 1:2").map(value => value.text)
     == ["(64500, 1, 2)", "NO_EXPORT", "1:2"]
