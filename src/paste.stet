@@ -40,20 +40,29 @@ fn split(text: Str) -> List<Str> {
 
 const tuple_ends = ascii_set("():")
 
-// Returns the size of the tuple that the text begins with, if it begins with one.
+// Returns the size of the tuple that the text begins with, if it begins with one. A tuple has a
+// number and no well-known name, so "(no-export, blackhole)" is a list of two values.
 fn tuple_size(text: Str) -> Size? {
   rest = try text.strip_prefix("(")
   end = try rest.find_in(tuple_ends)
-  if rest[end] == ')' and rest[..end].has(',') { end + 2 } else { none }
+  inside = rest[..end]
+  is_tuple = rest[end] == ')'
+    and inside.has(',')
+    and inside.bytes.any(byte => byte.is_digit())
+    and inside.split(',').all(part => read_name(part.trim()) is none)
+
+  if is_tuple { end + 2 } else { none }
 }
 
-// Whether the word is part of a label, such as "Large Community:" or "BGP.community:".
+// Whether the word is part of a label, such as "Large Community:" or "BGP.community:". A word that
+// only mentions communities, such as "customer-community", may be an operator's name for a value.
 fn is_label(word: Str) -> Bool {
   if word.bytes.any(byte => byte.is_digit()) { return false }
   name = word.trim_suffix(":").lower_ascii()
-  name.contains("community")
-    or name.contains("communities")
-    or name is "large" | "extended" | "ext." | ""
+  if name is "large" | "extended" | "ext." | "" { return true }
+  plain = name.replace(".", "").replace("-", "").replace("_", "")
+  kind = plain.strip_suffix("community") else plain.strip_suffix("communities") else return false
+  word.ends_with(":") or kind.trim_prefix("bgp") is "" | "standard" | "large" | "ext" | "extended"
 }
 
 // Some routers print an extended community as "rt 64500:1", whose second word looks like a standard

@@ -71,6 +71,19 @@ test "what can't be read is kept in its place" {
   expect seen("(1,2 (3,4)") == "?1 ?2 3:4" and seen(" ,\n") == ""
 }
 
+test "a word that only mentions communities isn't a label" {
+  // FRR prints the alias that an operator has given a community in place of its value.
+  expect seen("Community: customer-community 1:1") == "?customer-community 1:1"
+  expect seen("Community:no-export") == "?Community:no-export"
+  expect seen("bgp-ext-communities=1:1 Route-Communities: 1:2") == "1:1 1:2"
+}
+
+test "names in parentheses are a list, and not a tuple" {
+  expect seen(each("(no-export, blackhole)", "(Community no-export, blackhole)"))
+    == "65535:65281 65535:666"
+  expect seen("(65537, no-export)") == "1:1 65535:65281"
+}
+
 test "a list of communities is read whole" (communities: List<Community>) {
   pasted = communities.map(one => one.text()).join(each(" ", ",", "\n"))
   expect read(pasted) == communities.map(one => Value { text: one.text(), community: one })
@@ -81,4 +94,55 @@ fn digits_in(text: Str) -> List<u8> { text.bytes.filter(byte => byte.is_digit())
 test "no digit of any text is dropped" (pieces: List<Text>) {
   pasted = pieces.join(each("", " ", "(", "1,2)"))
   expect digits_in(read(pasted).map(value => value.text).join("")) == digits_in(pasted)
+}
+
+// A piece of a router's output. `name` and `label` are positions in a list, and wrap around.
+type Piece = plain(Community) | tuple(Community) | name(u8) | alias(Alias) | label(u8)
+type Alias = customer | customer_community | communities_in | large_peers | external
+
+const labels: List<Text> = [
+  "Community:",
+  "Communities",
+  "Large Community :",
+  "BGP.large_community:",
+  "Ext. Communities:",
+  ".large-communities=",
+]
+
+// Returns the value that the piece has to come back as, or none for a label.
+fn Piece.value(self) -> Value? {
+  match self {
+    :plain(one) => Value { text: one.text(), community: one }
+    :tuple(one) => Value { text: "({one.text().replace(":", ", ")})", community: one }
+    :name(at) => {
+      (name, number) = well_known[at % well_known.size]
+      Value { text: name, community: :standard(u16(number / 65_536), u16(number % 65_536)) }
+    }
+    :alias(alias) => Value { text: alias.name, community: none }
+    :label(_) => none
+  }
+}
+
+fn Piece.text(self) -> Text {
+  if self is :label(at) { return labels[at % labels.size] }
+  @value()?.text else panic("only a label has no value")
+}
+
+test "every value comes back in order, among any labels and punctuation" (pieces: List<Piece>) {
+  listed = pieces.map(piece => piece.text()).join(each(" ", ",", ", ", ";\r\n"))
+  expect read(each(listed, "[{listed}]", "({listed})")) == pieces.filter_map(piece => piece.value())
+}
+
+fn has_label_word(text: Str) -> Bool {
+  ["communit", "large", "ext"].any(word => text.lower_ascii().contains(word))
+}
+
+fn without_punctuation(text: Str) -> List<u8> {
+  text.replace("\u{a0}", "").bytes.filter(byte => not " \t\r\n,;:=\"'[]\{}<>()".bytes.has(byte))
+}
+
+test "nothing but punctuation is dropped from a text that has no label" (pieces: List<Text>) {
+  pasted = pieces.filter(piece => not has_label_word(piece)).join(each(" ", "(", ",", "a, b)"))
+  expect without_punctuation(read(pasted).map(value => value.text).join(" "))
+    == without_punctuation(pasted)
 }
