@@ -48,6 +48,16 @@ test "only its member can revoke a key, and then it stops working" {
   })
 }
 
+test "a member has at most 100 keys of each scope" {
+  with_server(() => {
+    ann = sign_up("ann")
+    for scope in ["read", "publish"] {
+      for _ in 0..100 { expect new_key(ann, scope).status() == 201 }
+      expect new_key(ann, scope).status() == 409
+    }
+  })
+}
+
 test "a member's keys and dictionaries end with their account" {
   with_server(() => {
     ann = sign_up("ann")

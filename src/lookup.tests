@@ -52,6 +52,14 @@ test "a list may be empty or have 2,000 values, and a longer one is refused whol
   })
 }
 
+test "a lookup's body may have 128 KiB" {
+  with_server(() => {
+    (ann, room) = (sign_up("ann"), (128 << 10) - `{"communities":""}`.size)
+    expect decode(ann, "1:1".pad_end(room)).int_at("results.size") == 1
+    expect decode(ann, "1:1".pad_end(room + 1)).status() == 413
+  })
+}
+
 test "lookups without signing in are limited to 600 a minute" {
   with_server(() => {
     ann = sign_up("ann")

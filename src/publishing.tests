@@ -1,6 +1,6 @@
 import tasks
-import server/scenarios { anonymous, kill, start }
-import ./scenes { draft, put_dictionary, sign_up, with_server }
+import server/scenarios { Reply, TestClient, anonymous, kill, start, wait }
+import ./scenes { draft, new_key, put_dictionary, sign_up, with_key, with_server }
 
 with scenarios
 
@@ -84,6 +84,95 @@ test "a bad entry is refused by its position" {
     blank = put_dictionary(ann, 64500, [("64500:1", " ")])
     expect blank.status() == 400 and blank.text_at("field") == "entries[0].meaning"
     expect anonymous().get("/dictionaries/64500").status() == 404
+  })
+}
+
+test "a dictionary may have 10,000 entries, and one more is refused whole" {
+  with_server(() => {
+    ann = sign_up("ann")
+    patterns = List.filled_by(10_001, at => "1:{at}")
+    too_many = put_dictionary(ann, 1, patterns.map(pattern => (pattern[..], "Customer")))
+    expect too_many.status() == 400 and too_many.text_at("field") == "entries"
+    expect anonymous().get("/dictionaries/1").status() == 404
+
+    // An early tie shows that the size was accepted, and saves comparing every pair. test/run.stet
+    // publishes this many.
+    tied = put_dictionary(ann, 1, List.filled(10_000, ("1:1", "Customer")))
+    expect tied.status() == 422 and tied.json_at("positions") == "[0,1]"
+  })
+}
+
+fn put_texts(client: TestClient, operator: Str, meaning: Str, category: Str) -> Reply {
+  entry = `"pattern":"1:1","meaning":` + json.quote(meaning) + `,"category":` + json.quote(category)
+  client.put(
+    "/dictionaries/1",
+    `{"operator":` + json.quote(operator) + `,"entries":[{` + entry + "}]}",
+  )
+}
+
+test "an operator may have 100 characters, a meaning 500 and a category 40, and none is empty" {
+  with_server(() => {
+    // The limits count characters, and this one has two bytes.
+    (ann, letter) = (sign_up("ann"), "é")
+    (operator, meaning, category) = (letter.repeat(100), letter.repeat(500), letter.repeat(40))
+    expect put_texts(ann, letter, letter, letter).status() == 201
+    expect put_texts(ann, operator, meaning, category).status() == 200
+
+    for (field, refusal) in [
+      ("operator", put_texts(ann, operator + letter, meaning, category)),
+      ("operator", put_texts(ann, "", meaning, category)),
+      ("entries[0].meaning", put_texts(ann, operator, meaning + letter, category)),
+      ("entries[0].meaning", put_texts(ann, operator, "", category)),
+      ("entries[0].category", put_texts(ann, operator, meaning, category + letter)),
+      ("entries[0].category", put_texts(ann, operator, meaning, "")),
+      ("entries[0].category", put_texts(ann, operator, meaning, " ")),
+    ] {
+      expect refusal.status() == 400 and refusal.text_at("field") == field
+    }
+
+    shown = anonymous().get("/dictionaries/1")
+    expect shown.int_at("version") == 2 and shown.text_at("operator") == operator
+    expect shown.text_at("entries.0.meaning") == meaning
+    expect shown.text_at("entries.0.category") == category
+  })
+}
+
+test "a member can try 60 publishes a minute, counting refusals and those of their keys" {
+  with_server(() => {
+    (ann, bo) = (sign_up("ann"), sign_up("bo"))
+    pipeline = with_key(new_key(ann, "publish"))
+    for version in 1..=20 {
+      expect put_dictionary(ann, 1, []).int_at("version") == version
+      expect put_dictionary(pipeline, 2, []).int_at("version") == version
+      expect put_dictionary(ann, 1, [("1:1", "a"), ("1:1", "b")]).status() == 422
+    }
+
+    wait(50s)
+    for client in [ann, pipeline] { expect put_dictionary(client, 1, []).status() == 429 }
+    expect anonymous().get("/dictionaries/1").int_at("version") == 20
+    expect put_dictionary(bo, 3, []).status() == 201
+    wait(15s)
+    expect put_dictionary(ann, 1, []).int_at("version") == 21
+  })
+}
+
+test "a member with 20 dictionaries can replace one, and can add one only after a withdrawal" {
+  with_server(() => {
+    ann = sign_up("ann")
+    for asn in 1..=20 { expect put_dictionary(ann, asn, []).status() == 201 }
+    expect put_dictionary(ann, 21, []).status() == 409
+    expect put_dictionary(ann, 20, []).status() == 200
+    _ = ann.delete("/dictionaries/1")
+    expect put_dictionary(ann, 21, []).status() == 201
+  })
+}
+
+test "a publish's body may have 4 MiB" {
+  with_server(() => {
+    (ann, body) = (sign_up("ann"), draft("Example", []))
+    padded = body + " ".repeat((4 << 20) - body.size)
+    expect ann.put("/dictionaries/1", padded).status() == 201
+    expect ann.put("/dictionaries/1", padded + " ").status() == 413
   })
 }
 
