@@ -1,5 +1,6 @@
+import random { Rng }
 import tasks
-import server/scenarios { Reply, day, wait }
+import server/scenarios { Reply, TestClient, day, kill, start, wait }
 import ./scenes { decode, put_dictionary, sign_up, with_server }
 
 with scenarios
@@ -60,5 +61,200 @@ test "a lookup that races with a publish sees one whole version, and leaves no o
     })
 
     expect meaning(decode(ann, "1:1")) == "Version 2"
+  })
+}
+
+// The model below decodes afresh by reading every entry, and calls none of the server's code. Its
+// numbers are few, so that patterns overlap and dictionaries compete.
+type Small = u8 where 1 <= it <= 3
+type Part = one(Small) | up_to(Small) | any_number
+type Shape = List<Part> where 2 <= it.size <= 3
+type Numbers = List<Small> where 2 <= it.size <= 3
+
+fn Part.text(self) -> Text {
+  match self {
+    :one(n) => "{n}"
+    :up_to(n) => "0-{n}"
+    :any_number => "*"
+  }
+}
+
+fn Part.has(self, number: u8) -> Bool {
+  match self {
+    :one(n) => number == n
+    :up_to(n) => number <= n
+    :any_number => true
+  }
+}
+
+fn shape_text(shape: [Part]) -> Text { shape.map(part => part.text()).join(":") }
+
+fn value_text(value: [Small]) -> Text { value.map(number => "{number}").join(":") }
+
+fn fits(shape: [Part], value: [Small]) -> Bool {
+  shape.size == value.size and every at, part in shape { part.has(value[at]) }
+}
+
+fn count_values(shape: [Part]) -> i128 {
+  var count = i128(1)
+  for part in shape {
+    count *= match part {
+      :one(_) => 1
+      :up_to(n) => i128(n) + 1
+      :any_number => if shape.size == 2 { 65_536 } else { 4_294_967_296 }
+    }
+  }
+
+  count
+}
+
+fn is_tie(a: [Part], b: [Part]) -> Bool {
+  a.size == b.size
+    and count_values(a) == count_values(b)
+    and every at, part in a { [u8(1), 2, 3].any(n => part.has(n) and b[at].has(n)) }
+}
+
+// Each entry's meaning names the step that published it, so an old answer can't pass for a new one.
+data Published { owner: Size, version: Int, step: Int, shapes: List<Shape> }
+data Candidate { asn: Int, published: Published, shape: Shape }
+
+fn fresh_result(model: Map<Int, Published>, value: [Small], only: Int?) -> Text {
+  var candidates = List<Candidate>()
+  for asn, published in model {
+    if only is not none and only != asn { continue }
+    for shape in published.shapes {
+      if fits(shape, value) { candidates.push(Candidate { asn, published, shape }) }
+    }
+  }
+
+  text = value_text(value)
+  own = candidates.filter(one => one.asn == value[0])
+  best = (if own.is_empty() { candidates } else { own })
+      .sorted_by(one => (count_values(one.shape), one.asn))
+      .first()
+    else return json.object()
+      .put("text", text)
+      .put("status", "unknown")
+      .put("community", text)
+      .finish()
+
+  entry = json.object()
+    .put("pattern", shape_text(best.shape))
+    .put("meaning", "Step {best.published.step}")
+    .put("category", "origin")
+  publisher = json.object()
+    .put("asn", best.asn)
+    .put("operator", "Network {best.asn}")
+    .put("version", best.published.version)
+
+  json.object()
+    .put("text", text)
+    .put("status", "known")
+    .put("community", text)
+    .object("entry", entry)
+    .object("published_by", publisher)
+    .put(
+      "also_described_by",
+      [1, 2, 3].filter(asn => asn != best.asn and candidates.any(one => one.asn == asn)),
+    )
+    .finish()
+}
+
+// Asks for the list by both routes, so the second reply always comes from the cache.
+fn check_lookup(client: TestClient, model: Map<Int, Published>, list: [Numbers], only: Int?) {
+  pasted = list.map(value => value_text(value)).join(",")
+  posted = client.post("/lookup", json.encode(Asked { communities: pasted, dictionary: only }))
+  kept = cached.Store.add.calls.size
+  got = client.get("/lookup?communities={pasted}{only.map(asn => "&dictionary={asn}") else ""}")
+  expect cached.Store.add.calls.size == kept
+
+  for reply in [posted, got] {
+    if only is some(asn) and not model.has(asn) {
+      expect reply.status() == 404
+    } else {
+      expect reply.body
+        == `{"results":[` + list.map(value => fresh_result(model, value, only)).join(",") + "]}"
+    }
+  }
+}
+
+data Asked is Json { communities: Text, dictionary: Int? }
+
+type Member = ann | bo
+type Step = publish(Member, Small, List<Shape>) | withdraw(Member, Small) | restart
+
+// Generated lists are mostly too short for dictionaries to compete, or for an AS number to be
+// withdrawn and used again, so the steps are drawn from a seed.
+fn draw_number(edit rng: Rng) -> Small { u8(1 + rng.below(3)) }
+
+fn draw_size(edit rng: Rng) -> Size {
+  if rng.below(4) == 0 { 3 } else { 2 }
+}
+
+fn draw_shape(edit rng: Rng) -> Shape {
+  List.filled_by(draw_size(edit rng), _ => match rng.below(4) {
+    0 => Part.any_number
+    1 => :up_to(draw_number(edit rng))
+    else => :one(draw_number(edit rng))
+  })
+}
+
+fn draw_step(edit rng: Rng) -> Step {
+  (member, asn) = (if rng.below(5) == 0 { Member.bo } else { :ann }, draw_number(edit rng))
+  match rng.below(12) {
+    0 => :restart
+    1..=3 => :withdraw(member, asn)
+    else => :publish(member, asn, List.filled_by(rng.below(6), _ => draw_shape(edit rng)))
+  }
+}
+
+test "after any publishes and withdrawals, a repeated list gets what a fresh decode gives" (
+  seed: u64,
+) {
+  var rng = random.new(seed)
+  steps = List.filled_by(30, _ => draw_step(edit rng))
+  pasted: List<Numbers> =
+    List.filled_by(12, _ => List.filled_by(draw_size(edit rng), _ => draw_number(edit rng)))
+  with_server(() => {
+    clients = [sign_up("ann"), sign_up("bo")]
+    var model = Map<Int, Published>()
+    for at, step in steps {
+      match step {
+        :publish(member, asn, shapes) => {
+          (texts, label) = (shapes.map(shape => shape_text(shape)), "Step {at}")
+          reply =
+            put_dictionary(clients[Int(member)], asn, texts.map(text => (text[..], label[..])))
+          if any later, shape in shapes { shapes[..later].any(other => is_tie(other, shape)) } {
+            expect reply.status() == 422
+          } else if model.get(asn) is some(current) and current.owner != Int(member) {
+            expect reply.status() == 403
+          } else {
+            version = (model.get(asn)?.version else 0) + 1
+            expect reply.int_at("version") == version
+            model[asn] = Published { owner: Int(member), version, step: at, shapes }
+          }
+        }
+        :withdraw(member, asn) => {
+          status = clients[Int(member)].delete("/dictionaries/{asn}").status()
+          expect status == match model.get(asn) {
+            none => 404
+            some(current) => if current.owner == Int(member) { 204 } else { 403 }
+          }
+
+          if status == 204 { _ = model.swap_remove(asn) }
+        }
+        :restart => {
+          kill()
+          start([])
+        }
+      }
+
+      // Lists that share values mustn't be given each other's answers.
+      for list in [pasted, pasted.reversed(), copy pasted[1..]] {
+        for only in [none, some(1), some(2), some(3)] {
+          check_lookup(clients[0], model, list, only)
+        }
+      }
+    }
   })
 }
