@@ -7,6 +7,8 @@ pub type Community = standard(u16, u16) | large(u32, u32, u32)
 pub Community is Json
 
 pub fn Community.first_part(self) -> Int {
+  claim @text().starts_with("{result}:")
+
   match self {
     :standard(first, _) => first
     :large(first, _, _) => first

@@ -7,7 +7,12 @@ const max_large_part = 0xffff_ffff
 // The numbers from `low` through `high`.
 pub data Span { low: u32, high: u32 } where low <= high
 
-fn Span.has(self, number: Int) -> Bool { @low <= number <= @high }
+fn Span.has(self, number: Int) -> Bool {
+  claim result == numbers_in(self).has(number)
+
+  prove if @low <= number <= @high { numbers_in(self)[number - @low] == number }
+  @low <= number <= @high
+}
 
 fn Span.overlaps(self, other: Span) -> Bool { @low <= other.high and other.low <= @high }
 
@@ -19,6 +24,15 @@ pub data Pattern { first: Span, second: Span, third: Span? }
   where third is not none or (first.high <= max_half and second.high <= max_half)
 
 pub fn Pattern.matches(self, community: Community) -> Bool {
+  // It matches just the values that `coverage` counts.
+  claim result == match (community, @third) {
+    (:standard(a, b), none) => numbers_in(@first).has(a) and numbers_in(@second).has(b)
+    (:large(a, b, c), some(third)) => {
+      numbers_in(@first).has(a) and numbers_in(@second).has(b) and numbers_in(third).has(c)
+    }
+    else => false
+  }
+
   match community {
     :standard(first, second) => @third is none and @first.has(first) and @second.has(second)
     :large(first, second, third) => {
@@ -31,13 +45,13 @@ pub fn Pattern.matches(self, community: Community) -> Bool {
 pub fn Pattern.coverage(self) -> i128 {
   claim never panics
   claim result
-    == numbers_in(@first) * numbers_in(@second)
-      * (if @third is some(span) { numbers_in(span) } else { 1 })
+    == numbers_in(@first).size * numbers_in(@second).size
+      * (if @third is some(span) { numbers_in(span).size } else { 1 })
 
   @first.size() * @second.size() * (@third.map(span => span.size()) else 1)
 }
 
-spec fn numbers_in(span: Span) -> Int { range_list(span.low, span.high + 1).size }
+spec fn numbers_in(span: Span) -> [Int] { range_list(span.low, span.high + 1) }
 
 pub fn Pattern.overlaps(self, other: Pattern) -> Bool {
   claim result == any community: Community { @matches(community) and other.matches(community) }
@@ -80,6 +94,11 @@ pub Pattern is Shown {
 
 pub Pattern is FromText {
   fn read(text: Str) -> Pattern? {
+    claim if result is some(pattern) { spells(text, pattern) }
+    claim every pattern: Pattern {
+      if spells(text, pattern) { result == pattern }
+    }
+
     match text.split(':').list() {
       [first, second] => Pattern {
         first: try read_span(first, max_half),
@@ -96,7 +115,39 @@ pub Pattern is FromText {
   }
 }
 
+// Whether the text is a way to write the pattern. The widths are RFC 1997's and RFC 8092's.
+spec fn spells(text: [u8], pattern: Pattern) -> Bool {
+  parts = text.parts(':')
+  match pattern.third {
+    none => parts.size == 2
+      and spells_span(parts[0], pattern.first, 65_535)
+      and spells_span(parts[1], pattern.second, 65_535)
+    some(third) => parts.size == 3
+      and spells_span(parts[0], pattern.first, 4_294_967_295)
+      and spells_span(parts[1], pattern.second, 4_294_967_295)
+      and spells_span(parts[2], third, 4_294_967_295)
+  }
+}
+
+spec fn spells_span(text: [u8], span: Span, widest: Int) -> Bool {
+  span.high <= widest
+    and (text == decimal(span.low) + "-" + decimal(span.high)
+      or (text == decimal(span.low) and span.low == span.high)
+      or (text == "*" and span.low == 0 and span.high == widest))
+}
+
+// A saved pattern is loaded as the same pattern.
+pub proof fn reads_back(pattern: Pattern) { claim Pattern.read(pattern.text()) == pattern }
+
+// A community's own text is a pattern for that value alone, so the two agree on their parts' order.
+pub proof fn exact_matches_only_itself(value: Community, other: Community) {
+  claim Pattern.read(value.text()) is some(exact) and exact.matches(other) == (other == value)
+}
+
 fn Span.text(self, widest: u32) -> Text {
+  claim if @high <= widest { spells_span(result, self, widest) }
+  claim not result.has(':')
+
   if @low == @high {
     "{@low}"
   } else if @low == 0 and @high == widest {
@@ -107,6 +158,11 @@ fn Span.text(self, widest: u32) -> Text {
 }
 
 fn read_span(text: Str, widest: u32) -> Span? {
+  claim if result is some(span) { spells_span(text, span, widest) }
+  claim every span: Span {
+    if spells_span(text, span, widest) { result == span }
+  }
+
   if text == "*" { return Span { low: 0, high: widest } }
   (from, through) = text.cut('-')
   (low, high) = (try read_part(from), try read_part(through else from))
