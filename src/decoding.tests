@@ -1,6 +1,6 @@
 import server/saved_state
 import ./community
-import ./dictionary { Dictionary, Tie }
+import ./dictionary { Accepted, Tie }
 import ./pattern { Pattern }
 
 fn add(edit state: State, asn: Asn, patterns: [Str]) {
@@ -11,7 +11,7 @@ fn add(edit state: State, asn: Asn, patterns: [Str]) {
   })
 
   tx = saved_state.fake_tx("ann", Moment.epoch())
-  _ = state.publish(tx, asn, "Example", Frozen.of(Dictionary(entries)))
+  _ = state.publish(tx, asn, "Example", Accepted(entries))
 }
 
 fn decode(state: State, communities: [Community]) -> Map<Community, Decoded> {

@@ -16,15 +16,15 @@ pub data Entry is Json { pattern: Pattern, meaning: Meaning, category: Category 
 // A publish compares every pair of entries, which is what limits this.
 pub const max_entries = 10_000
 
-// Only `new` makes one, so it has no ties. That isn't a claim on the type, because the store would
-// then compare every pair again as it saves and loads the row, while other requests wait.
+// It has no ties. That isn't a claim on this type, because the store would then compare every pair
+// again as it saves and loads the row, while other requests wait. It's one on Accepted instead.
 pub type Dictionary { pub readonly entries: List<Entry> }
 pub Dictionary is store.Row
 
 // Whether there's a value for which neither pattern would win.
 fn are_tied(a: Pattern, b: Pattern) -> Bool { a.overlaps(b) and a.coverage() == b.coverage() }
 
-spec fn has_no_ties(entries: [Entry]) -> Bool {
+pub spec fn has_no_ties(entries: [Entry]) -> Bool {
   every later in 0..entries.size {
     every earlier in 0..later {
       not entries[earlier].pattern.overlaps(entries[later].pattern)
@@ -51,6 +51,16 @@ pub fn Dictionary.new(entries: [Entry]) -> Dictionary {
   }
 
   Dictionary { entries: copy entries }
+}
+
+// A dictionary that may be published. It's never saved, so its claim is proved and never run.
+pub type Accepted { pub readonly dictionary: Frozen<Dictionary> }
+  claim has_no_ties(@dictionary.entries)
+
+pub fn Accepted.new(entries: [Entry]) -> Accepted {
+  claim if succeeds { result.dictionary.entries == entries }
+
+  Accepted { dictionary: Frozen.of(Dictionary(entries)) }
 }
 
 // Returns the position of the most specific entry that matches, or none if no entry does.

@@ -5,7 +5,7 @@ import server/http { Anyone, Request, Response, SignedIn }
 import server/rate
 import server/verbs { Verbs }
 import ./access
-import ./dictionary { Category, Dictionary, Entry, max_entries, Meaning, Tie }
+import ./dictionary { Accepted, Category, Entry, max_entries, Meaning, Tie }
 import ./pattern { Pattern }
 import ./state { Asn, database, OperatorName, Publication }
 
@@ -94,7 +94,7 @@ fn publish(caller: SignedIn<Text>, request: Request, asn: Asn, draft: Draft) -> 
 
 data TieRefusal is Json { error: Text, message: Text, patterns: List<Text>, positions: List<Int> }
 
-type Verdict = accepted(Frozen<Dictionary>) | refused(TieRefusal)
+type Verdict = accepted(Accepted) | refused(TieRefusal)
 
 fn check_draft(draft: Draft) -> Verdict {
   var entries = List<Entry>()
@@ -108,7 +108,7 @@ fn check_draft(draft: Draft) -> Verdict {
     entries.push(Entry { pattern, meaning, category })
   }
 
-  dictionary = Dictionary(entries) catch Tie { earlier, later } {
+  dictionary = Accepted(entries) catch Tie { earlier, later } {
     (one, other) = (draft.entries[earlier].pattern, draft.entries[later].pattern)
     count = entries[earlier].pattern.coverage()
     return :refused(TieRefusal {
@@ -119,7 +119,7 @@ fn check_draft(draft: Draft) -> Verdict {
     })
   }
 
-  :accepted(Frozen.of(dictionary))
+  :accepted(dictionary)
 }
 
 fn withdraw(caller: SignedIn<Text>, request: Request, asn: Asn) -> Response {

@@ -3,7 +3,7 @@
 import server/api_keys
 import server/saved_state { Tx }
 import server/store
-import ./dictionary { Dictionary }
+import ./dictionary { Accepted, Dictionary, has_no_ties }
 
 // An AS number that a network can have. RFC 7607 and RFC 7300 reserve the three that are left out.
 pub type Asn = Int where 1 <= it <= 0xffff_fffe and it != 0xffff
@@ -62,13 +62,22 @@ const max_follows = 1_000
 
 pub fn State.last_serial(self) -> Int { @counters.get("serial") else 0 }
 
+// No saved dictionary has a tie. `rules` has every change prove that it keeps this true.
+pub spec fn State.is_valid(self) -> Bool {
+  every asn: Asn {
+    if @publications.row(asn) is some(row) { has_no_ties(row.dictionary.entries) }
+  }
+}
+
+pub proof fn new_state_is_valid() { claim State {}.is_valid() }
+
 // Saves the next version of an AS's dictionary, and returns it.
 pub fn State.publish(
   edit self,
   tx: Tx,
   asn: Asn,
   operator: OperatorName,
-  dictionary: Frozen<Dictionary>,
+  accepted: Accepted,
 ) -> Publication {
   version = (@publications.get(asn)?.version else 0) + 1
   serial = @last_serial() + 1
@@ -78,7 +87,7 @@ pub fn State.publish(
     version,
     serial,
     published_at: tx.now,
-    dictionary,
+    dictionary: accepted.dictionary,
   }
 
   @counters.put("serial", serial)
@@ -132,6 +141,11 @@ pub State is saved_state.Stored {
 
     kept_serials_are_new = tx.keeps_rule("a changed dictionary gets a new serial", serials_are_new)
     proved require kept_serials_are_new
+
+    // This is too slow to test as a row is saved, so it's only proved.
+    if not tx.skips_proof {
+      proved require if before.is_valid() { after.is_valid() }
+    }
 
     // A request may break a quota, so it has a message, which is sent with a 409.
     tx.guard_rule(

@@ -14,7 +14,7 @@ fn is_allowed(user_id: Str, make_edit: fn(edit State)) -> Bool {
 
 fn publish_as(edit state: State, owner: Str, asn: Asn) {
   tx = saved_state.fake_tx(owner, Moment.epoch())
-  _ = state.publish(tx, asn, "Example", Frozen.of(Dictionary([])))
+  _ = state.publish(tx, asn, "Example", Accepted([]))
 }
 
 test "only its owner can change a dictionary" {
