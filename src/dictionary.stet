@@ -58,7 +58,7 @@ pub type Accepted { pub readonly dictionary: Frozen<Dictionary> }
   claim has_no_ties(@dictionary.entries)
 
 pub fn Accepted.new(entries: [Entry]) -> Accepted {
-  claim if succeeds { result.dictionary.entries == entries }
+  claim if has_no_ties(entries) { succeeds and result.dictionary.entries == entries } else { fails }
 
   Accepted { dictionary: Frozen.of(Dictionary(entries)) }
 }

@@ -116,7 +116,7 @@ pub Pattern is FromText {
 }
 
 // Whether the text is a way to write the pattern. The widths are RFC 1997's and RFC 8092's.
-spec fn spells(text: [u8], pattern: Pattern) -> Bool {
+pub spec fn spells(text: [u8], pattern: Pattern) -> Bool {
   parts = text.parts(':')
   match pattern.third {
     none => parts.size == 2

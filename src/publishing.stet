@@ -6,7 +6,7 @@ import server/rate
 import server/verbs { Verbs }
 import ./access
 import ./dictionary { Accepted, Category, Entry, max_entries, Meaning, Tie }
-import ./pattern { Pattern }
+import ./pattern { Pattern, spells }
 import ./state { Asn, database, OperatorName, Publication }
 
 pub fn add_routes(edit router: http.Router<Text>) {
@@ -97,6 +97,25 @@ data TieRefusal is Json { error: Text, message: Text, patterns: List<Text>, posi
 type Verdict = accepted(Accepted) | refused(TieRefusal)
 
 fn check_draft(draft: Draft) -> Verdict {
+  claim succeeds == every sent in draft.entries { Pattern.read(sent.pattern) is not none }
+
+  // What's accepted is what was sent. Its type says that it has no ties.
+  claim if succeeds and result is :accepted(accepted) {
+    accepted.dictionary.entries.size == draft.entries.size
+      and every at, sent in draft.entries { is_read_as(sent, accepted.dictionary.entries[at]) }
+  }
+
+  // A refusal names two patterns that really tie, as they were sent.
+  claim if succeeds and result is :refused(refusal) {
+    refusal.positions is [earlier, later]
+      and 0 <= earlier < later < draft.entries.size
+      and refusal.patterns == [draft.entries[earlier].pattern, draft.entries[later].pattern]
+      and Pattern.read(refusal.patterns[0]) is some(one)
+      and Pattern.read(refusal.patterns[1]) is some(other)
+      and one.overlaps(other)
+      and one.coverage() == other.coverage()
+  }
+
   var entries = List<Entry>()
   for at, DraftEntry { pattern: written, meaning, category } in draft.entries {
     pattern = error.check_field(
@@ -120,6 +139,12 @@ fn check_draft(draft: Draft) -> Verdict {
   }
 
   :accepted(dictionary)
+}
+
+spec fn is_read_as(sent: DraftEntry, entry: Entry) -> Bool {
+  spells(sent.pattern, entry.pattern)
+    and entry.meaning == sent.meaning
+    and entry.category == sent.category
 }
 
 fn withdraw(caller: SignedIn<Text>, request: Request, asn: Asn) -> Response {
