@@ -8,14 +8,62 @@ pub data Search { asn: Asn, publication: Publication, communities: List<Communit
 
 // Returns a search of each dictionary that has a pattern whose first part may match.
 pub fn searches(state: State, communities: Set<Community>) -> List<Search> {
+  claim every search in result {
+    identical(state.publications.row(search.asn), some(search.publication))
+  }
+
+  claim result.all_distinct(search => search.asn)
+  claim every community in communities {
+    every asn: Asn {
+      if describes(state, asn, community) {
+        any search in result { search.asn == asn and search.communities.has(community) }
+      }
+    }
+  }
+
   var wanted = Map<Asn, List<Community>>()
-  for asn in state.publications.all_by(it => it.has_first_range).keys() {
+  ranged = state.publications.all_with_key(it => it.has_first_range, true).keys()
+  for done, asn in ranged {
+    invariant every earlier in ranged[..done] {
+      every community in communities { wants(wanted, earlier, community) }
+    }
+
     wanted[asn] = communities.keys()
   }
 
   for community in communities {
-    for asn in state.publications.all_with_key(it => it.first_part, community.first_part()).keys() {
+    invariant every asn in ranged {
+      every one in communities { wants(wanted, asn, one) }
+    }
+
+    invariant every one in communities {
+      _rest.has(one) or every asn: Asn {
+        if describes(state, asn, one) { wants(wanted, asn, one) }
+      }
+    }
+
+    spec before = wanted
+    exact = state.publications.all_with_key(it => it.first_part, community.first_part()).keys()
+    prove every asn: Asn {
+      if describes(state, asn, community) { ranged.has(asn) or exact.has(asn) }
+    }
+
+    for done, asn in exact {
+      invariant every other: Asn {
+        every one: Community {
+          if wants(before, other, one) { wants(wanted, other, one) }
+        }
+      }
+
+      invariant every earlier in exact[..done] { wants(wanted, earlier, community) }
+
       wanted.get_or_insert(asn, []).push(community)
+    }
+  }
+
+  prove every one in communities {
+    every asn: Asn {
+      if describes(state, asn, one) { wants(wanted, asn, one) }
     }
   }
 
@@ -24,6 +72,14 @@ pub fn searches(state: State, communities: Set<Community>) -> List<Search> {
     publication: state.publications.get(asn) else panic("an index only has rows of its table"),
     communities: listed,
   })
+}
+
+spec fn describes(state: State, asn: Asn, community: Community) -> Bool {
+  state.publications.row(asn) is some(row) and row.dictionary.describes(community)
+}
+
+spec fn wants(wanted: Map<Asn, List<Community>>, asn: Asn, community: Community) -> Bool {
+  wanted.get(asn) is some(listed) and listed.has(community)
 }
 
 // The position of each community's entry in the dictionary, or none if it has none.

@@ -63,6 +63,10 @@ pub fn Accepted.new(entries: [Entry]) -> Accepted {
   Accepted { dictionary: Frozen.of(Dictionary(entries)) }
 }
 
+pub spec fn Dictionary.describes(self, community: Community) -> Bool {
+  any entry in @entries { entry.pattern.matches(community) }
+}
+
 // Returns the position of the most specific entry that matches, or none if no entry does.
 pub fn Dictionary.find(self, community: Community) -> Size? {
   claim (result is none) == (every entry in @entries { not entry.pattern.matches(community) })

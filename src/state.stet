@@ -27,17 +27,34 @@ pub data Publication {
 pub data PublicationIndexes {
   owner: store.Index<Text>,
   first_part: store.Index<Int>,
-  has_first_range: store.Index<Asn>,
+  has_first_range: store.Index<Bool>,
 }
 
 pub PublicationIndexes is store.Indexes<Asn, Publication> {
-  fn add_keys(edit self, asn: Asn, publication: Publication) {
+  fn add_keys(edit self, _asn: Asn, publication: Publication) {
+    spec entries = publication.dictionary.entries
+    spec has_range = any entry in entries { entry.pattern.first.low < entry.pattern.first.high }
+    claim @has_first_range.has(true) == ((old @has_first_range).has(true) or has_range)
+    claim every number: Int {
+      @first_part.has(number)
+        == ((old @first_part).has(number)
+          or (not has_range and any entry in entries { entry.pattern.first.low == number }))
+    }
+
     @owner.add(publication.owner)
     spans = publication.dictionary.entries.map(entry => entry.pattern.first)
     if spans.any(span => span.low < span.high) {
-      @has_first_range.add(asn)
+      @has_first_range.add(true)
     } else {
-      for number in Set.of(spans.map(span => span.low)) { @first_part.add(number) }
+      numbers = Set.of(spans.map(span => Int(span.low)))
+      for number in numbers {
+        invariant every key: Int {
+          @first_part.has(key)
+            == ((old @first_part).has(key) or (numbers.has(key) and not _rest.has(key)))
+        }
+
+        @first_part.add(number)
+      }
     }
   }
 }
