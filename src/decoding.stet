@@ -85,7 +85,24 @@ spec fn wants(wanted: Map<Asn, List<Community>>, asn: Asn, community: Community)
 // The position of each community's entry in the dictionary, or none if it has none.
 pub type Positions = List<Size?>
 
+spec fn Search.is_answered_by(self, positions: [Size?]) -> Bool {
+  dictionary = @publication.dictionary
+  positions.size == @communities.size and every index, community in @communities {
+    match positions[index] {
+      none => not dictionary.describes(community)
+      some(at) =>
+        at < dictionary.entries.size and dictionary.gives(community, dictionary.entries[at])
+    }
+  }
+}
+
+pub spec fn are_answered_by(searched: [Search], found: [Positions]) -> Bool {
+  found.size == searched.size and every at, search in searched { search.is_answered_by(found[at]) }
+}
+
 pub fn Search.run(self) -> Positions {
+  claim @is_answered_by(result)
+
   @communities.map(community => @publication.dictionary.find(community))
 }
 
@@ -115,31 +132,162 @@ pub fn choose(community: Community, matches: [Match]) -> Match? {
 // What a community means. `others` are the other dictionaries that describe it, in order.
 pub data Decoded { asn: Asn, publication: Publication, entry: Entry, others: List<Asn> }
 
-// Combines what the searches found. A community that none of them found is left out.
-pub fn combine(searched: [Search], found: [Positions]) -> Map<Community, Decoded> {
+pub spec fn Search.describes(self, community: Community) -> Bool {
+  @communities.has(community) and @publication.dictionary.describes(community)
+}
+
+spec fn Search.gives(self, community: Community, one: Match) -> Bool {
+  entries = @publication.dictionary.entries
+  one.asn == @asn
+    and @communities.has(community)
+    and one.position < entries.size
+    and @publication.dictionary.gives(community, entries[one.position])
+    and one.coverage == entries[one.position].pattern.coverage()
+}
+
+spec fn has_match(matches: Map<Community, List<Match>>, community: Community, asn: Asn) -> Bool {
+  matches.get(community) is some(rivals) and rivals.any(one => one.asn == asn)
+}
+
+spec fn come_from(matches: Map<Community, List<Match>>, searched: [Search]) -> Bool {
+  every community, rivals in matches {
+    not rivals.is_empty() and every one in rivals {
+      any search in searched { search.gives(community, one) }
+    }
+  }
+}
+
+// Returns the matches that the searches found for each community.
+fn matches_by_community(searched: [Search], found: [Positions]) -> Map<Community, List<Match>> {
   require found.size == searched.size
+  spec is_answered = are_answered_by(searched, found)
+  claim if is_answered { come_from(result, searched) }
+  claim if is_answered {
+    every search in searched {
+      every community in search.communities {
+        if search.publication.dictionary.describes(community) {
+          has_match(result, community, search.asn)
+        }
+      }
+    }
+  }
 
   var matches = Map<Community, List<Match>>()
   for at, search in searched {
+    invariant if is_answered { come_from(matches, searched) }
+    invariant every i in 0..at {
+      every j, one in searched[i].communities {
+        if j < found[i].size and found[i][j] is not none {
+          has_match(matches, one, searched[i].asn)
+        }
+      }
+    }
+
+    spec before = matches
     for index, community in search.communities {
+      invariant if is_answered { come_from(matches, searched) }
+      invariant every one: Community {
+        every asn: Asn {
+          if has_match(before, one, asn) { has_match(matches, one, asn) }
+        }
+      }
+
+      invariant every j in 0..index {
+        if j < found[at].size and found[at][j] is not none {
+          has_match(matches, search.communities[j], search.asn)
+        }
+      }
+
       position = found[at][index] else continue
       coverage = search.publication.dictionary.entries[position].pattern.coverage()
+      prove if is_answered {
+        search.gives(community, Match { asn: search.asn, position, coverage })
+      }
+
       matches.get_or_insert(community, []).push(Match { asn: search.asn, position, coverage })
     }
   }
 
+  matches
+}
+
+// Whether the answer comes from one of the searches, and no other search has a better one.
+pub spec fn Decoded.is_best_of(self, searched: [Search], community: Community) -> Bool {
+  (any search in searched {
+    search.asn == @asn and identical(search.publication, @publication)
+  })
+    and @publication.dictionary.gives(community, @entry)
+    and (every search in searched {
+      if search.describes(community) and @asn != community.first_part() {
+        search.asn != community.first_part()
+          and every rival in search.publication.dictionary.entries {
+            if rival.pattern.matches(community) {
+              (@entry.pattern.coverage(), @asn) <= (rival.pattern.coverage(), search.asn)
+            }
+          }
+      }
+    })
+    and every other: Asn {
+      @others.has(other)
+        == (other != @asn
+          and any search in searched { search.asn == other and search.describes(community) })
+    }
+}
+
+// Combines what the searches found. A community that none of them found is left out.
+pub fn combine(searched: [Search], found: [Positions]) -> Map<Community, Decoded> {
+  require found.size == searched.size
+  spec is_answered =
+    are_answered_by(searched, found) and searched.all_distinct(search => search.asn)
+  claim if is_answered {
+    every community: Community {
+      match result.get(community) {
+        none => not any search in searched { search.describes(community) }
+        some(answer) => answer.is_best_of(searched, community)
+      }
+    }
+  }
+
+  matches = matches_by_community(searched, found)
   publications = Map.of(searched, search => (search.asn, search.publication))
   var decoded = Map<Community, Decoded>()
   for community, rivals in matches {
-    Match { asn, position, .. } = choose(community, rivals) else panic("each list has a match")
+    invariant every one, _ in matches { _rest.has(one) or decoded.has(one) }
+    invariant if is_answered {
+      every one, answer in decoded { answer.is_best_of(searched, one) }
+    }
+
+    chosen = choose(community, rivals) else panic("each list has a match")
+    Match { asn, position, .. } = chosen
     publication = publications.get(asn) else panic("each match came from a search")
     others = rivals.map(rival => rival.asn).filter(other => other != asn).sorted()
-    decoded[community] = Decoded {
-      asn,
-      publication,
-      entry: publication.dictionary.entries[position],
-      others,
+    prove if is_answered {
+      every one in rivals {
+        any search in searched { search.gives(community, one) }
+      }
     }
+
+    prove if is_answered {
+      every search in searched {
+        if search.describes(community) {
+          any one in rivals { search.gives(community, one) }
+        }
+      }
+    }
+
+    prove if is_answered {
+      any search in searched {
+        search.gives(community, chosen) and identical(search.publication, publication)
+      }
+    }
+
+    prove every other: Asn {
+      others.has(other) == (other != asn and any one in rivals { one.asn == other })
+    }
+
+    answer = Decoded { asn, publication, entry: publication.dictionary.entries[position], others }
+    prove if is_answered { answer.is_best_of(searched, community) }
+    decoded[community] = answer
   }
 
   decoded

@@ -67,12 +67,17 @@ pub spec fn Dictionary.describes(self, community: Community) -> Bool {
   any entry in @entries { entry.pattern.matches(community) }
 }
 
+// Whether the entry is one of the dictionary's that matches, and no other that does is narrower.
+pub spec fn Dictionary.gives(self, community: Community, entry: Entry) -> Bool {
+  @entries.has(entry) and entry.pattern.matches(community) and every other in @entries {
+    if other.pattern.matches(community) { entry.pattern.coverage() <= other.pattern.coverage() }
+  }
+}
+
 // Returns the position of the most specific entry that matches, or none if no entry does.
 pub fn Dictionary.find(self, community: Community) -> Size? {
   claim (result is none) == (every entry in @entries { not entry.pattern.matches(community) })
-  claim if result is some(best) {
-    best < @entries.size and @entries[best].pattern.matches(community)
-  }
+  claim if result is some(best) { best < @entries.size and @gives(community, @entries[best]) }
 
   // Every other match covers more, so the order of the entries never decides a meaning.
   claim if result is some(best) and has_no_ties(@entries) {
