@@ -85,7 +85,7 @@ spec fn wants(wanted: Map<Asn, List<Community>>, asn: Asn, community: Community)
 // The position of each community's entry in the dictionary, or none if it has none.
 pub type Positions = List<Size?>
 
-spec fn Search.is_answered_by(self, positions: [Size?]) -> Bool {
+pub spec fn Search.is_answered_by(self, positions: [Size?]) -> Bool {
   dictionary = @publication.dictionary
   positions.size == @communities.size and every index, community in @communities {
     match positions[index] {

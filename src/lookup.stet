@@ -7,10 +7,10 @@ import server/verbs { Verbs }
 import ./access
 import ./answers
 import ./community { Community }
-import ./decoding { Decoded, Search }
+import ./decoding { are_answered_by, Decoded, Positions, Search }
 import ./dictionary { Entry }
 import ./paste { Value }
-import ./state { Asn, database, State }
+import ./state { Asn, database, Publication, State }
 
 pub fn add_routes(edit router: http.Router<Text>) {
   router.read("GET /lookup", look_up_publicly)
@@ -41,6 +41,27 @@ fn look_up_signed_in(_: SignedIn<Text>, request: Request, asked: LookupBody) -> 
 const max_values = 2_000
 
 fn look_up(request: Request, pasted: Str, only: Asn?) -> Results {
+  spec listed = paste.read(pasted)
+  claim if succeeds {
+    any results(values, _, _) returned shown {
+      identical(values, listed) and identical(result.results, shown)
+    }
+  }
+
+  // The proof can't see into the cache, so it supposes that a kept answer is one that `run` gives.
+  claim if succeeds
+      and every answers.for_search(_, search) returned kept { search.is_answered_by(kept) } {
+    any searches_for(state, _, _) returned _ {
+      if state.is_valid() {
+        every at, value in listed {
+          if value.community is some(community) {
+            is_right(result.results[at], state, only, community)
+          }
+        }
+      }
+    }
+  }
+
   values = paste.read(pasted)
   if values.size > max_values {
     fail error.bad_request(
@@ -49,13 +70,24 @@ fn look_up(request: Request, pasted: Str, only: Asn?) -> Results {
     )
   }
 
-  communities = Set.of(values.filter_map(value => value.community))
-  searches = database.read(request, state => searches_for(state, communities, only))
+  searches = database.read(request, state => searches_for(state, values, only))
   found = searches.map(search => answers.for_search(request, search))
-  request.compute(() => Results { results: results(values, decoding.combine(searches, found)) })
+  prove identical(values, listed)
+  prove if every answers.for_search(_, search) returned kept { search.is_answered_by(kept) } {
+    are_answered_by(searches, found)
+  }
+
+  shown = request.compute(() => results(values, searches, found))
+  prove any results(_, _, _) returned rs { identical(rs, shown) }
+  prove shown.size == values.size
+  Results { results: shown }
 }
 
-fn searches_for(state: State, communities: Set<Community>, only: Asn?) -> List<Search> {
+fn searches_for(state: State, values: [Value], only: Asn?) -> List<Search> {
+  claim fails == (only is some(asn) and state.publications.row(asn) is none)
+  claim if succeeds { are_searches_for(result, state, values, only) }
+
+  communities = Set.of(values.filter_map(value => value.community))
   asn = only else return decoding.searches(state, communities)
   [
     Search {
@@ -82,13 +114,28 @@ data Result {
 
 data Publisher { asn: Asn, operator: Text, version: Int }
 
-fn results(values: [Value], decoded: Map<Community, Decoded>) -> List<Result> {
+fn results(values: [Value], searches: [Search], found: [Positions]) -> List<Result> {
+  require found.size == searches.size
   claim result.size == values.size
   claim every at, value in values {
     result[at].text == value.text
       and (result[at].status is :unreadable) == (value.community is none)
   }
 
+  // `found` may have come from the cache, so this only holds if it's what the searches would find.
+  claim every state: State {
+    every only: Asn? {
+      if are_searches_for(searches, state, values, only)
+          and are_answered_by(searches, found)
+          and state.is_valid() {
+        every at, value in values {
+          if value.community is some(community) { is_right(result[at], state, only, community) }
+        }
+      }
+    }
+  }
+
+  decoded = decoding.combine(searches, found)
   values.map(value => result_for(value, decoded))
 }
 
@@ -109,4 +156,62 @@ fn result_for(value: Value, decoded: Map<Community, Decoded>) -> Result {
     },
     also_described_by: found.others,
   }
+}
+
+// Whether this is the result that a community has to get. It's worded in terms of the saved
+// entries alone, and not of how they're searched.
+spec fn is_right(shown: Result, state: State, only: Asn?, community: Community) -> Bool {
+  shown.community == community.text() and match shown.status {
+    :unreadable => false
+    :unknown => shown.entry is none
+      and every asn: Asn { not describes(state, only, asn, community) }
+    :known => shown.entry is some(entry)
+      and shown.published_by is some(by)
+      and shown.also_described_by is some(others)
+      and in_scope(state, only, by.asn) is some(row)
+      and (by.operator, by.version) == (row.operator, row.version)
+      and row.dictionary.entries.has(entry)
+      and entry.pattern.matches(community)
+      and every asn: Asn {
+        others.has(asn) == (asn != by.asn and describes(state, only, asn, community))
+          and if in_scope(state, only, asn) is some(other) {
+            every rival in other.dictionary.entries {
+              if rival.pattern.matches(community) { beats(community, by.asn, entry, asn, rival) }
+            }
+          }
+      }
+  }
+}
+
+// Within a dictionary the narrower entry wins outright. Between two, the value's own AS comes
+// first.
+spec fn beats(community: Community, asn: Asn, entry: Entry, rival_asn: Asn, rival: Entry) -> Bool {
+  (coverage, rival_coverage) = (entry.pattern.coverage(), rival.pattern.coverage())
+  if asn == rival_asn { return rival == entry or coverage < rival_coverage }
+  if rival_asn == community.first_part() { return false }
+  asn == community.first_part() or (coverage, asn) < (rival_coverage, rival_asn)
+}
+
+// The dictionary that a lookup may use for this AS number, if there is one.
+spec fn in_scope(state: State, only: Asn?, asn: Asn) -> Publication? {
+  if only is none or only == asn { state.publications.row(asn) } else { none }
+}
+
+spec fn describes(state: State, only: Asn?, asn: Asn, community: Community) -> Bool {
+  in_scope(state, only, asn) is some(row) and row.dictionary.describes(community)
+}
+
+// Whether these search only current dictionaries, each once, and miss none that describes a value.
+spec fn are_searches_for(searches: [Search], state: State, values: [Value], only: Asn?) -> Bool {
+  searches.all_distinct(search => search.asn)
+    and (every search in searches {
+      identical(in_scope(state, only, search.asn), some(search.publication))
+    })
+    and every value in values {
+      every asn: Asn {
+        if value.community is some(community) and describes(state, only, asn, community) {
+          any search in searches { search.asn == asn and search.communities.has(community) }
+        }
+      }
+    }
 }
