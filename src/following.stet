@@ -68,17 +68,53 @@ fn wait_for_news(
     not news(database.state(), member_id, seen).is_empty()
   })
 
-  out.send(database.read(request, state => {
-    published = news(state, member_id, seen).map(((asn, row)) => publishing.summary(asn, row))
-    http.json_of(200, News { published, next: state.last_serial() })
-  }))
+  out.send(database.read(request, state => http.json_of(200, reply(state, member_id, seen))))
+}
+
+fn reply(state: State, member_id: Str, seen: Int) -> News {
+  // Whatever is published after this has a higher serial, so it's news to a client that sends
+  // `next`.
+  claim result.next == state.last_serial()
+  claim every asn: Asn {
+    result.published.any(told => told.asn == asn) == is_news(state, member_id, seen, asn)
+  }
+
+  claim every told in result.published {
+    state.publications.row(told.asn) is some(row) and told.version == row.version
+  }
+
+  published = news(state, member_id, seen).map(((asn, row)) => publishing.summary(asn, row))
+  News { published, next: state.last_serial() }
+}
+
+// Whether the member follows the dictionary, and its version came after both that and `seen`.
+spec fn is_news(state: State, member_id: Text, seen: Int, asn: Asn) -> Bool {
+  state.follows.row((member_id, asn)) is some(follow)
+    and state.publications.row(asn) is some(row)
+    and row.serial > follow.since_serial
+    and row.serial > seen
 }
 
 // Returns the followed dictionaries that were published after the serial `seen`, oldest first.
 fn news(state: State, member_id: Str, seen: Int) -> List<(Asn, Publication)> {
+  claim every asn: Asn {
+    result.any(told => told.0 == asn) == is_news(state, member_id, seen, asn)
+  }
+
+  claim every (asn, row) in result { identical(state.publications.row(asn), some(row)) }
+  claim every at in 1..result.size { result[at - 1].1.serial <= result[at].1.serial }
+
   var unseen = List<(Asn, Publication)>()
   for row in state.follows.all().under(member_id) {
+    invariant every told in unseen { is_news(state, member_id, seen, told.0) }
+    invariant every other: Asn {
+      if is_news(state, member_id, seen, other) {
+        _rest.rows_left().has((member_id, other)) or unseen.any(told => told.0 == other)
+      }
+    }
+
     (_, asn) = row.key()
+    prove row.key().0 == member_id
     publication = state.publications.get(asn) else continue  // It has been withdrawn.
     if publication.serial > max(seen, row.value().since_serial) { unseen.push((asn, publication)) }
   }

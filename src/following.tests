@@ -1,3 +1,4 @@
+import random
 import tasks
 import server/scenarios { Reply, TestClient, anonymous, kill, start, wait }
 import ./scenes { new_key, put_dictionary, sign_up, with_key, with_server }
@@ -85,6 +86,53 @@ test "a long backlog arrives whole and in order" {
     }
 
     expect told(follower.get("/news")) == List.filled_by(120, at => (at + 1, 2))
+  })
+}
+
+// The model is a list of what the follower hasn't been told yet, and knows nothing of serials.
+test "a follower is told once of each newest version, whatever happens between polls" (seed: u64) {
+  var rng = random.new(seed)
+  steps = List.filled_by(40, _ => (rng.below(12), 1 + rng.below(3)))
+  with_server(() => {
+    (ann, bo) = (sign_up("ann"), sign_up("bo"))
+    var versions = Map<Int, Int>(), followed = Set<Int>(), untold = List<(Int, Int)>(), after = 0
+    for (kind, asn) in steps {
+      match kind {
+        0..=3 => {
+          versions.increment(asn)
+          expect put_dictionary(ann, asn, []).int_at("version") == versions[asn]
+          untold.retain(news => news.0 != asn)
+          if followed.has(asn) { untold.push((asn, versions[asn])) }
+        }
+        4 => {
+          _ = ann.delete("/dictionaries/{asn}")
+          _ = versions.swap_remove(asn)
+          untold.retain(news => news.0 != asn)
+        }
+        5 | 6 => {
+          expect bo.put("/follows/{asn}", "").status() == if versions.has(asn) { 204 } else { 404 }
+          if versions.has(asn) { followed.add(asn) }
+        }
+        7 => {
+          expect bo.delete("/follows/{asn}").status() == 204
+          _ = followed.swap_remove(asn)
+          untold.retain(news => news.0 != asn)
+        }
+        8 => {
+          kill()
+          start([])
+        }
+        9 => _ = ann.put("/follows/{asn}", "")  // Another member's follows make no difference.
+        else => {
+          polled = bo.get("/news?after={after}")
+          expect told(polled) == untold
+          after = polled.int_at("next")
+          untold.clear()
+        }
+      }
+    }
+
+    expect told(bo.get("/news?after={after}")) == untold
   })
 }
 

@@ -159,6 +159,16 @@ pub State is saved_state.Stored {
     kept_serials_are_new = tx.keeps_rule("a changed dictionary gets a new serial", serials_are_new)
     proved require kept_serials_are_new
 
+    // A later start would hide a version from its follower, and an earlier one would repeat one.
+    follows_start_now = follows.all_changes(before.follows, (_, earlier, saved) => {
+      saved is not some(row)
+        or row.since_serial == (earlier?.since_serial else before.last_serial())
+    })
+
+    kept_follows_start_now =
+      tx.keeps_rule("a follow starts at the last serial, and stays there", follows_start_now)
+    proved require kept_follows_start_now
+
     // This is too slow to test as a row is saved, so it's only proved.
     if not tx.skips_proof {
       proved require if before.is_valid() { after.is_valid() }

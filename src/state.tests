@@ -40,13 +40,26 @@ test "a member has at most 20 dictionaries" {
 }
 
 fn follow_as(edit state: State, member_id: Str, asn: Asn) {
-  state.follows.put((member_id, asn), Follow { since_serial: 0 })
+  state.follows.put((member_id, asn), Follow { since_serial: state.last_serial() })
 }
 
 test "a member can change only their own follows, and has at most 1,000" {
   expect not is_allowed("bo", state => follow_as(edit state, "ann", 1))
   expect is_allowed("bo", state => for asn in 1..=1_000 { follow_as(edit state, "bo", asn) })
   expect not is_allowed("bo", state => for asn in 1..=1_001 { follow_as(edit state, "bo", asn) })
+}
+
+test "a follow starts at the last serial, and stays there" {
+  since_serial = each(0, 2)
+  expect not is_allowed("bo", state => state.follows.put(("bo", 1), Follow { since_serial }))
+
+  var before = State {}, tx = saved_state.fake_tx("bo", Moment.epoch())
+  follow_as(edit before, "bo", 1)
+  publish_as(edit before, "ann", 1)
+  var after = copy before
+  follow_as(edit after, "bo", 1)
+  saved_state.run_rules(before, after, edit tx)
+  expect tx.broken_rule is not none
 }
 
 test "a removed member's rows are deleted, and nobody else's are" {
