@@ -96,6 +96,11 @@ pub fn State.publish(
   operator: OperatorName,
   accepted: Accepted,
 ) -> Publication {
+  claim identical(@publications.row(asn), some(result))
+  claim @publications.differs_only_at(old @publications, asn)
+  claim result.dictionary.entries == accepted.dictionary.entries and result.operator == operator
+  claim result.version == ((old @publications).row(asn)?.version else 0) + 1
+
   version = (@publications.get(asn)?.version else 0) + 1
   serial = @last_serial() + 1
   publication = Publication {
