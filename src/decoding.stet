@@ -13,6 +13,8 @@ pub fn searches(state: State, communities: Set<Community>) -> List<Search> {
   }
 
   claim result.all_distinct(search => search.asn)
+
+  // The indexes miss no dictionary that describes a community.
   claim every community in communities {
     every asn: Asn {
       if describes(state, asn, community) {
@@ -85,6 +87,7 @@ spec fn wants(wanted: Map<Asn, List<Community>>, asn: Asn, community: Community)
 // The position of each community's entry in the dictionary, or none if it has none.
 pub type Positions = List<Size?>
 
+// Whether each position is that of its community's most specific entry, or none if it has no entry.
 pub spec fn Search.is_answered_by(self, positions: [Size?]) -> Bool {
   dictionary = @publication.dictionary
   positions.size == @communities.size and every index, community in @communities {
@@ -136,6 +139,7 @@ pub spec fn Search.describes(self, community: Community) -> Bool {
   @communities.has(community) and @publication.dictionary.describes(community)
 }
 
+// Whether this is the match that the search has to find for the community.
 spec fn Search.gives(self, community: Community, one: Match) -> Bool {
   entries = @publication.dictionary.entries
   one.asn == @asn
@@ -149,6 +153,7 @@ spec fn has_match(matches: Map<Community, List<Match>>, community: Community, as
   matches.get(community) is some(rivals) and rivals.any(one => one.asn == asn)
 }
 
+// Whether each list has a match, and only has matches that one of the searches gives.
 spec fn come_from(matches: Map<Community, List<Match>>, searched: [Search]) -> Bool {
   every community, rivals in matches {
     not rivals.is_empty() and every one in rivals {
@@ -200,10 +205,6 @@ fn matches_by_community(searched: [Search], found: [Positions]) -> Map<Community
 
       position = found[at][index] else continue
       coverage = search.publication.dictionary.entries[position].pattern.coverage()
-      prove if is_answered {
-        search.gives(community, Match { asn: search.asn, position, coverage })
-      }
-
       matches.get_or_insert(community, []).push(Match { asn: search.asn, position, coverage })
     }
   }

@@ -114,7 +114,6 @@ fn news(state: State, member_id: Str, seen: Int) -> List<(Asn, Publication)> {
     }
 
     (_, asn) = row.key()
-    prove row.key().0 == member_id
     publication = state.publications.get(asn) else continue  // It has been withdrawn.
     if publication.serial > max(seen, row.value().since_serial) { unseen.push((asn, publication)) }
   }

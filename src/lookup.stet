@@ -42,6 +42,8 @@ const max_values = 2_000
 
 fn look_up(request: Request, pasted: Str, only: Asn?) -> Results {
   spec listed = paste.read(pasted)
+
+  // What's sent is `results` of the pasted values, so each has one, in order.
   claim if succeeds {
     any results(values, _, _) returned shown {
       identical(values, listed) and identical(result.results, shown)
@@ -72,13 +74,14 @@ fn look_up(request: Request, pasted: Str, only: Asn?) -> Results {
 
   searches = database.read(request, state => searches_for(state, values, only))
   found = searches.map(search => answers.for_search(request, search))
-  prove identical(values, listed)
   prove if every answers.for_search(_, search) returned kept { search.is_answered_by(kept) } {
     are_answered_by(searches, found)
   }
 
   shown = request.compute(() => results(values, searches, found))
-  prove any results(_, _, _) returned rs { identical(rs, shown) }
+
+  // Naming the call lets the proof follow it through `compute`.
+  prove any results(_, _, _) returned computed { identical(computed, shown) }
   prove shown.size == values.size
   Results { results: shown }
 }

@@ -27,7 +27,7 @@ pub data Publication {
 pub data PublicationIndexes {
   owner: store.Index<Text>,
   first_part: store.Index<Int>,
-  has_first_range: store.Index<Bool>,
+  has_first_range: store.Index<Bool>,  // Its only key is true.
 }
 
 pub PublicationIndexes is store.Indexes<Asn, Publication> {
