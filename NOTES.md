@@ -22,6 +22,7 @@
 5. After a publish, I get the same answer as decoding afresh against the new version.
 6. Nobody else can change my dictionary, or override what it says about my AS's values.
 7. If I follow a dictionary, I'm told of its newest version, even if I was away when it came.
+8. A pattern matches just the values that its text says, and is the same pattern after it's saved.
 
 ## Other rules
 - A standard pattern never matches a large community, or the other way round, so they never tie.

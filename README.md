@@ -51,23 +51,47 @@ key can do whatever a `read` key can.
 
 ## What's proved, and what's tested
 Proved:
-- A community such as `64500:100` or `64500:1:2` that's read and written again is the same text.
-  Each part fits its width, and every community whose parts fit can be read.
-- Building a dictionary fails if and only if two of its patterns share a value and cover equally
-  many, and the failure points to such a pair.
-- In a dictionary with no such pair, a value gets the matching entry that covers fewer values than
-  any other, and gets none only if nothing matches.
-- Of the dictionaries found to describe a value, its own AS's is chosen. Otherwise the most specific
-  is, and then the one with the lowest AS number. Finding them is only tested.
-- Each value that's read from a pasted list has one result, in order. Splitting the list into values
-  is only tested.
-- No route can change another member's dictionary or follows, or change a dictionary without giving
-  it a new serial number, which is what decoded answers are kept under.
+- **Communities.** One such as `64500:100` or `64500:1:2` that's read and written again is the same
+  text. Each part fits its width, and every community whose parts fit can be read. A bare 32-bit
+  number is read as its two halves if and only if it's at least 65536.
+- **Patterns.** A text is read as a pattern if and only if each of its two or three parts is a
+  number, `*` or a range that runs forward, within its width. The pattern matches just the values
+  that those parts allow, its coverage is their count, and it reads back from the text that it's
+  saved as.
+- **Ties.** A draft whose patterns can all be read is refused as ambiguous if and only if two of them
+  share a value and cover equally many. The refusal's `patterns` and `positions` are such a pair.
+  Otherwise its entries are accepted as they were sent, and a publish saves what was accepted.
+- **Saved dictionaries.** No route can save one that has a tie. No route can change another member's
+  dictionary or follows, or change a dictionary without giving it a new serial number, which is what
+  decoded answers are kept under.
+- **Lookups,** with or without `dictionary`. Each value that's read from the list has one result, in
+  order. A community is `unknown` only if no dictionary in use describes it. Otherwise it gets the
+  matching entry that covers fewer values than any other in its dictionary, with that dictionary's
+  operator and version. Its own AS's dictionary comes first, then the most specific, and then the
+  lowest AS number. `also_described_by` has just the other dictionaries that describe it.
+- **News.** A reply lists a dictionary if and only if you follow it and its current version came
+  after both your follow and your position. It gives that version, and its `next` is before any
+  later publish. No route can move the start of a follow.
+
+Where the proofs stop:
+- The proof of a lookup supposes that the cache returns what searching that version would.
+- It also supposes that no saved dictionary has a tie. That's proved of a new store and of every
+  change, but it isn't checked as the data is loaded.
+- They end at a reply's fields, before the JSON, and say nothing of a request that fails or panics.
+  They take the store, its indexes and the rest of Stet's libraries as given.
 
 Only tested:
-- That an answer after a publish is the same as decoding afresh, even if they race.
-- Reading patterns, and which values a pattern matches. The proofs take those as given.
-- The replies, including the text of a refusal, and keys, followers' news and recovery from a crash.
-- The routers' notations, against examples that were written by hand and not captured from routers.
+- That an answer after a publish is the same as decoding afresh. Both lookup routes are compared with
+  a separate model over drawn publishes, withdrawals, restarts and repeated lists, with and without
+  `dictionary`. Another test has lookups race with a publish.
+- Splitting a pasted list into values, leaving out only labels and punctuation, and reading tuples and
+  well-known names. The routers' examples were written by hand, and not captured from routers.
+- That the routes accept valid requests and pass them on to the proved code, and the replies' JSON,
+  including a refusal's message and the order of `also_described_by` and of news.
+- That a waiting follower is woken, and that `after` becomes their position. News is compared with a
+  model over drawn publishes, follows and restarts.
+- Keys, and recovery from a crash.
 
-The quotas are checked at run time, on every change.
+The quotas of dictionaries and follows are checked at run time, on every change. The limits on sizes
+and rates are checked on each request. Each is tested at its edge, except the 32 KB of a request,
+which is the library's default.
