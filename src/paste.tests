@@ -146,3 +146,10 @@ test "nothing but punctuation is dropped from a text that has no label" (pieces:
   expect without_punctuation(read(pasted).map(value => value.text).join(" "))
     == without_punctuation(pasted)
 }
+
+test "a value isn't lost in the word beside it" {
+  expect seen("Community:no-export Large-Community:64500:1:2") == "65535:65281 64500:1:2"  // Huawei
+  expect seen("Community: 1:1 ro\nLarge Community: 64500:1:2") == "1:1 ?ro 64500:1:2"
+  expect seen("Community: large 1:1") == "?large 1:1"
+  expect seen("('no-export', 4227072100)") == "65535:65281 64500:100"
+}
