@@ -153,3 +153,33 @@ test "a value isn't lost in the word beside it" {
   expect seen("Community: large 1:1") == "?large 1:1"
   expect seen("('no-export', 4227072100)") == "65535:65281 64500:100"
 }
+
+fn text_of(pieces: [Piece]) -> Text { pieces.map(piece => piece.text()).join(" ") }
+
+fn values_of(pieces: [Piece]) -> List<Value> { pieces.filter_map(piece => piece.value()) }
+
+test "a label needs no space after its colon" (pieces: List<Piece>) {
+  expect read(text_of(pieces).replace("y: ", "y:").replace("s: ", "s:")) == values_of(pieces)
+}
+
+test "an alias that resembles part of a label or a type is a value of its own" (
+  before: List<Piece>,
+  after: List<Piece>,
+) {
+  alias = each("large", "extended", "ext.", "rt", "ro", "soo")
+
+  // "large Community:" really is a label, and "rt 1:1" an extended community.
+  is_type = alias is "rt" | "ro" | "soo"
+  if after.first() is some(:label(_)) and not is_type { return }
+  if after.first() is some(:plain(:standard(_, _))) and is_type { return }
+
+  expect read("{text_of(before)} {alias} {text_of(after)}")
+    == values_of(before) + [Value { text: alias, community: none }] + values_of(after)
+}
+
+test "parentheses around a list that has a name change nothing" (numbers: List<u32>, at: u8) {
+  quote = each("", "'", "\"")
+  words = [well_known[at % well_known.size].0] + numbers.map(number => "{number}")
+  listed = words.map(word => "{quote}{word}{quote}").join(each(",", " ", ";")) + ", 65537"
+  expect read("({listed})") == read(listed)
+}
