@@ -33,7 +33,8 @@
 - A category is any text of up to 40 characters. A meaning has up to 500, and an operator's name 100.
 - A lookup leaves out punctuation and labels, such as `Large Community:`, and nothing else. A value
   that's pasted twice comes back twice. A word that only mentions communities, such as
-  `customer-community`, isn't a label unless it ends in a colon, and comes back as unreadable.
+  `customer-community`, isn't a label unless it ends in a colon, and comes back as unreadable. So
+  does `large` by itself. A label needs no space after it, as in `Community:no-export`.
 - Parentheses with commas in them are one value, as in `(64500, 1)`, if they hold a number and no
   well-known name. So `(no-export, blackhole)` is two values.
 - A well-known name, such as `no-export`, is read as its value, and is unknown until someone

@@ -7,11 +7,13 @@ pub data Value { text: Text, community: Community? }
 // Returns the list's values in order. Only punctuation and labels are left out.
 pub fn read(pasted: Str) -> List<Value> {
   spaced = pasted.replace("\u{a0}", " ")  // Text that's copied from a web page has no-break spaces.
-  words = split(spaced).filter(word => not is_label(word))
+  words = split(spaced)
   var values = List<Value>(), at = 0
   while at < words.size {
-    word = words[at]
-    if is_extended_type(word) and words.get(at + 1) is some(next) {
+    (word, next) = (words[at], words.get(at + 1) else "")
+    if is_label(word) or (is_qualifier(word) and is_label(next)) {
+      at += 1
+    } else if is_extended_pair(word, next) {
       values.push(Value { text: "{word} {next}", community: none })
       at += 2
     } else {
@@ -30,12 +32,22 @@ fn split(text: Str) -> List<Str> {
   var words = List<Str>(), at = 0
   while at < text.size {
     rest = text[at..]
-    size = tuple_size(rest) else (rest.find_in(separators) else rest.size)
-    if size > 0 { words.push(rest[..size]) }
+    size = tuple_size(rest) else word_size(rest)
+    if size > 0 and rest[..size] != ":" { words.push(rest[..size]) }
     at += max(size, 1)
   }
 
   words
+}
+
+// A word ends at a separator, or after a label's colon, as in Huawei's "Community:no-export".
+fn word_size(text: Str) -> Size {
+  size = text.find_in(separators) else text.size
+  if text[..size].find(':') is some(colon) and is_usual_label(text[..colon]) {
+    colon + 1
+  } else {
+    size
+  }
 }
 
 const tuple_ends = ascii_set("():")
@@ -49,25 +61,40 @@ fn tuple_size(text: Str) -> Size? {
   is_tuple = rest[end] == ')'
     and inside.has(',')
     and inside.bytes.any(byte => byte.is_digit())
-    and inside.split(',').all(part => read_name(part.trim()) is none)
+    and inside.split_in(separators).all(word => read_name(word) is none)
 
   if is_tuple { end + 2 } else { none }
 }
 
-// Whether the word is part of a label, such as "Large Community:" or "BGP.community:". A word that
-// only mentions communities, such as "customer-community", may be an operator's name for a value.
+// Whether the word is a label, such as "Communities" or "BGP.community:". A word that only mentions
+// communities, such as "customer-community", may be an operator's name for a value.
 fn is_label(word: Str) -> Bool {
-  if word.bytes.any(byte => byte.is_digit()) { return false }
-  name = word.trim_suffix(":").lower_ascii()
-  if name is "large" | "extended" | "ext." | "" { return true }
-  plain = name.replace(".", "").replace("-", "").replace("_", "")
-  kind = plain.strip_suffix("community") else plain.strip_suffix("communities") else return false
-  word.ends_with(":") or kind.trim_prefix("bgp") is "" | "standard" | "large" | "ext" | "extended"
+  name = word.strip_suffix(":") else return is_usual_label(word)
+  is_qualifier(name) or label_kind(name) is not none
 }
+
+fn is_usual_label(name: Str) -> Bool {
+  label_kind(name) is some(kind) and kind is "" | "standard" | "large" | "ext" | "extended"
+}
+
+// Returns what comes before "community" in a label, such as "large" for "BGP.large_community".
+fn label_kind(name: Str) -> Text? {
+  if name.bytes.any(byte => byte.is_digit()) { return none }
+  plain = name.lower_ascii().replace(".", "").replace("-", "").replace("_", "")
+  kind = plain.strip_suffix("community") else plain.strip_suffix("communities") else return none
+  kind.trim_prefix("bgp")
+}
+
+// Whether the word can be the first of a label's two, as in "Large Community:".
+fn is_qualifier(word: Str) -> Bool { word.lower_ascii() is "large" | "extended" | "ext." }
 
 // Some routers print an extended community as "rt 64500:1", whose second word looks like a standard
 // community but isn't one.
-fn is_extended_type(word: Str) -> Bool { word.lower_ascii() is "rt" | "ro" | "soo" }
+fn is_extended_pair(word: Str, next: Str) -> Bool {
+  word.lower_ascii() is "rt" | "ro" | "soo"
+    and next.get(0) is some('0'..='9')
+    and community.read(next) is not some(:large(_, _, _))
+}
 
 fn read_any_notation(word: Str) -> Community? {
   if word.strip_prefix("(")?.strip_suffix(")") is some(tuple) {
