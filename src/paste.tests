@@ -183,3 +183,10 @@ test "parentheses around a list that has a name change nothing" (numbers: List<u
   listed = words.map(word => "{quote}{word}{quote}").join(each(",", " ", ";")) + ", 65537"
   expect read("({listed})") == read(listed)
 }
+
+test "a piece of another kind of value isn't decoded as a standard community" {
+  expect seen(`{Extcomms: [64500:100], [64500:200]}`) == "?64500:100 ?64500:200"  // GoBGP
+  expect seen("Ext-Community: <RT: 64500:1>") == "?RT: 64500:1"                   // H3C
+  expect seen("Ext-Community:RT <100 : 4227072100>") == "?RT <100 : 4227072100>"  // Huawei
+  expect seen(`"large-community": [[4200000000, 1, 2]]`) == "4200000000:1:2"      // ExaBGP
+}
