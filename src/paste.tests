@@ -190,3 +190,77 @@ test "a piece of another kind of value isn't decoded as a standard community" {
   expect seen("Ext-Community:RT <100 : 4227072100>") == "?RT <100 : 4227072100>"  // Huawei
   expect seen(`"large-community": [[4200000000, 1, 2]]`) == "4200000000:1:2"      // ExaBGP
 }
+
+data Route { standard: List<(u16, u16)>, extended: List<(u16, u32)>, large: List<(u32, u32, u32)> }
+
+// How a router prints one kind of community. In `value`, A, B and C stand for the parts.
+data Section { label: Text, value: Text, separator: Text = " ", end: Text = "\n" }
+
+fn Section.text(self, values: [List<Int>]) -> Text {
+  listed = values.map(parts => {
+    var text = copy @value
+    for at, part in parts { text = text.replace(["A", "B", "C"][at], "{part}") }
+    text
+  })
+
+  @label + listed.join(@separator) + @end
+}
+
+// Each has the sections for standard, extended and large communities.
+const routers: List<[Section; 3]> = [
+  [  // Cisco and FRR
+    Section { label: "Community: ", value: "A:B" },
+    Section { label: "Extended Community: ", value: "RT:A:B" },
+    Section { label: "Large Community: ", value: "A:B:C" },
+  ],
+  [  // Junos
+    Section { label: "Communities: ", value: "A:B", end: " " },
+    Section { label: "", value: "target:A:B", end: " " },
+    Section { label: "", value: "large:A:B:C", end: " " },
+  ],
+  [  // BIRD
+    Section { label: "BGP.community: ", value: "(A,B)" },
+    Section { label: "BGP.ext_community: ", value: "(rt, A, B)" },
+    Section { label: "BGP.large_community: ", value: "(A, B, C)" },
+  ],
+  [  // Huawei
+    Section { label: "Community:", value: "<A:B>", separator: ", " },
+    Section { label: "Ext-Community:", value: "RT <A : B>", separator: ",\n    " },
+    Section { label: "Large-Community:", value: "<A:B:C>", separator: ", " },
+  ],
+  [  // H3C
+    Section { label: "Community      : ", value: "<A:B>", separator: ", " },
+    Section { label: "Ext-Community  : ", value: "<RT: A:B>", separator: ", " },
+    Section { label: "Large-Community: ", value: "<A:B:C>", separator: ", " },
+  ],
+  [  // OpenBGPD
+    Section { label: "Communities: ", value: "A:B" },
+    Section { label: "Ext. Communities: ", value: "bdc A:B" },
+    Section { label: "Large Communities: ", value: "A:B:C" },
+  ],
+  [  // GoBGP
+    Section { label: `{Communities: `, value: "A:B", separator: ", ", end: "} " },
+    Section { label: `{Extcomms: `, value: "[A:B]", separator: ", ", end: "} " },
+    Section { label: `{LargeCommunity: [ `, value: "A:B:C", separator: ", ", end: "]} " },
+  ],
+  [  // ExaBGP
+    Section { label: `"community": [ `, value: "[ A, B ]", separator: ", ", end: " ], " },
+    Section { label: `"extended-community": [`, value: `"target:A:B"`, separator: ",", end: "], " },
+    Section { label: `"large-community":[`, value: "[A,B,C]", separator: ",", end: "], " },
+  ],
+]
+
+test "whichever router prints a route, just its standard and large communities are decoded" (
+  route: Route,
+) {
+  [standard, extended, large] = routers[each(0..routers.size)]
+  var printed = [
+    standard.text(route.standard.map(((a, b)) => [Int(a), b])),
+    extended.text(route.extended.map(((a, b)) => [Int(a), b])),
+    large.text(route.large.map(((a, b, c)) => [Int(a), b, c])),
+  ]
+
+  if each(false, true) { printed.swap(0, 1) }
+  expect read(printed.join("")).filter_map(value => value.community?.text())
+    == route.standard.map(((a, b)) => "{a}:{b}") + route.large.map(((a, b, c)) => "{a}:{b}:{c}")
+}
