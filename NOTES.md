@@ -37,6 +37,10 @@
   does `large` by itself. A label needs no space after it, as in `Community:no-export`.
 - Parentheses with commas in them are one value, as in `(64500, 1)`, if they hold a number and no
   well-known name. So `(no-export, blackhole)` is two values.
+- An array in another, as in `[[64500, 1], [64500, 1, 2]]`, is one value if its numbers make a
+  community.
+- Extended communities come back as unreadable. That's everything from a label such as
+  `Ext-Community:` up to the next label, and `rt`, `ro` or `soo` with the value after it.
 - A well-known name, such as `no-export`, is read as its value, and is unknown until someone
   describes that value.
 - A bare number is read as Cisco's 32-bit form if it's at least 65536, and is otherwise unreadable.

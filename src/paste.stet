@@ -8,16 +8,23 @@ pub data Value { text: Text, community: Community? }
 pub fn read(pasted: Str) -> List<Value> {
   spaced = pasted.replace("\u{a0}", " ")  // Text that's copied from a web page has no-break spaces.
   words = split(spaced)
-  var values = List<Value>(), at = 0
+
+  // An extended community can look just like a standard one, and then only its label tells.
+  var values = List<Value>(), at = 0, is_under_extended = false
   while at < words.size {
     (word, next) = (words[at], words.get(at + 1) else "")
-    if is_label(word) or (is_qualifier(word) and is_label(next)) {
+    if is_label(word) {
+      is_under_extended = says_extended(word)
       at += 1
+    } else if is_qualifier(word) and is_label(next) {
+      is_under_extended = says_extended(word) or says_extended(next)
+      at += 2
     } else if is_extended_pair(word, next) {
       values.push(Value { text: "{word} {next}", community: none })
       at += 2
     } else {
-      values.push(Value { text: word, community: read_any_notation(word) })
+      found = if is_under_extended { none } else { read_any_notation(word) }
+      values.push(Value { text: word, community: found })
       at += 1
     }
   }
@@ -27,12 +34,15 @@ pub fn read(pasted: Str) -> List<Value> {
 
 const separators = ascii_set(" \t\r\n,;=\"'[]\{}<>()")
 
-// Splits the text at separators, but keeps a tuple such as BIRD's "(64500, 1, 2)" in one piece.
+// Splits the text at separators, but keeps a value such as BIRD's "(64500, 1, 2)" in one piece.
 fn split(text: Str) -> List<Str> {
   var words = List<Str>(), at = 0
   while at < text.size {
     rest = text[at..]
-    size = tuple_size(rest) else word_size(rest)
+    size = tuple_size(rest)
+      else inner_array_size(text[..at], rest)
+      else spaced_size(rest)
+      else word_size(rest)
     if size > 0 and rest[..size] != ":" { words.push(rest[..size]) }
     at += max(size, 1)
   }
@@ -66,11 +76,42 @@ fn tuple_size(text: Str) -> Size? {
   if is_tuple { end + 2 } else { none }
 }
 
+const array_contents = ascii_set("0123456789, \t\r\n")
+
+// ExaBGP's JSON has an array for each community, as in "[[64500, 1], [64500, 2]]". An array that
+// isn't in another is a list of values.
+fn inner_array_size(before: Str, text: Str) -> Size? {
+  if not text.starts_with("[") { return none }
+  outside = before.trim_end()
+  is_inner = outside.ends_with("[") or (try outside.strip_suffix(",")).trim_end().ends_with("]")
+  end = text.skip(1, array_contents)
+  if is_inner and text.get(end) == ']' and read_parts(text[1..end]) is not none {
+    end + 1
+  } else {
+    none
+  }
+}
+
+const spaced_contents = ascii_set("0123456789.: ")
+
+// Huawei prints the two parts of an extended community as "<64500 : 1>".
+fn spaced_size(text: Str) -> Size? {
+  if not text.starts_with("<") { return none }
+  end = text.skip(1, spaced_contents)
+  if text.get(end) == '>' and text[..end].contains(" : ") { end + 1 } else { none }
+}
+
 // Whether the word is a label, such as "Communities" or "BGP.community:". A word that only mentions
 // communities, such as "customer-community", may be an operator's name for a value.
 fn is_label(word: Str) -> Bool {
   name = word.strip_suffix(":") else return is_usual_label(word)
   is_qualifier(name) or label_kind(name) is not none
+}
+
+fn says_extended(label_word: Str) -> Bool {
+  name = label_word.trim_suffix(":")
+  kind = label_kind(name) else name.lower_ascii()
+  kind is "ext" | "ext." | "extended"
 }
 
 fn is_usual_label(name: Str) -> Bool {
@@ -81,25 +122,25 @@ fn is_usual_label(name: Str) -> Bool {
 fn label_kind(name: Str) -> Text? {
   if name.bytes.any(byte => byte.is_digit()) { return none }
   plain = name.lower_ascii().replace(".", "").replace("-", "").replace("_", "")
+  if plain == "extcomms" { return "ext" }  // GoBGP
   kind = plain.strip_suffix("community") else plain.strip_suffix("communities") else return none
   kind.trim_prefix("bgp")
 }
 
 // Whether the word can be the first of a label's two, as in "Large Community:".
-fn is_qualifier(word: Str) -> Bool { word.lower_ascii() is "large" | "extended" | "ext." }
+fn is_qualifier(word: Str) -> Bool { word.lower_ascii() is "large" | "extended" | "ext" | "ext." }
 
 // Some routers print an extended community as "rt 64500:1", whose second word looks like a standard
 // community but isn't one.
 fn is_extended_pair(word: Str, next: Str) -> Bool {
-  word.lower_ascii() is "rt" | "ro" | "soo"
-    and next.get(0) is some('0'..='9')
+  word.trim_suffix(":").lower_ascii() is "rt" | "ro" | "soo"
+    and next.get(0) is some('0'..='9' | '<')
     and community.read(next) is not some(:large(_, _, _))
 }
 
 fn read_any_notation(word: Str) -> Community? {
-  if word.strip_prefix("(")?.strip_suffix(")") is some(tuple) {
-    return community.read(tuple.split(',').map(part => part.trim()).join(":"))
-  }
+  if word.strip_prefix("(")?.strip_suffix(")") is some(tuple) { return read_parts(tuple) }
+  if word.strip_prefix("[")?.strip_suffix("]") is some(array) { return read_parts(array) }
 
   // Junos marks a large community.
   if word.strip_prefix("large:") is some(rest) {
@@ -111,6 +152,10 @@ fn read_any_notation(word: Str) -> Community? {
   }
 
   community.read(word) else read_one_number(word) else read_name(word)
+}
+
+fn read_parts(listed: Str) -> Community? {
+  community.read(listed.split(',').map(part => part.trim()).join(":"))
 }
 
 // Unless it's told otherwise, Cisco IOS prints both halves as one 32-bit number. A number that fits

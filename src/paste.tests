@@ -60,8 +60,9 @@ test "a value keeps the text that it was pasted with" {
 
 test "an extended community isn't taken for a standard one" {
   expect seen("Extended Community: RT:64500:1 target:64500:1") == "?RT:64500:1 ?target:64500:1"
-  expect seen("Ext. Communities: rt 64500:1 (ro, 64500, 1) 1:2")
-    == "?rt 64500:1 ?(ro, 64500, 1) 1:2"
+  expect seen("rt 64500:1 (ro, 64500, 1) 1:2") == "?rt 64500:1 ?(ro, 64500, 1) 1:2"
+  expect seen("Ext. Communities: rt 64500:1 (ro, 64500, 1) 1:2\nLarge: 1:2:3")
+    == "?rt 64500:1 ?(ro, 64500, 1) ?1:2 1:2:3"
 }
 
 test "what can't be read is kept in its place" {
@@ -75,7 +76,7 @@ test "a word that only mentions communities isn't a label" {
   // FRR prints the alias that an operator has given a community in place of its value.
   expect seen("Community: customer-community 1:1") == "?customer-community 1:1"
   expect seen("customer-community:5") == "?customer-community:5"
-  expect seen("bgp-ext-communities=1:1 Route-Communities: 1:2") == "1:1 1:2"
+  expect seen("bgp-ext-communities=1:1 Route-Communities: 1:2") == "?1:1 1:2"
 }
 
 test "names in parentheses are a list, and not a tuple" {
@@ -128,9 +129,24 @@ fn Piece.text(self) -> Text {
   @value()?.text else panic("only a label has no value")
 }
 
+// What follows the label of extended communities keeps its text, and isn't decoded.
+fn values_of(pieces: [Piece]) -> List<Value> {
+  var values = List<Value>(), label = ""
+  for piece in pieces {
+    match piece.value() {
+      none => label = piece.text()
+      some(value) => values.push(
+        if label.starts_with("Ext") { Value { ..value, community: none } } else { value }
+      )
+    }
+  }
+
+  values
+}
+
 test "every value comes back in order, among any labels and punctuation" (pieces: List<Piece>) {
   listed = pieces.map(piece => piece.text()).join(each(" ", ",", ", ", ";\r\n"))
-  expect read(each(listed, "[{listed}]", "({listed})")) == pieces.filter_map(piece => piece.value())
+  expect read(each(listed, "[{listed}]", "({listed})")) == values_of(pieces)
 }
 
 fn has_label_word(text: Str) -> Bool {
@@ -156,8 +172,6 @@ test "a value isn't lost in the word beside it" {
 
 fn text_of(pieces: [Piece]) -> Text { pieces.map(piece => piece.text()).join(" ") }
 
-fn values_of(pieces: [Piece]) -> List<Value> { pieces.filter_map(piece => piece.value()) }
-
 test "a label needs no space after its colon" (pieces: List<Piece>) {
   expect read(text_of(pieces).replace("y: ", "y:").replace("s: ", "s:")) == values_of(pieces)
 }
@@ -174,7 +188,9 @@ test "an alias that resembles part of a label or a type is a value of its own" (
   if after.first() is some(:plain(:standard(_, _))) and is_type { return }
 
   expect read("{text_of(before)} {alias} {text_of(after)}")
-    == values_of(before) + [Value { text: alias, community: none }] + values_of(after)
+    == values_of(before)
+      + [Value { text: alias, community: none }]
+      + values_of(before + after)[values_of(before).size..]
 }
 
 test "parentheses around a list that has a name change nothing" (numbers: List<u32>, at: u8) {
@@ -189,6 +205,11 @@ test "a piece of another kind of value isn't decoded as a standard community" {
   expect seen("Ext-Community: <RT: 64500:1>") == "?RT: 64500:1"                   // H3C
   expect seen("Ext-Community:RT <100 : 4227072100>") == "?RT <100 : 4227072100>"  // Huawei
   expect seen(`"large-community": [[4200000000, 1, 2]]`) == "4200000000:1:2"      // ExaBGP
+}
+
+test "an array is one value only if it's in another, and its numbers make a community" {
+  expect seen("[4227072100, 4227072101, 4227072102]") == "64500:100 64500:101 64500:102"
+  expect seen("[[4227072100, 4227072101], [1, 2], [1, 2") == "64500:100 64500:101 1:2 ?1 ?2"
 }
 
 data Route { standard: List<(u16, u16)>, extended: List<(u16, u32)>, large: List<(u32, u32, u32)> }
