@@ -22,14 +22,21 @@ test "each router's output gives the same communities" {
 }
 
 // These are from IANA's registry of well-known communities, as 32-bit numbers. "internet", "gshut"
-// and "local-AS" are Cisco's names.
+// and "local-AS" are Cisco's names, and "planned-shut" is GoBGP's.
 const well_known: List<(Text, u32)> = [
   ("internet", 0),
   ("graceful-shutdown", 0xffff_0000),
   ("gshut", 0xffff_0000),
+  ("planned-shut", 0xffff_0000),
   ("accept-own", 0xffff_0001),
+  ("route-filter-translated-v4", 0xffff_0002),
+  ("route-filter-v4", 0xffff_0003),
+  ("route-filter-translated-v6", 0xffff_0004),
+  ("route-filter-v6", 0xffff_0005),
   ("llgr-stale", 0xffff_0006),
   ("no-llgr", 0xffff_0007),
+  ("accept-own-nexthop", 0xffff_0008),
+  ("standby-pe", 0xffff_0009),
   ("blackhole", 0xffff_029a),
   ("no-export", 0xffff_ff01),
   ("no-advertise", 0xffff_ff02),
