@@ -179,10 +179,16 @@ fn read_one_number(word: Str) -> Community? {
 fn read_name(word: Str) -> Community? {
   match word.lower_ascii().replace("-", "").replace("_", "") {
     "internet" => :standard(0, 0)
-    "gracefulshutdown" | "gshut" => :standard(0xffff, 0)
+    "gracefulshutdown" | "gshut" | "plannedshut" => :standard(0xffff, 0)
     "acceptown" => :standard(0xffff, 1)
+    "routefiltertranslatedv4" => :standard(0xffff, 2)
+    "routefilterv4" => :standard(0xffff, 3)
+    "routefiltertranslatedv6" => :standard(0xffff, 4)
+    "routefilterv6" => :standard(0xffff, 5)
     "llgrstale" => :standard(0xffff, 6)
     "nollgr" => :standard(0xffff, 7)
+    "acceptownnexthop" => :standard(0xffff, 8)
+    "standbype" => :standard(0xffff, 9)
     "blackhole" => :standard(0xffff, 666)
     "noexport" => :standard(0xffff, 0xff01)
     "noadvertise" => :standard(0xffff, 0xff02)
