@@ -1,6 +1,6 @@
 import random
 import tasks
-import server/scenarios { Reply, TestClient, anonymous, kill, start, wait }
+import server/scenarios { Reply, TestClient, anonymous, kill, main_host, start, wait }
 import ./scenes { new_key, put_dictionary, sign_up, with_key, with_server }
 
 with scenarios
@@ -70,6 +70,37 @@ test "a follower who was away is told of the newest versions, even after a resta
     expect told(bo.get("/news?after={after}")) == [(2, 2), (1, 3)]
     expect told(bo.get("/news?after=999")) == [(3, 2), (2, 2), (1, 3)]
     expect bo.get("/news?after=x").status() == 400
+  })
+}
+
+type Backup = Map<Text, List<u8>>
+
+fn back_up() -> Backup {
+  kill()
+  backup = main_host().edit_disk(disk => copy disk.files)
+  start([])
+  backup
+}
+
+fn restore(backup: Backup) {
+  kill()
+  main_host().edit_disk(disk => { disk.files = backup })
+  wait(1s)
+  start([])
+}
+
+test "a version that's published after a restore reaches a follower who was further on" {
+  with_server(() => {
+    ann = sign_up("ann")
+    for asn in [1, 2] { _ = put_dictionary(ann, asn, []) }
+    _ = ann.put("/follows/1", "")
+    backup = back_up()
+    _ = put_dictionary(ann, 1, [])
+    after = ann.get("/news").int_at("next")
+
+    restore(backup)
+    for asn in [1, 2] { _ = put_dictionary(ann, asn, []) }
+    expect told(ann.get("/news?after={after}")) == [(1, 2)]
   })
 }
 
