@@ -104,6 +104,37 @@ test "a version that's published after a restore reaches a follower who was furt
   })
 }
 
+// A restore may make the server repeat some news, so this only asks that none is missed.
+test "a follower misses no new version, whichever backups are restored" (seed: u64) {
+  var rng = random.new(seed)
+  steps = List.filled_by(30, _ => (rng.below(8), rng.below(3)))
+  with_server(() => {
+    ann = sign_up("ann")
+    for asn in 1..=3 {
+      _ = put_dictionary(ann, asn, [])
+      _ = ann.put("/follows/{asn}", "")
+    }
+
+    var backups: List<Backup> = [back_up()], untold = Map<Int, Int>(), after = 0
+    for (kind, pick) in steps {
+      match kind {
+        0..=3 => untold[pick + 1] = put_dictionary(ann, pick + 1, []).int_at("version")
+        4 => backups.push(back_up())
+        5 => {
+          restore(backups[pick % backups.size])
+          untold.clear()
+        }
+        else => {
+          polled = ann.get("/news?after={after}")
+          expect untold.all((asn, version) => told(polled).has((asn, version)))
+          after = polled.int_at("next")
+          untold.clear()
+        }
+      }
+    }
+  })
+}
+
 test "a long backlog arrives whole and in order" {
   with_server(() => {
     follower = sign_up("follower")
