@@ -51,6 +51,8 @@
 - Kept answers are in memory, so a restart or a full cache also drops them.
 - A follower is told only of versions published since they began to follow. If several come before
   they ask, they get just the newest. Without `after`, they're told of it again.
+- A follower's `after` still works once the data is restored from a backup, if the clock wasn't set
+  back. They may be told of some versions again.
 - A follow is of an AS number, so it outlasts a withdrawal, of which followers aren't told.
 - Deleting an account deletes its dictionaries, follows and keys.
 - A dictionary has at most 10,000 entries in a body of 4 MiB, and a lookup 2,000 values in a body of

@@ -68,7 +68,7 @@ test "a follower who was away is told of the newest versions, even after a resta
     kill()
     start([])
     expect told(bo.get("/news?after={after}")) == [(2, 2), (1, 3)]
-    expect told(bo.get("/news?after=999")) == [(3, 2), (2, 2), (1, 3)]
+    expect told(bo.get("/news?after=9999999999999")) == [(3, 2), (2, 2), (1, 3)]
     expect bo.get("/news?after=x").status() == 400
   })
 }

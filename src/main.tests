@@ -23,8 +23,8 @@ fn set_up_customer(name: Str) -> Customer {
   }
 }
 
-// Anyone may read a dictionary, decode with it and follow it. The `next` in a reply to /news counts
-// everyone's publishes, which are public.
+// Anyone may read a dictionary, decode with it and follow it. The `next` in a reply to /news is the
+// serial of anyone's last publish, which is public.
 test "each route keeps customers apart" {
   set_time_limit(5m)
   access_test.run(with_server, set_up_customer, [

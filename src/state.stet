@@ -11,8 +11,8 @@ pub type Asn = Int where 1 <= it <= 0xffff_fffe and it != 0xffff
 pub type OperatorName = Text where 1 <= it.char_count() <= 100
 
 // The current version of an AS's dictionary. `owner` is a member's id, and isn't shown to anyone.
-// `version` starts again if the dictionary is withdrawn, but `serial` counts the publishes of all
-// dictionaries, so it's never used twice.
+// `version` starts again if the dictionary is withdrawn, but `serial` rises with each publish of
+// any dictionary, so it's never used twice.
 pub data Publication {
   owner: Text,
   operator: OperatorName,
@@ -102,7 +102,9 @@ pub fn State.publish(
   claim result.version == ((old @publications).row(asn)?.version else 0) + 1
 
   version = (@publications.get(asn)?.version else 0) + 1
-  serial = @last_serial() + 1
+
+  // A plain count would go back with a restore from a backup, behind its followers' positions.
+  serial = max(@last_serial() + 1, tx.now.ms())
   publication = Publication {
     owner: tx.user_id,
     operator,
