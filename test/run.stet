@@ -37,9 +37,9 @@ fn largest_dictionary(meaning: Str) -> List<Entry> {
   })
 }
 
-fn publish(api: web.Client, entries: List<Entry>) {
+fn publish(api: web.Client, asn: Int, entries: List<Entry>) {
   body = web.Body.json(json.encode(Draft { operator: "Example", entries }))
-  _ = api.request("/dictionaries/64500", web.Request { method: "PUT", body })
+  _ = api.request("/dictionaries/{asn}", web.Request { method: "PUT", body })
 }
 
 // Each value's narrowest pattern is the one that ends at it. `entries` has the widest first.
@@ -50,16 +50,63 @@ fn check_largest_lookup(api: web.Client, entries: [Entry]) {
   if found != entries.reversed().first_items(max_values) { panic("a value got the wrong entry") }
 }
 
-fn main() {
-  url = settings.url("URL") else panic("URL isn't set")
-  var api = web.Client { site: web.site(url) }, server = start()
-  login = Login { name: "ann", password: "a long password" }
+fn sign_up(url: Url, name: Str) -> web.Client {
+  var api = web.Client { site: web.site(url) }
+  login = Login { name, password: "a long password" }
   token = api.post_json<Joined>("/join", json.encode(login)).token
   api.auth = web.bearer_from_secret(copy token, url)
+  api
+}
+
+// Returns the best of several times, each for a list in a new order, so that no answer was kept.
+fn time_lookup(api: web.Client, values: [Text]) -> Duration {
+  var best = 1h
+  for turn in 0..5 {
+    body = json.encode(Lookup { communities: values[turn..].join(" ") })
+    began = Clock.monotonic()
+    _ = api.request("/lookup", web.Request { method: "POST", body: web.Body.json(body) })
+    best = min(best, Clock.monotonic() - began)
+  }
+
+  best
+}
+
+// Anyone can describe anyone's values, but that mustn't make looking them up many times slower.
+fn check_stranger(api: web.Client, stranger: web.Client, values: [Text], entries: [Entry]) {
+  alone = time_lookup(api, values)
+  for asn in 1..=2 { publish(stranger, asn, copy entries) }
+  crowded = time_lookup(api, values)
+  Console.print("{entries[0].pattern}: {alone} alone, and {crowded} beside a stranger")
+  if crowded > alone * 20 {
+    panic("a stranger's dictionaries made a lookup twenty times slower")
+  }
+
+  for asn in 1..=2 {
+    _ = stranger.request("/dictionaries/{asn}", web.Request { method: "DELETE" })
+  }
+}
+
+fn check_strangers(api: web.Client, stranger: web.Client) {
+  publish(api, 1000, ["1000:*", "1000:*:*"].map(pattern => Entry {
+    pattern,
+    meaning: "Our own",
+    category: "origin",
+  }))
+
+  large = List.filled_by(max_values, at => "1000:{at}:{at}")
+  check_stranger(api, stranger, large, largest_dictionary("Not theirs to say"))
+}
+
+fn main() {
+  url = settings.url("URL") else panic("URL isn't set")
+  var server = start()
+  api = sign_up(url, "ann")
+  check_strangers(api, sign_up(url, "stranger"))
+
   (first, second) = (largest_dictionary("First"), largest_dictionary("Second").reversed())
-  publish(api, first)
+  publish(api, 64500, first)
   for _ in 0..2 { check_largest_lookup(api, first) }
-  publish(api, second)
+  publish(api, 64500, second)
   check_largest_lookup(api, second.reversed())
 
   // The dictionary is really on the disk.
