@@ -2,6 +2,7 @@
 // It starts in an empty folder, with the program's path in PROGRAM and its address in URL.
 import exec
 import json { Json }
+import random
 import settings
 import unix
 import web
@@ -86,6 +87,25 @@ fn check_stranger(api: web.Client, stranger: web.Client, values: [Text], entries
   }
 }
 
+// Draws a dictionary of the most entries, in any order, whose patterns differ in the part `varied`.
+// Each one's range there has a size of its own, and starts in `starts`. The other parts are `*`.
+fn drawn_dictionary(
+  edit rng: random.Rng,
+  parts: Size,
+  varied: Size,
+  starts: (Int, Int),
+) -> List<Entry> {
+  var entries = List.filled_by(max_entries, at => {
+    low = starts.0 + rng.below(starts.1 - starts.0)
+    spans =
+      List.filled_by(parts, part => if part == varied { "{low}-{low + 2_000 + at}" } else { "*" })
+    Entry { pattern: spans.join(":"), meaning: "Not theirs to say", category: "origin" }
+  })
+
+  rng.shuffle(edit entries)
+  entries
+}
+
 fn check_strangers(api: web.Client, stranger: web.Client) {
   publish(api, 1000, ["1000:*", "1000:*:*"].map(pattern => Entry {
     pattern,
@@ -95,6 +115,16 @@ fn check_strangers(api: web.Client, stranger: web.Client) {
 
   large = List.filled_by(max_values, at => "1000:{at}:{at}")
   check_stranger(api, stranger, large, largest_dictionary("Not theirs to say"))
+
+  // These patterns match some of the values, or none of them.
+  var rng = random.new(1)
+  standard = List.filled_by(max_values, at => "1000:{at}")
+  for (parts, values) in [(2, standard), (3, large)] {
+    for varied in 0..parts {
+      starts = if rng.below(2) == 0 { (0, 2_000) } else { (2_000, 50_000) }
+      check_stranger(api, stranger, values, drawn_dictionary(edit rng, parts, varied, starts))
+    }
+  }
 }
 
 fn main() {
