@@ -2,8 +2,9 @@
 import json { Json }
 import server/cached
 import server/http { Request }
+import ./batch { Positions }
 import ./community { Community }
-import ./decoding { Positions, Search }
+import ./decoding { Search }
 import ./state { Asn }
 
 // A publish doesn't have to remove old answers, and so can't race with a lookup that's adding one.

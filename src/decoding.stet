@@ -1,4 +1,5 @@
 // Decodes communities against every dictionary that may describe them.
+import ./batch { Positions }
 import ./community { Community }
 import ./dictionary { Entry }
 import ./state { Asn, Publication, State }
@@ -84,18 +85,10 @@ spec fn wants(wanted: Map<Asn, List<Community>>, asn: Asn, community: Community)
   wanted.get(asn) is some(listed) and listed.has(community)
 }
 
-// The position of each community's entry in the dictionary, or none if it has none.
-pub type Positions = List<Size?>
-
 // Whether each position is that of its community's most specific entry, or none if it has no entry.
 pub spec fn Search.is_answered_by(self, positions: [Size?]) -> Bool {
-  dictionary = @publication.dictionary
   positions.size == @communities.size and every index, community in @communities {
-    match positions[index] {
-      none => not dictionary.describes(community)
-      some(at) =>
-        at < dictionary.entries.size and dictionary.gives(community, dictionary.entries[at])
-    }
+    batch.is_answer(@publication.dictionary, community, positions[index])
   }
 }
 
@@ -106,7 +99,7 @@ pub spec fn are_answered_by(searched: [Search], found: [Positions]) -> Bool {
 pub fn Search.run(self) -> Positions {
   claim @is_answered_by(result)
 
-  @communities.map(community => @publication.dictionary.find(community))
+  batch.find_all(@publication.dictionary, @communities)
 }
 
 // One dictionary's most specific entry for a community.

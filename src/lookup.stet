@@ -6,8 +6,9 @@ import server/rate
 import server/verbs { Verbs }
 import ./access
 import ./answers
+import ./batch { Positions }
 import ./community { Community }
-import ./decoding { are_answered_by, Decoded, Positions, Search }
+import ./decoding { are_answered_by, Decoded, Search }
 import ./dictionary { Entry }
 import ./paste { Value }
 import ./state { Asn, database, Publication, State }
