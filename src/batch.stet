@@ -68,7 +68,6 @@ fn first_matches(patterns: [Pattern], communities: [Community]) -> Positions {
   third = Axis(patterns, communities, :third)
   var found = Positions()
   while found.size < communities.size {
-    invariant found.size <= communities.size
     invariant every at, position in found { is_first(patterns, communities[at], position) }
 
     start = found.size
@@ -93,7 +92,6 @@ fn first_with_each_bit(masks: [u64]) -> Positions {
 
   var firsts: Positions = List.filled(64, none), seen = u64(0)
   for at, mask in masks {
-    invariant firsts.size == 64
     invariant every k in 0..64 {
       has_bit(seen, k) == (firsts[k] is not none) and is_first_with_bit(masks[..at], k, firsts[k])
     }
@@ -190,19 +188,12 @@ fn Axis.masks(self, start: Size) -> List<u64> {
     every k in 0..64 { has_bit(mask, k) == @allows(at, start + k) }
   }
 
+  // `at_least[r]` first gets the communities whose rank is r, and then those with a higher one.
   var at_least = List.filled(@ranks.size + 1, u64(0))
   block = @ranks[start..].first_items(64)
-  for k, rank in block {
-    invariant at_least.size == @ranks.size + 1
-    invariant every r, mask in at_least {
-      every j in 0..64 { has_bit(mask, j) == (j < k and block[j] == r) }
-    }
-
-    at_least[rank] |= u64(1) << k
-  }
+  for k, rank in block { at_least[rank] |= u64(1) << k }
 
   for rank in reverse 0..@ranks.size {
-    invariant at_least.size == @ranks.size + 1
     invariant every r, mask in at_least {
       every j in 0..64 {
         has_bit(mask, j) == (j < block.size and (block[j] == r or rank <= r < block[j]))
