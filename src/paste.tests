@@ -82,6 +82,7 @@ test "what can't be read is kept in its place" {
 test "a word that only mentions communities isn't a label" {
   // FRR prints the alias that an operator has given a community in place of its value.
   expect seen("Community: customer-community 1:1") == "?customer-community 1:1"
+  expect seen("co.mmunities com-munity:") == "?co.mmunities ?com-munity:"
   expect seen("customer-community:5") == "?customer-community:5"
   expect seen("bgp-ext-communities=1:1 Route-Communities: 1:2") == "?1:1 1:2"
 }
