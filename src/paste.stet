@@ -121,10 +121,10 @@ fn is_usual_label(name: Str) -> Bool {
 // Returns what comes before "community" in a label, such as "large" for "BGP.large_community".
 fn label_kind(name: Str) -> Text? {
   if name.bytes.any(byte => byte.is_digit()) { return none }
-  plain = name.lower_ascii().replace(".", "").replace("-", "").replace("_", "")
-  if plain == "extcomms" { return "ext" }  // GoBGP
-  kind = plain.strip_suffix("community") else plain.strip_suffix("communities") else return none
-  kind.trim_prefix("bgp")
+  lower = name.lower_ascii()
+  if lower == "extcomms" { return "ext" }  // GoBGP
+  kind = lower.strip_suffix("community") else lower.strip_suffix("communities") else return none
+  kind.replace(".", "").replace("-", "").replace("_", "").trim_prefix("bgp")
 }
 
 // Whether the word can be the first of a label's two, as in "Large Community:".
