@@ -9,6 +9,14 @@
 - **Who may publish for an AS number?** Nothing can be checked against a registry here, so the first
   account to publish for a number holds it until it withdraws the dictionary or leaves. There are no
   staff to settle a dispute.
+- **Should describing other networks' values be limited?** Today it isn't, and anyone can sign up. A
+  stranger can give a meaning to any value that its own AS doesn't describe. Each dictionary with a
+  range in its first part also slows every lookup that has no `dictionary`, by about 1 ms if it has
+  10,000 entries. With 4,000 dictionaries of `*:*`, which takes 200 accounts, a lookup of 2,000
+  values fails with 507. Approving publishers, or a cap on such dictionaries, would stop both.
+- **What do parentheses around bare numbers mean?** They're taken as one of BIRD's tuples, so
+  `(alias, 65537)` and `(65537, 65538)` are each one unreadable value, and `(65537, 65538, 65539)` is
+  a large community. Reading them as lists would give a wrong meaning to part of a tuple.
 - **Does "the same text" cover each router's own notation?** It's taken to mean `64500:100` and
   `64500:1:2`. Other notations, such as `(64500,100)` or `no-export`, come back as they were pasted,
   beside that form.
@@ -23,6 +31,7 @@
 6. Nobody else can change my dictionary, or override what it says about my AS's values.
 7. If I follow a dictionary, I'm told of its newest version, even if I was away when it came.
 8. A pattern matches just the values that its text says, and is the same pattern after it's saved.
+9. A value under a label of extended communities is never decoded as a standard one.
 
 ## Other rules
 - A standard pattern never matches a large community, or the other way round, so they never tie.
@@ -54,8 +63,10 @@
 - A follower's `after` still works once the data is restored from a backup, if the clock wasn't set
   back. They may be told of some versions again.
 - A follow is of an AS number, so it outlasts a withdrawal, of which followers aren't told.
-- Deleting an account deletes its dictionaries, follows and keys.
+- Deleting an account deletes its dictionaries, follows and keys. Its dictionaries and `read` keys go
+  just after the reply, usually within a second.
 - A dictionary has at most 10,000 entries in a body of 4 MiB, and a lookup 2,000 values in a body of
   128 KiB or a request of 32 KB.
 - A member has at most 20 dictionaries, 1,000 follows and 100 keys of each scope, and can try 60
-  publishes a minute. An address can make 600 lookups a minute by `GET /lookup`.
+  publishes a minute. Their sessions and keys can have 100 requests waiting for news at once.
+  An address can make 600 lookups a minute by `GET /lookup`.

@@ -52,8 +52,9 @@ key can do whatever a `read` key can.
 ## What's proved, and what's tested
 Proved:
 - **Communities.** One such as `64500:100` or `64500:1:2` that's read and written again is the same
-  text. Each part fits its width, and every community whose parts fit can be read. A bare 32-bit
-  number is read as its two halves if and only if it's at least 65536.
+  text. Each part fits its width, and every community whose parts fit can be read. Once a bare
+  32-bit number has been picked out of a list as a value, it's read as its two halves if and only if
+  it's at least 65536.
 - **Patterns.** A text is read as a pattern if and only if each of its two or three parts is a
   number, `*` or a range that runs forward, within its width. The pattern matches just the values
   that those parts allow, its coverage is their count, and it reads back from the text that it's
@@ -84,14 +85,16 @@ Only tested:
 - That an answer after a publish is the same as decoding afresh. Both lookup routes are compared with
   a separate model over drawn publishes, withdrawals, restarts and repeated lists, with and without
   `dictionary`. Another test has lookups race with a publish.
-- Splitting a pasted list into values, leaving out only labels and punctuation, and reading tuples and
-  well-known names. The routers' examples were written by hand, and not captured from routers.
+- Splitting a pasted list into values, leaving out only labels and punctuation, telling extended
+  communities from standard ones, and reading tuples and well-known names. Drawn routes are printed
+  in eight routers' formats, which were written by hand, and not captured from routers.
 - That the routes accept valid requests and pass them on to the proved code, and the replies' JSON,
   including a refusal's message and the order of `also_described_by` and of news.
 - That a waiting follower is woken, and that `after` becomes their position. News is compared with a
-  model over drawn publishes, follows and restarts.
+  model over drawn publishes, follows and restarts. Another test draws restores from backups.
+- That a stranger's two largest dictionaries make the largest lookup less than 20 times slower.
 - Keys, and recovery from a crash.
 
 The quotas of dictionaries and follows are checked at run time, on every change. The limits on sizes
-and rates are checked on each request. Each is tested at its edge, except the 32 KB of a request,
-which is the library's default.
+and rates are checked on each request. Each is tested at its edge, except the 32 KB of a request
+and the 100 waiting for news, which are the library's defaults.
