@@ -1,4 +1,3 @@
-import arrays
 import random { Rng }
 import ./pattern { Span }
 
@@ -25,8 +24,9 @@ fn draw_entry(edit rng: Rng) -> Entry {
 }
 
 fn draw_community(edit rng: Rng) -> Community {
-  [a, b, c] = arrays.map([0; 3], _ => draw_number(edit rng, 0xffff_ffff))
-  if rng.below(2) == 0 { :large(a, b, c) } else { :standard(u16.wrap(a), u16.wrap(b)) }
+  (a, b) = (draw_number(edit rng, 0xffff_ffff), draw_number(edit rng, 0xffff_ffff))
+  if rng.below(2) == 0 { return :standard(u16.wrap(a), u16.wrap(b)) }
+  :large(a, b, draw_number(edit rng, 0xffff_ffff))
 }
 
 test "searching for many values at once finds what searching for each does" (seed: u64) {
