@@ -293,3 +293,13 @@ test "whichever router prints a route, just its standard and large communities a
   expect read(printed.join("")).filter_map(value => value.community?.text())
     == route.standard.map(((a, b)) => "{a}:{b}") + route.large.map(((a, b, c)) => "{a}:{b}:{c}")
 }
+
+test "a bar separates values, as in a line from bgpdump" {
+  expect seen("0|0|3356:1 3356:2 3356:3|NAG||") == "?0 ?0 3356:1 3356:2 3356:3 ?NAG"
+}
+
+test "a byte-order mark and a document's spaces aren't part of a value" {
+  pasted = "\u{feff}3356:1\u{2009}3356:2\u{200b}\u{3000}no-export\u{c}(3356,\u{202f}3)"
+  expect seen(pasted) == "3356:1 3356:2 65535:65281 3356:3"
+  expect read(pasted)[0].text == "3356:1"
+}
