@@ -1,3 +1,5 @@
+import random
+
 // Shows each value as its community, or as "?" and its text if it isn't one.
 fn seen(pasted: Str) -> Text {
   read(pasted).map(value => value.community?.text() else "?{value.text}").join(" ")
@@ -302,4 +304,39 @@ test "a byte-order mark and a document's spaces aren't part of a value" {
   pasted = "\u{feff}3356:1\u{2009}3356:2\u{200b}\u{3000}no-export\u{c}(3356,\u{202f}3)"
   expect seen(pasted) == "3356:1 3356:2 65535:65281 3356:3"
   expect read(pasted)[0].text == "3356:1"
+}
+
+// Unicode's White_Space property, and then the zero-width space and the byte-order mark.
+const spaces = "\t\n\u{b}\u{c}\r \u{85}\u{a0}\u{1680}\u{2000}\u{2001}\u{2002}\u{2003}\u{2004}"
+  + "\u{2005}\u{2006}\u{2007}\u{2008}\u{2009}\u{200a}\u{2028}\u{2029}\u{202f}\u{205f}\u{3000}"
+  + "\u{200b}\u{feff}"
+
+const punctuation = ",;|=\"'[]\{}<>()"
+
+test "a character separates two values if and only if it's a space or punctuation" {
+  for code in u32(0)..=0xffff {
+    between = Char.of(code) else continue
+    pasted = "1:2{between}3:4"
+    expect read(pasted).map(value => value.text)
+      == if (spaces + punctuation).contains("{between}") { ["1:2", "3:4"] } else { [pasted] }
+  }
+}
+
+test "every value comes back in order, whatever is before, between and after them" (
+  pieces: List<Piece>,
+  seed: u64,
+) {
+  var rng = random.new(seed)
+  gaps = (spaces + ",;|").char_list()
+  listed = [""] + pieces.map(piece => piece.text())
+  pasted = listed.map(text => "{text}{gaps[rng.below(gaps.size)]}{gaps[rng.below(gaps.size)]}")
+  expect read(pasted.join("")) == values_of(pieces)
+}
+
+test "any space does what a plain one does, in each router's labels and values" {
+  sections = routers[each(0..routers.size)]
+  printed = sections.map(section => section.text([[64500, 1, 2], [100, 65537, 3]])).join("")
+  for space in spaces.chars {
+    expect read(printed.replace(" ", "{space}")) == read(printed)
+  }
 }
