@@ -44,6 +44,9 @@
   that's pasted twice comes back twice. A word that only mentions communities, such as
   `customer-community`, isn't a label unless it ends in a colon, and comes back as unreadable. So
   does `large` by itself. A label needs no space after it, as in `Community:no-export`.
+- `|` separates values, as `;` does. Each of Unicode's white space characters counts as a plain
+  space, and so do U+200B and U+FEFF. Inside a value such as `(64500, 1)`, each comes back as a
+  plain space, even a tab or a line break.
 - Parentheses with commas in them are one value, as in `(64500, 1)`, if they hold a number and no
   well-known name. So `(no-export, blackhole)` is two values.
 - An array in another, as in `[[64500, 1], [64500, 1, 2]]`, is one value if its numbers make a

@@ -6,7 +6,7 @@ pub data Value { text: Text, community: Community? }
 
 // Returns the list's values in order. Only punctuation and labels are left out.
 pub fn read(pasted: Str) -> List<Value> {
-  spaced = pasted.replace("\u{a0}", " ")  // Text that's copied from a web page has no-break spaces.
+  spaced = with_plain_spaces(pasted)
   words = split(spaced)
 
   // An extended community can look just like a standard one, and then only its label tells.
@@ -32,7 +32,18 @@ pub fn read(pasted: Str) -> List<Value> {
   values
 }
 
-const separators = ascii_set(" \t\r\n,;=\"'[]\{}<>()")
+// Text from a web page, a document or a file has other spaces, and may begin with a byte-order
+// mark.
+fn with_plain_spaces(text: Str) -> Text {
+  var plain = ""
+  for c in text.chars {
+    plain.push_char(if c.is_space() or c is '\u{200b}' | '\u{feff}' { ' ' } else { c })
+  }
+
+  plain
+}
+
+const separators = ascii_set(" ,;|=\"'[]\{}<>()")
 
 // Splits the text at separators, but keeps a value such as BIRD's "(64500, 1, 2)" in one piece.
 fn split(text: Str) -> List<Str> {
@@ -76,7 +87,7 @@ fn tuple_size(text: Str) -> Size? {
   if is_tuple { end + 2 } else { none }
 }
 
-const array_contents = ascii_set("0123456789, \t\r\n")
+const array_contents = ascii_set("0123456789, ")
 
 // ExaBGP's JSON has an array for each community, as in "[[64500, 1], [64500, 2]]". An array that
 // isn't in another is a list of values.

@@ -163,8 +163,16 @@ fn has_label_word(text: Str) -> Bool {
   ["communit", "large", "ext"].any(word => text.lower_ascii().contains(word))
 }
 
-fn without_punctuation(text: Str) -> List<u8> {
-  text.replace("\u{a0}", "").bytes.filter(byte => not " \t\r\n,;:=\"'[]\{}<>()".bytes.has(byte))
+// Unicode's White_Space property, and then the zero-width space and the byte-order mark.
+const spaces = "\t\n\u{b}\u{c}\r \u{85}\u{a0}\u{1680}\u{2000}\u{2001}\u{2002}\u{2003}\u{2004}"
+  + "\u{2005}\u{2006}\u{2007}\u{2008}\u{2009}\u{200a}\u{2028}\u{2029}\u{202f}\u{205f}\u{3000}"
+  + "\u{200b}\u{feff}"
+
+const punctuation = ",;|=\"'[]\{}<>()"
+
+fn without_punctuation(text: Str) -> List<Char> {
+  dropped = (spaces + punctuation + ":").char_list()
+  text.char_list().filter(c => not dropped.has(c))
 }
 
 test "nothing but punctuation is dropped from a text that has no label" (pieces: List<Text>) {
@@ -305,13 +313,6 @@ test "a byte-order mark and a document's spaces aren't part of a value" {
   expect seen(pasted) == "3356:1 3356:2 65535:65281 3356:3"
   expect read(pasted)[0].text == "3356:1"
 }
-
-// Unicode's White_Space property, and then the zero-width space and the byte-order mark.
-const spaces = "\t\n\u{b}\u{c}\r \u{85}\u{a0}\u{1680}\u{2000}\u{2001}\u{2002}\u{2003}\u{2004}"
-  + "\u{2005}\u{2006}\u{2007}\u{2008}\u{2009}\u{200a}\u{2028}\u{2029}\u{202f}\u{205f}\u{3000}"
-  + "\u{200b}\u{feff}"
-
-const punctuation = ",;|=\"'[]\{}<>()"
 
 test "a character separates two values if and only if it's a space or punctuation" {
   for code in u32(0)..=0xffff {
