@@ -1,6 +1,6 @@
 import tasks
 import server/scenarios { Reply, TestClient, anonymous, kill, start, wait }
-import ./scenes { draft, new_key, put_dictionary, sign_up, with_key, with_server }
+import ./scenes { decode, draft, new_key, put_dictionary, sign_up, with_key, with_server }
 
 with scenarios
 
@@ -210,5 +210,25 @@ test "whatever fails, an acknowledged publish is kept and a retry doesn't count 
 
     expect put_dictionary(ann, 64500, [("64500:1", "Customer")]).status() == 201
     expect anonymous().get("/dictionaries/64500").int_at("version") == 1
+  })
+}
+
+test "a control character or a blank operator is refused by its field, and the version stays" {
+  with_server(() => {
+    ann = sign_up("ann")
+    _ = put_dictionary(ann, 1, [("1:1", "Customer")])
+    for (field, refusal) in [
+      ("entries[1].meaning", put_dictionary(ann, 1, [("1:1", "Peer"), ("1:2", "a\u{1b}[2J")])),
+      ("entries[0].category", put_texts(ann, "Example", "Peer", "origin\u{9b}")),
+      ("operator", put_texts(ann, " ", "Peer", "origin")),
+    ] {
+      expect refusal.status() == 400 and refusal.text_at("field") == field
+    }
+
+    expect anonymous().get("/dictionaries/1").int_at("version") == 1
+    expect put_texts(ann, "Réseau Nord", "One line\nand another", "origin").int_at("version") == 2
+    found = decode(ann, "1:1")
+    expect found.text_at("results.0.published_by.operator") == "Réseau Nord"
+    expect found.text_at("results.0.entry.meaning") == "One line\nand another"
   })
 }
