@@ -1,6 +1,7 @@
 // A check of the built server, for what a simulation can't show: real sockets and files, and speed.
 // It starts in an empty folder, with the program's path in PROGRAM and its address in URL.
 import exec
+import io
 import json { Json }
 import random
 import settings
@@ -13,7 +14,8 @@ data Entry is Json { pattern: Text, meaning: Text, category: Text }
 data Draft is Json { operator: Text, entries: List<Entry> }
 data Contents is Json { version: Int, entries: List<Entry> }
 data Lookup is Json { communities: Text }
-data Result is Json { entry: Entry }
+data Publisher is Json { operator: Text }
+data Result is Json { entry: Entry, published_by: Publisher }
 data Results is Json { results: List<Result> }
 
 const max_entries = 10_000
@@ -43,6 +45,10 @@ fn publish(api: web.Client, asn: Int, entries: List<Entry>) {
   _ = api.request("/dictionaries/{asn}", web.Request { method: "PUT", body })
 }
 
+fn withdraw(api: web.Client, asn: Int) {
+  _ = api.request("/dictionaries/{asn}", web.Request { method: "DELETE" })
+}
+
 // Each value's narrowest pattern is the one that ends at it. `entries` has the widest first.
 fn check_largest_lookup(api: web.Client, entries: [Entry]) {
   values = List.filled_by(max_values, at => "4294967295:4294967295:{at + 1}")
@@ -51,10 +57,12 @@ fn check_largest_lookup(api: web.Client, entries: [Entry]) {
   if found != entries.reversed().first_items(max_values) { panic("a value got the wrong entry") }
 }
 
-fn sign_up(url: Url, name: Str) -> web.Client {
+fn sign_up(url: Url, name: Str) -> web.Client { sign_in(url, "/join", name) }
+
+fn sign_in(url: Url, route: Url, name: Str) -> web.Client {
   var api = web.Client { site: web.site(url) }
   login = Login { name, password: "a long password" }
-  token = api.post_json<Joined>("/join", json.encode(login)).token
+  token = api.post_json<Joined>(route, json.encode(login)).token
   api.auth = web.bearer_from_secret(copy token, url)
   api
 }
@@ -82,9 +90,7 @@ fn check_stranger(api: web.Client, stranger: web.Client, values: [Text], entries
     panic("a stranger's dictionaries made a lookup twenty times slower")
   }
 
-  for asn in 1..=2 {
-    _ = stranger.request("/dictionaries/{asn}", web.Request { method: "DELETE" })
-  }
+  for asn in 1..=2 { withdraw(stranger, asn) }
 }
 
 // Draws a dictionary of the most entries, in any order, whose patterns differ in the part `varied`.
@@ -127,8 +133,36 @@ fn check_strangers(api: web.Client, stranger: web.Client) {
   }
 }
 
+// A release that allowed any text wrote this folder. In it, the member "early" has published for
+// AS64501, with a blank operator and an escape sequence.
+const old_data = embed "old_data/"
+
+// That dictionary is served as it was saved, and its owner can then make the change.
+fn check_old_data<E>(url: Url, change: fn(web.Client) fails E) {
+  io.make_folders("data")
+  for (name, contents) in old_data { io.save("data/{name}", contents) }
+  server = start()
+  owner = sign_in(url, "/login", "early")
+  publish(owner, 1, [])
+  found = owner.post_json<Results>("/lookup", `{"communities":"64501:1"}`).results[0]
+  if found.published_by.operator != " " or found.entry.meaning != "a\u{1b}[2J" {
+    panic("the saved text has changed")
+  }
+
+  change(owner)
+  if owner.request("/lookup?communities=64501:1", web.Request {}).body.contains("[2J") {
+    panic("the old version is still served")
+  }
+
+  _ = exec.stop(server, :kill, 0s)
+  io.remove_tree("data")
+}
+
 fn main() {
   url = settings.url("URL") else panic("URL isn't set")
+  check_old_data(url, owner => publish(owner, 64501, []))
+  check_old_data(url, owner => withdraw(owner, 64501))
+
   var server = start()
   api = sign_up(url, "ann")
   check_strangers(api, sign_up(url, "stranger"))

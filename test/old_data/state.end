@@ -1,0 +1,2 @@
+
+114011768 4673 7 2 3670
