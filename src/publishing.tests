@@ -1,4 +1,5 @@
 import tasks
+import unicode
 import server/scenarios { Reply, TestClient, anonymous, kill, start, wait }
 import ./scenes { decode, draft, new_key, put_dictionary, sign_up, with_key, with_server }
 
@@ -230,5 +231,43 @@ test "a control character or a blank operator is refused by its field, and the v
     found = decode(ann, "1:1")
     expect found.text_at("results.0.published_by.operator") == "Réseau Nord"
     expect found.text_at("results.0.entry.meaning") == "One line\nand another"
+  })
+}
+
+test "each text refuses the control characters, but for tab and line feed, and keeps any other" {
+  with_server(() => {
+    ann = sign_up("ann")
+    var version = 0
+    for code in List.filled_by(0xb0, at => at) + [0x11b, 0x201b, 0x2028, 0xfeff, 0x1f600] {
+      wait(5s)  // for the limit on publishes
+      c = Char.of(u32(code)) else panic("that isn't a character")
+      text = ["{c}a", "a{c}é", "é{c}"][code % 3]
+      if unicode.category(c).label == "Cc" and c is not '\t' | '\n' {
+        for (field, refusal) in [
+          ("operator", put_texts(ann, text, "a", "a")),
+          ("entries[0].meaning", put_texts(ann, "a", text, "a")),
+          ("entries[0].category", put_texts(ann, "a", "a", text)),
+        ] {
+          expect refusal.status() == 400 and refusal.text_at("field") == field
+        }
+      } else {
+        version += 1
+        expect put_texts(ann, text, text, text).int_at("version") == version
+        shown = anonymous().get("/dictionaries/1")
+        for path in ["operator", "entries.0.meaning", "entries.0.category"] {
+          expect shown.text_at(path) == text
+        }
+      }
+    }
+  })
+}
+
+test "an operator's name is blank whenever a meaning would be" {
+  with_server(() => {
+    ann = sign_up("ann")
+    for blank in ["  ", "\t\n", "\u{a0}", " \u{2009}\u{3000}", "\u{200b}\u{feff}"] {
+      expect put_texts(ann, "a", blank, "a").text_at("field") == "entries[0].meaning"
+      expect put_texts(ann, blank, "a", "a").text_at("field") == "operator"
+    }
   })
 }

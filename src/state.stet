@@ -3,7 +3,7 @@
 import server/api_keys
 import server/saved_state { Tx }
 import server/store
-import ./dictionary { Accepted, Dictionary, has_no_ties }
+import ./dictionary { Accepted, Dictionary, has_no_controls, has_no_ties }
 
 // An AS number that a network can have. RFC 7607 and RFC 7300 reserve the three that are left out.
 pub type Asn = Int where 1 <= it <= 0xffff_fffe and it != 0xffff
@@ -20,6 +20,14 @@ pub data Publication {
   serial: Int,
   published_at: Moment,
   dictionary: Frozen<Dictionary>,
+}
+
+// Rows that are older than this rule may break it, so it isn't a `where` on their types.
+fn Publication.is_fit_to_show(self) -> Bool {
+  not @operator.is_blank()
+    and has_no_controls(@operator)
+    and @dictionary.entries
+      .all(entry => has_no_controls(entry.meaning) and has_no_controls(entry.category))
 }
 
 // A lookup searches the dictionaries that name a value's first part exactly, and all of those that
@@ -165,6 +173,14 @@ pub State is saved_state.Stored {
 
     kept_serials_are_new = tx.keeps_rule("a changed dictionary gets a new serial", serials_are_new)
     proved require kept_serials_are_new
+
+    texts_are_fit = publications.all_changes(before.publications, (_, _, saved) => {
+      saved is not some(row) or row.is_fit_to_show()
+    })
+
+    kept_texts_are_fit =
+      tx.keeps_rule("a new version names its operator and has no control character", texts_are_fit)
+    proved require kept_texts_are_fit
 
     // A later start would hide a version from its follower, and an earlier one would repeat one.
     follows_start_now = follows.all_changes(before.follows, (_, earlier, saved) => {

@@ -1,5 +1,7 @@
 // These tests break each rule in `State.rules` on purpose. The routes never do, so nothing else
 // would notice if a rule were weakened or removed.
+import ./dictionary { Entry }
+import ./pattern { Pattern }
 
 // Returns whether the rules let `user_id` make this edit, starting from a State in which Ann has
 // published for AS1.
@@ -32,6 +34,20 @@ test "a changed dictionary gets a new serial" {
   )
   expect not is_allowed("ann", state => _ = state.publications.update(1, row => row.serial += 1))
   expect not is_allowed("ann", state => state.counters.clear())
+}
+
+fn allows_texts(operator: Str, meaning: Str, category: Str) -> Bool {
+  pattern = Pattern.read("1:1") else panic("that isn't a pattern")
+  accepted = Accepted([Entry { pattern, meaning, category }])
+  tx = saved_state.fake_tx("ann", Moment.epoch())
+  is_allowed("ann", state => _ = state.publish(tx, 1, operator, accepted))
+}
+
+test "a new version names its operator and has no control character" {
+  expect allows_texts("Example", "Peer", "origin")
+  expect not allows_texts(each(" ", "a\u{1b}"), "Peer", "origin")
+  expect not allows_texts("Example", "a\u{1b}", "origin")
+  expect not allows_texts("Example", "Peer", "a\u{1b}")
 }
 
 test "a member has at most 20 dictionaries" {
