@@ -32,6 +32,7 @@
 7. If I follow a dictionary, I'm told of its newest version, even if I was away when it came.
 8. A pattern matches just the values that its text says, and is the same pattern after it's saved.
 9. A value under a label of extended communities is never decoded as a standard one.
+10. Nothing that's published from now on has a control character in it, but for tabs and line feeds.
 
 ## Other rules
 - A standard pattern never matches a large community, or the other way round, so they never tie.
@@ -40,6 +41,9 @@
 - A pattern is shown in its shortest form, so `5-5:0-65535` becomes `5:*`.
 - A number can't have a sign or a leading zero, in a community or a pattern.
 - A category is any text of up to 40 characters. A meaning has up to 500, and an operator's name 100.
+- A publish gets 400, with the `field`, if one of those is blank or has a control character. Those are
+  U+0000 to U+001F and U+007F to U+009F, so a carriage return is one. A dictionary that was saved
+  with such text is served as it was saved, until its owner replaces or withdraws it.
 - A lookup leaves out punctuation and labels, such as `Large Community:`, and nothing else. A value
   that's pasted twice comes back twice. A word that only mentions communities, such as
   `customer-community`, isn't a label unless it ends in a colon, and comes back as unreadable. So

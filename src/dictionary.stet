@@ -18,6 +18,10 @@ pub fn has_no_controls(text: Str) -> Bool {
 
 pub data Entry is Json { pattern: Pattern, meaning: Meaning, category: Category }
 
+pub fn Entry.is_fit_to_show(self) -> Bool {
+  has_no_controls(@meaning) and has_no_controls(@category)
+}
+
 // A publish compares every pair of entries, which is what limits this.
 pub const max_entries = 10_000
 
@@ -58,11 +62,13 @@ pub fn Dictionary.new(entries: [Entry]) -> Dictionary {
   Dictionary { entries: copy entries }
 }
 
-// A dictionary that may be published. It's never saved, so its claim is proved and never run.
+// A dictionary that may be published. It's never saved, so its claims are proved and never run.
 pub type Accepted { pub readonly dictionary: Frozen<Dictionary> }
   claim has_no_ties(@dictionary.entries)
+  claim every entry in @dictionary.entries { entry.is_fit_to_show() }
 
 pub fn Accepted.new(entries: [Entry]) -> Accepted {
+  proved require every entry in entries { entry.is_fit_to_show() }
   claim if has_no_ties(entries) { succeeds and result.dictionary.entries == entries } else { fails }
 
   Accepted { dictionary: Frozen.of(Dictionary(entries)) }

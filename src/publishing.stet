@@ -5,7 +5,7 @@ import server/http { Anyone, Request, Response, SignedIn }
 import server/rate
 import server/verbs { Verbs }
 import ./access
-import ./dictionary { Accepted, Category, Entry, max_entries, Meaning, Tie }
+import ./dictionary { Accepted, Category, Entry, has_no_controls, max_entries, Meaning, Tie }
 import ./pattern { Pattern, spells }
 import ./state { Asn, database, OperatorName, Publication }
 
@@ -69,11 +69,22 @@ fn show(_: Anyone, request: Request, asn: Asn) -> Response {
   })
 }
 
+// These are stricter than the saved types, which have to hold what was published in the past.
+type DraftOperator = OperatorName
+  where not it.is_blank(), "can't be blank",
+    has_no_controls(it), "can't have a control character, other than a tab or a line feed"
+
+type DraftMeaning = Meaning
+  where has_no_controls(it), "can't have a control character, other than a tab or a line feed"
+
+type DraftCategory = Category
+  where has_no_controls(it), "can't have a control character, other than a tab or a line feed"
+
 // The pattern is kept as text, so that a refusal can quote it as its author wrote it.
-data DraftEntry is Json { pattern: Text, meaning: Meaning, category: Category }
+data DraftEntry is Json { pattern: Text, meaning: DraftMeaning, category: DraftCategory }
 
 type DraftEntries = List<DraftEntry> where it.size <= max_entries
-data Draft is Json { operator: OperatorName, entries: DraftEntries }
+data Draft is Json { operator: DraftOperator, entries: DraftEntries }
 
 // Looking for ties in a large dictionary is slow enough that one member could keep a core busy.
 const publishes = rate.Rate { name: "publishes", n: 60, per: 1m }

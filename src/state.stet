@@ -26,8 +26,7 @@ pub data Publication {
 fn Publication.is_fit_to_show(self) -> Bool {
   not @operator.is_blank()
     and has_no_controls(@operator)
-    and @dictionary.entries
-      .all(entry => has_no_controls(entry.meaning) and has_no_controls(entry.category))
+    and @dictionary.entries.all(entry => entry.is_fit_to_show())
 }
 
 // A lookup searches the dictionaries that name a value's first part exactly, and all of those that

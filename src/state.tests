@@ -38,9 +38,11 @@ test "a changed dictionary gets a new serial" {
 
 fn allows_texts(operator: Str, meaning: Str, category: Str) -> Bool {
   pattern = Pattern.read("1:1") else panic("that isn't a pattern")
-  accepted = Accepted([Entry { pattern, meaning, category }])
-  tx = saved_state.fake_tx("ann", Moment.epoch())
-  is_allowed("ann", state => _ = state.publish(tx, 1, operator, accepted))
+  dictionary = Frozen.of(Dictionary([Entry { pattern, meaning, category }]))
+  is_allowed("ann", state => {
+    publish_as(edit state, "ann", 1)
+    _ = state.publications.update(1, row => row = Publication { ..row, operator, dictionary })
+  })
 }
 
 test "a new version names its operator and has no control character" {
