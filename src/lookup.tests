@@ -1,4 +1,4 @@
-import server/scenarios { anonymous, wait }
+import server/scenarios { Reply, anonymous, wait }
 import ./scenes { decode, put_dictionary, sign_up, with_server }
 
 with scenarios
@@ -38,6 +38,43 @@ test "a lookup can be kept to one dictionary" {
     expect ann.post("/lookup", `{"communities":"65000:1 65000:2","dictionary":2}`).body
       == reply.body
     expect anonymous().get("/lookup?communities=65000:1&dictionary=3").status() == 404
+  })
+}
+
+// A result's publisher, the others that it lists, and their count.
+fn describers(reply: Reply, at: Int) -> (Int, Text, Int) {
+  (
+    reply.int_at("results.{at}.published_by.asn"),
+    reply.json_at("results.{at}.also_described_by"),
+    reply.int_at("results.{at}.also_described_count"),
+  )
+}
+
+test "a result lists the lowest ten of the other dictionaries, and counts them all" {
+  with_server(() => {
+    ann = sign_up("ann")
+    for asn in 101..=112 { _ = put_dictionary(ann, asn, [("*:*", "Anything")]) }
+    _ = put_dictionary(ann, 3356, [("3356:2", "Europe")])
+    from_101 = "[101,102,103,104,105,106,107,108,109,110]"
+    from_102 = "[102,103,104,105,106,107,108,109,110,111]"
+
+    crowded = decode(ann, "3356:2 174:1")
+    expect describers(crowded, 0) == (3356, from_101, 12)
+    expect describers(crowded, 1) == (101, from_102, 11)
+
+    alone = anonymous().get("/lookup?communities=3356:2+174:1&dictionary=3356")
+    expect describers(alone, 0) == (3356, "[]", 0)
+    expect alone.json_at("results.1") == `{"text":"174:1","status":"unknown","community":"174:1"}`
+
+    _ = put_dictionary(ann, 112, [("174:1", "Narrower")])
+    narrowed = decode(ann, "3356:2 174:1")
+    expect describers(narrowed, 0) == (3356, from_101, 11)
+    expect describers(narrowed, 1) == (112, from_101, 11)
+
+    _ = ann.delete("/dictionaries/101")
+    fewer = decode(ann, "3356:2 174:1")
+    expect describers(fewer, 0) == (3356, from_102, 10)
+    expect describers(fewer, 1) == (112, from_102, 10)
   })
 }
 

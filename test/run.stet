@@ -14,8 +14,15 @@ data Entry is Json { pattern: Text, meaning: Text, category: Text }
 data Draft is Json { operator: Text, entries: List<Entry> }
 data Contents is Json { version: Int, entries: List<Entry> }
 data Lookup is Json { communities: Text }
-data Publisher is Json { operator: Text }
-data Result is Json { entry: Entry, published_by: Publisher }
+data Publisher is Json { asn: Int, operator: Text }
+
+data Result is Json {
+  entry: Entry,
+  published_by: Publisher,
+  also_described_by: List<Int>,
+  also_described_count: Int?,
+}
+
 data Results is Json { results: List<Result> }
 
 const max_entries = 10_000
@@ -133,6 +140,40 @@ fn check_strangers(api: web.Client, stranger: web.Client) {
   }
 }
 
+// Publishes the dictionaries of a crowd, from its `from`th up to its `to`th, 20 to an account.
+fn add_to_crowd(url: Url, from: Int, to: Int, pattern: Str) {
+  for first in from..to by 20 {
+    stranger = sign_up(url, "stranger{first}")
+    for at in first..first + 20 {
+      publish(stranger, 100_000 + at, [Entry { pattern, meaning: "Anything", category: "origin" }])
+    }
+  }
+}
+
+// The largest lookup has to succeed when `size` dictionaries all describe each of its values.
+fn check_crowded_lookup(api: web.Client, size: Int) {
+  values = List.filled_by(max_values, at => "65000:{at}")
+  began = Clock.monotonic()
+  found = api.post_json<Results>("/lookup", json.encode(Lookup { communities: values.join(" ") }))
+  Console.print("{Clock.monotonic() - began} beside {size} dictionaries")
+  is_right = found.results.size == max_values and found.results.all(result => {
+    result.published_by.asn == 100_000
+      and result.also_described_by == List.filled_by(10, at => 100_001 + at)
+      and result.also_described_count == size - 1
+  })
+
+  if not is_right { panic("a crowded value got the wrong answer") }
+}
+
+fn check_crowd(url: Url, pattern: Str) {
+  server = start()
+  api = sign_up(url, "ann")
+  add_to_crowd(url, 0, 4_000, pattern)
+  check_crowded_lookup(api, 4_000)
+  _ = exec.stop(server, :kill, 0s)
+  io.remove_tree("data")
+}
+
 // A release that allowed any text wrote this folder. In it, the member "early" has published for
 // AS64501, with a blank operator and an escape sequence.
 const old_data = embed "old_data/"
@@ -162,6 +203,7 @@ fn main() {
   url = settings.url("URL") else panic("URL isn't set")
   check_old_data(url, owner => publish(owner, 64501, []))
   check_old_data(url, owner => withdraw(owner, 64501))
+  check_crowd(url, "*:*")
 
   var server = start()
   api = sign_up(url, "ann")
