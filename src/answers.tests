@@ -146,6 +146,8 @@ fn fresh_result(model: Map<Int, Published>, value: [Small], only: Int?) -> Text 
     .put("asn", best.asn)
     .put("operator", "Network {best.asn}")
     .put("version", best.published.version)
+  others =
+    model.keys().sorted().filter(asn => asn != best.asn and candidates.any(one => one.asn == asn))
 
   json.object()
     .put("text", text)
@@ -153,10 +155,8 @@ fn fresh_result(model: Map<Int, Published>, value: [Small], only: Int?) -> Text 
     .put("community", text)
     .object("entry", entry)
     .object("published_by", publisher)
-    .put(
-      "also_described_by",
-      [1, 2, 3].filter(asn => asn != best.asn and candidates.any(one => one.asn == asn)),
-    )
+    .put("also_described_by", copy others.first_items(10))
+    .put("also_described_count", others.size)
     .finish()
 }
 
@@ -255,6 +255,36 @@ test "after any publishes and withdrawals, a repeated list gets what a fresh dec
           check_lookup(clients[0], model, list, only)
         }
       }
+    }
+  })
+}
+
+fn draw_without_ties(edit rng: Rng) -> List<Shape> {
+  var shapes = List<Shape>()
+  for _ in 0..6 {
+    shape = draw_shape(edit rng)
+    if not shapes.any(other => is_tie(other, shape)) { shapes.push(shape) }
+  }
+
+  shapes
+}
+
+// The crowd grows past ten in any order, so the winner is before, among and after those listed.
+test "however many dictionaries describe a value, it gets what a fresh decode gives" (seed: u64) {
+  var rng = random.new(seed), numbers = List.filled_by(40, at => at + 1)
+  rng.shuffle(edit numbers)
+  crowd = numbers.map(asn => (asn, draw_without_ties(edit rng)))
+  pasted: List<Numbers> =
+    List.filled_by(8, _ => List.filled_by(draw_size(edit rng), _ => draw_number(edit rng)))
+  with_server(() => {
+    clients = [sign_up("ann"), sign_up("bo")]
+    var model = Map<Int, Published>()
+    for at, (asn, shapes) in crowd {
+      (owner, texts, label) = (at % 2, shapes.map(shape => shape_text(shape)), "Step {at}")
+      reply = put_dictionary(clients[owner], asn, texts.map(text => (text[..], label[..])))
+      expect reply.status() == 201
+      model[asn] = Published { owner, version: 1, step: at, shapes }
+      check_lookup(clients[0], model, pasted, none)
     }
   })
 }

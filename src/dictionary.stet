@@ -11,7 +11,8 @@ pub type Meaning = Text
 pub type Category = Text
   where not it.is_blank() and it.char_count() <= 40, "must have 1 to 40 characters"
 
-// Whether the text has no control character but tabs and line feeds. A terminal may obey the others.
+// Whether the text has no control character but tabs and line feeds. A terminal may obey the
+// others.
 pub fn has_no_controls(text: Str) -> Bool {
   text.chars.all(c => c is '\t' | '\n' | ' '..='~' or c > '\u{9f}')
 }

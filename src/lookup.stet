@@ -172,6 +172,7 @@ spec fn is_right(shown: Result, state: State, only: Asn?, community: Community) 
     :known => shown.entry is some(entry)
       and shown.published_by is some(by)
       and shown.also_described_by is some(others)
+      and others.size <= 10
       and in_scope(state, only, by.asn) is some(row)
       and (by.operator, by.version) == (row.operator, row.version)
       and row.dictionary.entries.has(entry)

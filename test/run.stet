@@ -170,6 +170,8 @@ fn check_crowd(url: Url, pattern: Str) {
   api = sign_up(url, "ann")
   add_to_crowd(url, 0, 4_000, pattern)
   check_crowded_lookup(api, 4_000)
+  add_to_crowd(url, 4_000, 8_000, pattern)
+  check_crowded_lookup(api, 8_000)
   _ = exec.stop(server, :kill, 0s)
   io.remove_tree("data")
 }
@@ -203,7 +205,9 @@ fn main() {
   url = settings.url("URL") else panic("URL isn't set")
   check_old_data(url, owner => publish(owner, 64501, []))
   check_old_data(url, owner => withdraw(owner, 64501))
-  check_crowd(url, "*:*")
+
+  // A lookup finds these two kinds of dictionary by different indexes.
+  for pattern in ["*:*", "65000:*"] { check_crowd(url, pattern) }
 
   var server = start()
   api = sign_up(url, "ann")
