@@ -33,6 +33,8 @@
 8. A pattern matches just the values that its text says, and is the same pattern after it's saved.
 9. A value under a label of extended communities is never decoded as a standard one.
 10. Nothing that's published from now on has a control character in it, but for tabs and line feeds.
+11. However many dictionaries describe my value, I get the winner among them all, the true count of
+    the others, and the lowest ten of those.
 
 ## Other rules
 - A standard pattern never matches a large community, or the other way round, so they never tie.

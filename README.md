@@ -20,8 +20,9 @@ data in the folder `DATA` (data). Sign up, publish with the token that comes bac
     curl -G 127.0.0.1:8080/lookup --data-urlencode 'communities=Community: 64500:150 (64500, 1, 7) 1:1'
 
 Each pasted value comes back in order, with its `text` and a `status`:
-- `known`, with the `community`, its `entry`, who it's `published_by`, and the AS numbers of any
-  other dictionaries that it's `also_described_by`.
+- `known`, with the `community`, its `entry` and who it's `published_by`. `also_described_count` is
+  how many other dictionaries describe it, and `also_described_by` has the lowest ten of their AS
+  numbers, in rising order.
 - `unknown`, if no dictionary describes it.
 - `unreadable`, if it isn't a standard or a large community, as with `70000:1` or `RT:64500:1`.
 
@@ -69,7 +70,8 @@ Proved:
   order. A community is `unknown` only if no dictionary in use describes it. Otherwise it gets the
   matching entry that covers fewer values than any other in its dictionary, with that dictionary's
   operator and version. Its own AS's dictionary comes first, then the most specific, and then the
-  lowest AS number. `also_described_by` has just the other dictionaries that describe it.
+  lowest AS number. `also_described_count` is the number of other dictionaries that describe it, and
+  `also_described_by` is the lowest ten of just those, in rising order.
 - **News.** A reply lists a dictionary if and only if you follow it and its current version came
   after both your follow and your position. It gives that version, and its `next` is before any
   later publish. No route can move the start of a follow.
@@ -89,10 +91,11 @@ Only tested:
   communities from standard ones, and reading tuples and well-known names. Drawn routes are printed
   in eight routers' formats, which were written by hand, and not captured from routers.
 - That the routes accept valid requests and pass them on to the proved code, and the replies' JSON,
-  including a refusal's message and the order of `also_described_by` and of news.
+  including a refusal's message and the order of news.
 - That a waiting follower is woken, and that `after` becomes their position. News is compared with a
   model over drawn publishes, follows and restarts. Another test draws restores from backups.
 - That a stranger's two largest dictionaries make the largest lookup less than 20 times slower.
+- That the largest lookup succeeds beside 8,000 dictionaries that each describe all of its values.
 - Keys, and recovery from a crash.
 
 The quotas of dictionaries and follows are checked at run time, on every change. The limits on sizes

@@ -14,8 +14,8 @@ data Question is Json { asn: Asn, serial: Int, communities: List<Community> }
 // Returns what `search.run()` does.
 pub fn for_search(request: Request, search: Search) -> Positions {
   question = Question {
-    asn: search.asn,
-    serial: search.publication.serial,
+    asn: search.source.asn,
+    serial: search.source.publication.serial,
     communities: search.communities,
   }
 

@@ -1,67 +1,71 @@
-// Decodes communities against every dictionary that may describe them.
+// Decodes communities against every dictionary that may describe them. Anyone can publish thousands
+// that describe every value, so nothing here is kept for each pair of a dictionary and a value.
 import ./batch { Positions }
 import ./community { Community }
 import ./dictionary { Entry }
 import ./state { Asn, Publication, State }
 
-// The communities to look for in one dictionary.
-pub data Search { asn: Asn, publication: Publication, communities: List<Community> }
+// Communities that a lookup's sources share.
+pub type Group = Frozen<List<Community>>
 
-// Returns a search of each dictionary that has a pattern whose first part may match.
-pub fn searches(state: State, communities: Set<Community>) -> List<Search> {
-  claim every search in result {
-    identical(state.publications.row(search.asn), some(search.publication))
+// A dictionary, and the communities that it may describe.
+pub data Source { asn: Asn, publication: Publication, groups: List<Group> }
+
+pub spec fn Source.describes(self, community: Community) -> Bool {
+  holds(@groups, community) and @publication.dictionary.describes(community)
+}
+
+spec fn holds(groups: [Group], community: Community) -> Bool {
+  any group in groups { group.has(community) }
+}
+
+// Whether no community is there twice, which would count its dictionary twice.
+spec fn have_no_repeats(groups: [Group]) -> Bool {
+  every at, group in groups {
+    group.all_distinct(one => one) and every earlier in 0..at {
+      every one in group { not groups[earlier].has(one) }
+    }
+  }
+}
+
+// Whether they can be tallied, one after another.
+pub spec fn are_in_order(sources: [Source]) -> Bool {
+  every at, source in sources {
+    have_no_repeats(source.groups) and every earlier in 0..at { sources[earlier].asn < source.asn }
+  }
+}
+
+// Returns each dictionary that has a pattern whose first part may match.
+pub fn sources(state: State, communities: Set<Community>) -> List<Source> {
+  claim every source in result {
+    identical(state.publications.row(source.asn), some(source.publication))
   }
 
-  claim result.all_distinct(search => search.asn)
+  claim are_in_order(result)
 
   // The indexes miss no dictionary that describes a community.
   claim every community in communities {
     every asn: Asn {
       if describes(state, asn, community) {
-        any search in result { search.asn == asn and search.communities.has(community) }
+        any source in result { source.asn == asn and holds(source.groups, community) }
       }
     }
   }
 
-  var wanted = Map<Asn, List<Community>>()
+  listed = communities.keys()
+  var wanted = by_exact_first_part(state, listed)
+  whole = Frozen.of(listed)
   ranged = state.publications.all_with_key(it => it.has_first_range, true).keys()
+  spec before = wanted
   for done, asn in ranged {
-    invariant every earlier in ranged[..done] {
-      every community in communities { wants(wanted, earlier, community) }
-    }
-
-    wanted[asn] = communities.keys()
-  }
-
-  for community in communities {
-    invariant every asn in ranged {
-      every one in communities { wants(wanted, asn, one) }
-    }
-
-    invariant every one in communities {
-      _rest.has(one) or every asn: Asn {
-        if describes(state, asn, one) { wants(wanted, asn, one) }
+    invariant every _, groups in wanted { have_no_repeats(groups) }
+    invariant every other: Asn {
+      every one in communities {
+        if wants(before, other, one) or ranged[..done].has(other) { wants(wanted, other, one) }
       }
     }
 
-    spec before = wanted
-    exact = state.publications.all_with_key(it => it.first_part, community.first_part()).keys()
-    prove every asn: Asn {
-      if describes(state, asn, community) { ranged.has(asn) or exact.has(asn) }
-    }
-
-    for done, asn in exact {
-      invariant every other: Asn {
-        every one: Community {
-          if wants(before, other, one) { wants(wanted, other, one) }
-        }
-      }
-
-      invariant every earlier in exact[..done] { wants(wanted, earlier, community) }
-
-      wanted.get_or_insert(asn, []).push(community)
-    }
+    wanted[asn] = [whole]
   }
 
   prove every one in communities {
@@ -70,36 +74,132 @@ pub fn searches(state: State, communities: Set<Community>) -> List<Search> {
     }
   }
 
-  wanted.map((asn, listed) => Search {
+  var found = wanted.map((asn, groups) => Source {
     asn,
     publication: state.publications.get(asn) else panic("an index only has rows of its table"),
-    communities: listed,
+    groups,
   })
+
+  prove found.all_distinct(source => source.asn)
+  found.sort_by_int(source => source.asn)
+  found
+}
+
+// Returns the communities for each dictionary that names their first parts exactly.
+fn by_exact_first_part(state: State, communities: [Community]) -> Map<Asn, List<Group>> {
+  claim if communities.all_distinct(one => one) {
+    every _, groups in result { have_no_repeats(groups) }
+  }
+
+  claim every one in communities {
+    every asn: Asn {
+      if names(state, asn, one.first_part()) { wants(result, asn, one) }
+    }
+  }
+
+  var wanted = Map<Asn, List<Group>>()
+  grouped = communities.group_by(community => community.first_part())
+  prove every first_part, alike in grouped {
+    every one in alike { one.first_part() == first_part }
+  }
+
+  prove every one in communities {
+    grouped.get(one.first_part()) is some(alike) and alike.has(one)
+  }
+
+  prove if communities.all_distinct(one => one) {
+    every _, alike in grouped { alike.all_distinct(one => one) }
+  }
+
+  for first_part, alike in grouped {
+    invariant if communities.all_distinct(one => one) {
+      every _, groups in wanted { have_no_repeats(groups) }
+    }
+
+    invariant every asn: Asn {
+      every one: Community {
+        wants(wanted, asn, one)
+          == (communities.has(one)
+            and not _rest.has(one.first_part())
+            and names(state, asn, one.first_part()))
+      }
+    }
+
+    spec before = wanted
+    group = Frozen.of(alike)
+    exact = state.publications.all_with_key(it => it.first_part, first_part).keys()
+    prove exact.all_distinct(asn => asn)
+    prove every asn: Asn { exact.has(asn) == names(state, asn, first_part) }
+    for done, asn in exact {
+      invariant if communities.all_distinct(one => one) {
+        every _, groups in wanted { have_no_repeats(groups) }
+      }
+
+      invariant every other: Asn {
+        every one: Community {
+          wants(wanted, other, one)
+            == (wants(before, other, one) or (exact[..done].has(other) and alike.has(one)))
+        }
+      }
+
+      prove every one in alike { not wants(wanted, asn, one) }
+      wanted.get_or_insert(asn, []).push(group)
+    }
+  }
+
+  wanted
 }
 
 spec fn describes(state: State, asn: Asn, community: Community) -> Bool {
   state.publications.row(asn) is some(row) and row.dictionary.describes(community)
 }
 
-spec fn wants(wanted: Map<Asn, List<Community>>, asn: Asn, community: Community) -> Bool {
-  wanted.get(asn) is some(listed) and listed.has(community)
+// Whether the dictionary has this first part in a pattern, and no range there in any.
+spec fn names(state: State, asn: Asn, first_part: Int) -> Bool {
+  state.publications.row(asn) is some(row)
+    and (every entry in row.dictionary.entries {
+      entry.pattern.first.low == entry.pattern.first.high
+    })
+    and any entry in row.dictionary.entries { entry.pattern.first.low == first_part }
+}
+
+spec fn wants(wanted: Map<Asn, List<Group>>, asn: Asn, community: Community) -> Bool {
+  wanted.get(asn) is some(groups) and holds(groups, community)
+}
+
+// A source, with its groups joined into one list. A lookup has just one of these at a time.
+pub type Search { pub readonly source: read Source, pub readonly communities: List<Community> }
+  claim every one in @communities { holds(@source.groups, one) }
+  claim every group in @source.groups {
+    every one in group { @communities.has(one) }
+  }
+  claim if have_no_repeats(@source.groups) { @communities.all_distinct(one => one) }
+
+pub fn Search.new(source: Source) -> Search {
+  claim identical(result.source, source)
+
+  var communities = List<Community>()
+  for at, group in source.groups {
+    invariant every one: Community { communities.has(one) == holds(source.groups[..at], one) }
+    invariant if have_no_repeats(source.groups) { communities.all_distinct(one => one) }
+
+    communities.extend(group)
+  }
+
+  Search { source, communities }
 }
 
 // Whether each position is that of its community's most specific entry, or none if it has no entry.
 pub spec fn Search.is_answered_by(self, positions: [Size?]) -> Bool {
   positions.size == @communities.size and every index, community in @communities {
-    batch.is_answer(@publication.dictionary, community, positions[index])
+    batch.is_answer(@source.publication.dictionary, community, positions[index])
   }
-}
-
-pub spec fn are_answered_by(searched: [Search], found: [Positions]) -> Bool {
-  found.size == searched.size and every at, search in searched { search.is_answered_by(found[at]) }
 }
 
 pub fn Search.run(self) -> Positions {
   claim @is_answered_by(result)
 
-  batch.find_all(@publication.dictionary, @communities)
+  batch.find_all(@source.publication.dictionary, @communities)
 }
 
 // One dictionary's most specific entry for a community.
@@ -125,162 +225,233 @@ pub fn choose(community: Community, matches: [Match]) -> Match? {
   matches.min_by(one => (one.asn != community.first_part(), one.coverage, one.asn))
 }
 
-// What a community means. `others` are the other dictionaries that describe it, in order.
-pub data Decoded { asn: Asn, publication: Publication, entry: Entry, others: List<Asn> }
+const max_listed = 10
 
-pub spec fn Search.describes(self, community: Community) -> Bool {
-  @communities.has(community) and @publication.dictionary.describes(community)
+// What's kept of a community's matches so far. Any of the first ones may turn out to be the winner,
+// so it has one more of their AS numbers than a result lists.
+pub type Tally { best: Match, first_asns: List<Asn>, count: Size, matches: ProofOnly<List<Match>> }
+  claim @count == @matches.size and @matches.has(@best)
+  claim @first_asns.size == min(@count, max_listed + 1)
+  claim every at, asn in @first_asns { asn == @matches[at].asn }
+
+spec fn Tally.has_best(self, community: Community) -> Bool {
+  every other in @matches {
+    @best.asn == community.first_part()
+      or (other.asn != community.first_part()
+        and (@best.coverage, @best.asn) <= (other.coverage, other.asn))
+  }
 }
 
-// Whether this is the match that the search has to find for the community.
-spec fn Search.gives(self, community: Community, one: Match) -> Bool {
+fn Tally.new(found: Match) -> Tally {
+  Tally { best: found, first_asns: [found.asn], count: 1, matches: proof_only([found]) }
+}
+
+fn Tally.add(edit self, community: Community, found: Match) {
+  claim @matches == old @matches + [found]
+  claim if (old self).has_best(community) { @has_best(community) }
+
+  @best = choose(community, [@best, found]) else panic("there are two matches")
+  if @first_asns.size <= max_listed { @first_asns.push(found.asn) }
+  @count += 1
+  @matches = proof_only(@matches + [found])
+}
+
+// A community that has had no match has no tally.
+pub type Tallies = Map<Community, Tally>
+
+// Whether this is the match that the source has to give for the community.
+spec fn Source.gives(self, community: Community, one: Match) -> Bool {
   entries = @publication.dictionary.entries
   one.asn == @asn
-    and @communities.has(community)
+    and holds(@groups, community)
     and one.position < entries.size
     and @publication.dictionary.gives(community, entries[one.position])
     and one.coverage == entries[one.position].pattern.coverage()
 }
 
-spec fn has_match(matches: Map<Community, List<Match>>, community: Community, asn: Asn) -> Bool {
-  matches.get(community) is some(rivals) and rivals.any(one => one.asn == asn)
+// Whether the tally has the match of each source that describes the community, in order.
+spec fn is_tally_of(tally: Tally?, sources: [Source], community: Community) -> Bool {
+  kept = tally else return every source in sources { not source.describes(community) }
+  kept.has_best(community)
+    and (every at, one in kept.matches {
+      (any source in sources { source.gives(community, one) })
+        and every earlier in 0..at { kept.matches[earlier].asn < one.asn }
+    })
+    and every source in sources {
+      if source.describes(community) {
+        any one in kept.matches { source.gives(community, one) }
+      }
+    }
 }
 
-// Whether each list has a match, and only has matches that one of the searches gives.
-spec fn come_from(matches: Map<Community, List<Match>>, searched: [Search]) -> Bool {
-  every community, rivals in matches {
-    not rivals.is_empty() and every one in rivals {
-      any search in searched { search.gives(community, one) }
+pub spec fn are_tallies_of(tallies: Tallies, sources: [Source]) -> Bool {
+  every community: Community { is_tally_of(tallies.get(community), sources, community) }
+}
+
+// Whether the search's source is the one to tally after those that are done.
+pub spec fn Search.is_next(self, tallies: Tallies, done: [Source]) -> Bool {
+  are_tallies_of(tallies, done)
+    and have_no_repeats(@source.groups)
+    and every earlier in done { earlier.asn < @source.asn }
+}
+
+// Adds what the search found. Sources have to come in rising order of AS number.
+pub fn add_matches(edit tallies: Tallies, search: Search, positions: Positions) {
+  claim every done: List<Source> {
+    if search.is_next(old tallies, done) and search.is_answered_by(positions) {
+      are_tallies_of(tallies, done + [search.source])
+    }
+  }
+
+  source = search.source
+  for index, community in search.communities {
+    invariant every done: List<Source> {
+      if search.is_next(old tallies, done) and search.is_answered_by(positions) {
+        every one: Community {
+          if search.communities[..index].has(one) {
+            is_tally_of(tallies.get(one), done + [source], one)
+          } else {
+            is_tally_of(tallies.get(one), done, one)
+          }
+        }
+      }
+    }
+
+    position = positions[index] else continue
+    coverage = source.publication.dictionary.entries[position].pattern.coverage()
+    found = Match { asn: source.asn, position, coverage }
+    prove if search.is_answered_by(positions) { source.gives(community, found) }
+    if edit tallies.get(community) is some(tally) {
+      tally.add(community, found)
+    } else {
+      tallies[community] = Tally(found)
     }
   }
 }
 
-// Returns the matches that the searches found for each community.
-fn matches_by_community(searched: [Search], found: [Positions]) -> Map<Community, List<Match>> {
-  require found.size == searched.size
-  spec is_answered = are_answered_by(searched, found)
-  claim if is_answered { come_from(result, searched) }
-  claim if is_answered {
-    every search in searched {
-      every community in search.communities {
-        if search.publication.dictionary.describes(community) {
-          has_match(result, community, search.asn)
-        }
-      }
-    }
-  }
-
-  var matches = Map<Community, List<Match>>()
-  for at, search in searched {
-    invariant if is_answered { come_from(matches, searched) }
-    invariant every i in 0..at {
-      every j, one in searched[i].communities {
-        if j < found[i].size and found[i][j] is not none {
-          has_match(matches, one, searched[i].asn)
-        }
-      }
-    }
-
-    spec before = matches
-    for index, community in search.communities {
-      invariant if is_answered { come_from(matches, searched) }
-      invariant every one: Community {
-        every asn: Asn {
-          if has_match(before, one, asn) { has_match(matches, one, asn) }
-        }
-      }
-
-      invariant every j in 0..index {
-        if j < found[at].size and found[at][j] is not none {
-          has_match(matches, search.communities[j], search.asn)
-        }
-      }
-
-      position = found[at][index] else continue
-      coverage = search.publication.dictionary.entries[position].pattern.coverage()
-      matches.get_or_insert(community, []).push(Match { asn: search.asn, position, coverage })
-    }
-  }
-
-  matches
+// What a community means. `other_count` other dictionaries describe it, and `others` are the
+// lowest.
+pub data Decoded {
+  asn: Asn,
+  publication: Publication,
+  entry: Entry,
+  others: List<Asn>,
+  other_count: Int,
 }
 
-// Whether the answer comes from one of the searches, and no other search has a better one.
-pub spec fn Decoded.is_best_of(self, searched: [Search], community: Community) -> Bool {
-  (any search in searched {
-    search.asn == @asn and identical(search.publication, @publication)
+// Whether the list is in rising order, and has this count and these for its first ten.
+pub spec fn is_summed_up(all: [Asn], listed: [Asn], count: Int) -> Bool {
+  count == all.size
+    and listed.size == min(all.size, 10)
+    and (every at, asn in listed { asn == all[at] })
+    and every later in 0..all.size {
+      every earlier in 0..later { all[earlier] < all[later] }
+    }
+}
+
+// Whether the answer comes from one of the sources, and no other source has a better one.
+pub spec fn Decoded.is_best_of(self, sources: [Source], community: Community) -> Bool {
+  (any source in sources {
+    source.asn == @asn and identical(source.publication, @publication)
   })
     and @publication.dictionary.gives(community, @entry)
-    and (every search in searched {
-      if search.describes(community) and @asn != community.first_part() {
-        search.asn != community.first_part()
-          and every rival in search.publication.dictionary.entries {
+    and (every source in sources {
+      if source.describes(community) and @asn != community.first_part() {
+        source.asn != community.first_part()
+          and every rival in source.publication.dictionary.entries {
             if rival.pattern.matches(community) {
-              (@entry.pattern.coverage(), @asn) <= (rival.pattern.coverage(), search.asn)
+              (@entry.pattern.coverage(), @asn) <= (rival.pattern.coverage(), source.asn)
             }
           }
       }
     })
-    and every other: Asn {
-      @others.has(other)
-        == (other != @asn
-          and any search in searched { search.asn == other and search.describes(community) })
+    and any all: List<Asn> {
+      is_summed_up(all, @others, @other_count) and every other: Asn {
+        all.has(other)
+          == (other != @asn
+            and any source in sources { source.asn == other and source.describes(community) })
+      }
     }
 }
 
-// Combines what the searches found. A community that none of them found is left out.
-pub fn combine(searched: [Search], found: [Positions]) -> Map<Community, Decoded> {
-  require found.size == searched.size
-  spec is_answered =
-    are_answered_by(searched, found) and searched.all_distinct(search => search.asn)
+// Returns the lowest AS numbers other than the winner's.
+fn Tally.others(self) -> List<Asn> {
+  claim if @is_rising() { is_summed_up(@all_others(), result, @count - 1) }
+
+  var others = copy @first_asns
+  if others.find(@best.asn) is some(at) { _ = others.remove(at) }
+  others.truncate(max_listed)
+  others
+}
+
+spec fn Tally.is_rising(self) -> Bool {
+  every later in 0..@matches.size {
+    every earlier in 0..later { @matches[earlier].asn < @matches[later].asn }
+  }
+}
+
+spec fn Tally.all_others(self) -> [Asn] {
+  claim result.size <= @count
+  claim if @is_rising() {
+    every other: Asn {
+      result.has(other) == (other != @best.asn and any one in @matches { one.asn == other })
+    }
+  }
+
+  asns = @matches.map(one => one.asn)
+  at = asns.find(@best.asn) else return asns
+  asns[..at] + asns[at + 1..]
+}
+
+// Turns the tallies of these sources into answers. A community that has no tally is left out.
+pub fn combine(sources: [Source], tallies: Tallies) -> Map<Community, Decoded> {
+  spec is_answered = are_tallies_of(tallies, sources) and are_in_order(sources)
   claim if is_answered {
     every community: Community {
       match result.get(community) {
-        none => not any search in searched { search.describes(community) }
-        some(answer) => answer.is_best_of(searched, community)
+        none => not any source in sources { source.describes(community) }
+        some(answer) => answer.is_best_of(sources, community)
       }
     }
   }
 
-  matches = matches_by_community(searched, found)
-  publications = Map.of(searched, search => (search.asn, search.publication))
   var decoded = Map<Community, Decoded>()
-  for community, rivals in matches {
-    invariant every one, _ in matches { _rest.has(one) or decoded.has(one) }
+  for community, tally in tallies {
+    invariant every one, _ in tallies { _rest.has(one) or decoded.has(one) }
     invariant if is_answered {
-      every one, answer in decoded { answer.is_best_of(searched, one) }
+      every one, answer in decoded { answer.is_best_of(sources, one) }
     }
 
-    chosen = choose(community, rivals) else panic("each list has a match")
-    Match { asn, position, .. } = chosen
-    publication = publications.get(asn) else panic("each match came from a search")
-    others = rivals.map(rival => rival.asn).filter(other => other != asn).sorted()
+    Match { asn, position, .. } = tally.best
+    publication = sources[sources.partition_point(source => source.asn < asn)].publication
+    prove if is_answered { is_tally_of(tally, sources, community) and tally.is_rising() }
     prove if is_answered {
-      every one in rivals {
-        any search in searched { search.gives(community, one) }
+      any source in sources {
+        source.gives(community, tally.best) and identical(source.publication, publication)
       }
     }
 
     prove if is_answered {
-      every search in searched {
-        if search.describes(community) {
-          any one in rivals { search.gives(community, one) }
-        }
+      every other: Asn {
+        tally.all_others().has(other)
+          == (other != asn
+            and any source in sources { source.asn == other and source.describes(community) })
       }
     }
 
-    prove if is_answered {
-      any search in searched {
-        search.gives(community, chosen) and identical(search.publication, publication)
-      }
+    prove if is_answered { tally.count <= sources.size } by {
+      pigeonhole(tally.matches, one => one.asn, sources.map(source => source.asn))
     }
 
-    prove every other: Asn {
-      others.has(other) == (other != asn and any one in rivals { one.asn == other })
+    answer = Decoded {
+      asn,
+      publication,
+      entry: publication.dictionary.entries[position],
+      others: tally.others(),
+      other_count: tally.count - 1,
     }
 
-    answer = Decoded { asn, publication, entry: publication.dictionary.entries[position], others }
-    prove if is_answered { answer.is_best_of(searched, community) }
+    prove if is_answered { answer.is_best_of(sources, community) }
     decoded[community] = answer
   }
 

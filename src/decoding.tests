@@ -15,8 +15,17 @@ fn add(edit state: State, asn: Asn, patterns: [Str]) {
 }
 
 fn decode(state: State, communities: [Community]) -> Map<Community, Decoded> {
-  planned = searches(state, Set.of(communities))
-  combine(planned, planned.map(search => search.run()))
+  decode_from(sources(state, Set.of(communities)))
+}
+
+fn decode_from(searched: [Source]) -> Map<Community, Decoded> {
+  var tallies = Tallies()
+  for source in searched {
+    search = Search(source)
+    add_matches(edit tallies, search, search.run())
+  }
+
+  combine(searched, tallies)
 }
 
 fn answer(state: State, text: Str) -> Text {
@@ -73,6 +82,6 @@ test "the indexes miss no dictionary, as versions replace each other" (
 
   everywhere = state.publications.all()
     .to_list()
-    .map(((asn, publication)) => Search { asn, publication, communities })
-  expect decode(state, communities) == combine(everywhere, everywhere.map(search => search.run()))
+    .map(((asn, publication)) => Source { asn, publication, groups: [Frozen.of(communities)] })
+  expect decode(state, communities) == decode_from(everywhere)
 }

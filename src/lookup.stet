@@ -1,14 +1,14 @@
 // The routes that decode a pasted community list.
 import error
 import json { Json }
+import tasks
 import server/http { Anyone, Request, SignedIn }
 import server/rate
 import server/verbs { Verbs }
 import ./access
 import ./answers
-import ./batch { Positions }
 import ./community { Community }
-import ./decoding { are_answered_by, Decoded, Search }
+import ./decoding { are_in_order, are_tallies_of, Decoded, is_summed_up, Search, Source, Tallies }
 import ./dictionary { Entry }
 import ./paste { Value }
 import ./state { Asn, database, Publication, State }
@@ -54,7 +54,7 @@ fn look_up(request: Request, pasted: Str, only: Asn?) -> Results {
   // The proof can't see into the cache, so it supposes that a kept answer is one that `run` gives.
   claim if succeeds
       and every answers.for_search(_, search) returned kept { search.is_answered_by(kept) } {
-    any searches_for(state, _, _) returned _ {
+    any sources_for(state, _, _) returned _ {
       if state.is_valid() {
         every at, value in listed {
           if value.community is some(community) {
@@ -73,13 +73,24 @@ fn look_up(request: Request, pasted: Str, only: Asn?) -> Results {
     )
   }
 
-  searches = database.read(request, state => searches_for(state, values, only))
-  found = searches.map(search => answers.for_search(request, search))
-  prove if every answers.for_search(_, search) returned kept { search.is_answered_by(kept) } {
-    are_answered_by(searches, found)
+  sources = database.read(request, state => sources_for(state, values, only))
+  var tallies = Tallies()
+  for at, source in sources {
+    invariant if are_in_order(sources)
+        and every answers.for_search(_, search) returned kept { search.is_answered_by(kept) } {
+      are_tallies_of(tallies, sources[..at])
+    }
+
+    // Neither a kept answer nor a tally waits, so this is what lets other requests run.
+    if not tasks.yield_now() {
+      fail error.stopped("the lookup was canceled or ran out of time")
+    }
+
+    search = Search(source)
+    decoding.add_matches(edit tallies, search, answers.for_search(request, search))
   }
 
-  shown = request.compute(() => results(values, searches, found))
+  shown = request.compute(() => results(values, sources, tallies))
 
   // Naming the call lets the proof follow it through `compute`.
   prove any results(_, _, _) returned computed { identical(computed, shown) }
@@ -87,17 +98,17 @@ fn look_up(request: Request, pasted: Str, only: Asn?) -> Results {
   Results { results: shown }
 }
 
-fn searches_for(state: State, values: [Value], only: Asn?) -> List<Search> {
+fn sources_for(state: State, values: [Value], only: Asn?) -> List<Source> {
   claim fails == (only is some(asn) and state.publications.row(asn) is none)
-  claim if succeeds { are_searches_for(result, state, values, only) }
+  claim if succeeds { are_sources_for(result, state, values, only) }
 
   communities = Set.of(values.filter_map(value => value.community))
-  asn = only else return decoding.searches(state, communities)
+  asn = only else return decoding.sources(state, communities)
   [
-    Search {
+    Source {
       asn,
       publication: error.found(state.publications.get(asn)),
-      communities: communities.keys(),
+      groups: [Frozen.of(communities.keys())],
     },
   ]
 }
@@ -114,23 +125,23 @@ data Result {
   entry: Entry? = none,
   published_by: Publisher? = none,
   also_described_by: List<Asn>? = none,
+  also_described_count: Int? = none,
 }
 
 data Publisher { asn: Asn, operator: Text, version: Int }
 
-fn results(values: [Value], searches: [Search], found: [Positions]) -> List<Result> {
-  require found.size == searches.size
+fn results(values: [Value], sources: [Source], tallies: Tallies) -> List<Result> {
   claim result.size == values.size
   claim every at, value in values {
     result[at].text == value.text
       and (result[at].status is :unreadable) == (value.community is none)
   }
 
-  // `found` may have come from the cache, so this only holds if it's what the searches would find.
+  // The tallies may have come from the cache, so this only holds if they're what the sources give.
   claim every state: State {
     every only: Asn? {
-      if are_searches_for(searches, state, values, only)
-          and are_answered_by(searches, found)
+      if are_sources_for(sources, state, values, only)
+          and are_tallies_of(tallies, sources)
           and state.is_valid() {
         every at, value in values {
           if value.community is some(community) { is_right(result[at], state, only, community) }
@@ -139,7 +150,7 @@ fn results(values: [Value], searches: [Search], found: [Positions]) -> List<Resu
     }
   }
 
-  decoded = decoding.combine(searches, found)
+  decoded = decoding.combine(sources, tallies)
   values.map(value => result_for(value, decoded))
 }
 
@@ -159,6 +170,7 @@ fn result_for(value: Value, decoded: Map<Community, Decoded>) -> Result {
       version: found.publication.version,
     },
     also_described_by: found.others,
+    also_described_count: found.other_count,
   }
 }
 
@@ -172,18 +184,22 @@ spec fn is_right(shown: Result, state: State, only: Asn?, community: Community) 
     :known => shown.entry is some(entry)
       and shown.published_by is some(by)
       and shown.also_described_by is some(others)
-      and others.size <= 10
+      and shown.also_described_count is some(count)
       and in_scope(state, only, by.asn) is some(row)
       and (by.operator, by.version) == (row.operator, row.version)
       and row.dictionary.entries.has(entry)
       and entry.pattern.matches(community)
+      and (any all: List<Asn> {
+        is_summed_up(all, others, count) and every asn: Asn {
+          all.has(asn) == (asn != by.asn and describes(state, only, asn, community))
+        }
+      })
       and every asn: Asn {
-        others.has(asn) == (asn != by.asn and describes(state, only, asn, community))
-          and if in_scope(state, only, asn) is some(other) {
-            every rival in other.dictionary.entries {
-              if rival.pattern.matches(community) { beats(community, by.asn, entry, asn, rival) }
-            }
+        if in_scope(state, only, asn) is some(other) {
+          every rival in other.dictionary.entries {
+            if rival.pattern.matches(community) { beats(community, by.asn, entry, asn, rival) }
           }
+        }
       }
   }
 }
@@ -206,16 +222,16 @@ spec fn describes(state: State, only: Asn?, asn: Asn, community: Community) -> B
   in_scope(state, only, asn) is some(row) and row.dictionary.describes(community)
 }
 
-// Whether these search only current dictionaries, each once, and miss none that describes a value.
-spec fn are_searches_for(searches: [Search], state: State, values: [Value], only: Asn?) -> Bool {
-  searches.all_distinct(search => search.asn)
-    and (every search in searches {
-      identical(in_scope(state, only, search.asn), some(search.publication))
+// Whether these are only current dictionaries, each once, and miss none that describes a value.
+spec fn are_sources_for(sources: [Source], state: State, values: [Value], only: Asn?) -> Bool {
+  are_in_order(sources)
+    and (every source in sources {
+      identical(in_scope(state, only, source.asn), some(source.publication))
     })
     and every value in values {
       every asn: Asn {
         if value.community is some(community) and describes(state, only, asn, community) {
-          any search in searches { search.asn == asn and search.communities.has(community) }
+          any source in sources { source.asn == asn and source.describes(community) }
         }
       }
     }

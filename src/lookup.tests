@@ -15,7 +15,7 @@ test "each value comes back in order, with its entry and operator, or as unknown
       == `{"text":"(64500,150)","status":"known","community":"64500:150",`
         + `"entry":{"pattern":"64500:100-199","meaning":"Europe","category":"origin"},`
         + `"published_by":{"asn":64500,"operator":"Network 64500","version":1},`
-        + `"also_described_by":[64501]}`
+        + `"also_described_by":[64501],"also_described_count":1}`
 
     expect reply.json_at("results.1") == `{"text":"1:1","status":"unknown","community":"1:1"}`
     expect reply.json_at("results.2") == `{"text":"70000:1","status":"unreadable"}`
