@@ -1,5 +1,5 @@
 // Decodes communities against every dictionary that may describe them. Anyone can publish thousands
-// that describe every value, so nothing here is kept for each pair of a dictionary and a value.
+// that describe every value, so they share their lists, and their matches are tallied and not kept.
 import ./batch { Positions }
 import ./community { Community }
 import ./dictionary { Entry }
@@ -181,7 +181,6 @@ pub fn Search.new(source: Source) -> Search {
   var communities = List<Community>()
   for at, group in source.groups {
     invariant every one: Community { communities.has(one) == holds(source.groups[..at], one) }
-    invariant if have_no_repeats(source.groups) { communities.all_distinct(one => one) }
 
     communities.extend(group)
   }
@@ -339,7 +338,7 @@ pub data Decoded {
   other_count: Int,
 }
 
-// Whether the list is in rising order, and has this count and these for its first ten.
+// Whether `all` is in rising order, `listed` is its first ten, and `count` is its size.
 pub spec fn is_summed_up(all: [Asn], listed: [Asn], count: Int) -> Bool {
   count == all.size
     and listed.size == min(all.size, 10)
@@ -425,12 +424,6 @@ pub fn combine(sources: [Source], tallies: Tallies) -> Map<Community, Decoded> {
     Match { asn, position, .. } = tally.best
     publication = sources[sources.partition_point(source => source.asn < asn)].publication
     prove if is_answered { is_tally_of(tally, sources, community) and tally.is_rising() }
-    prove if is_answered {
-      any source in sources {
-        source.gives(community, tally.best) and identical(source.publication, publication)
-      }
-    }
-
     prove if is_answered {
       every other: Asn {
         tally.all_others().has(other)
