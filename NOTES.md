@@ -1,25 +1,7 @@
 # Notes
 
 ## Open questions
-- **Whose word counts when two operators describe the same value?** SPEC.md refuses ties only within
-  a dictionary, and lets a pattern's first half be a range, so dictionaries can overlap. If the most
-  specific pattern won across all of them, a stranger's `64500:100` would override AS64500's own
-  `64500:*`. So the dictionary of the AS that a value begins with comes first. Only if that doesn't
-  describe the value does the most specific of the others win, and then the lowest AS number.
-- **Who may publish for an AS number?** Nothing can be checked against a registry here, so the first
-  account to publish for a number holds it until it withdraws the dictionary or leaves. There are no
-  staff to settle a dispute.
-- **Should describing other networks' values be limited?** Today it isn't, and anyone can sign up. A
-  stranger can give a meaning to any value that its own AS doesn't describe. Each dictionary with a
-  range in its first part also slows every lookup that has no `dictionary`, by about 1 ms if it has
-  10,000 entries. With 4,000 dictionaries of `*:*`, which takes 200 accounts, a lookup of 2,000
-  values fails with 507. Approving publishers, or a cap on such dictionaries, would stop both.
-- **What do parentheses around bare numbers mean?** They're taken as one of BIRD's tuples, so
-  `(alias, 65537)` and `(65537, 65538)` are each one unreadable value, and `(65537, 65538, 65539)` is
-  a large community. Reading them as lists would give a wrong meaning to part of a tuple.
-- **Does "the same text" cover each router's own notation?** It's taken to mean `64500:100` and
-  `64500:1:2`. Other notations, such as `(64500,100)` or `no-export`, come back as they were pasted,
-  beside that form.
+None.
 
 ## Rules that must always hold
 1. Of a dictionary's patterns that match my value, I get the one that covers the fewest values.
@@ -37,15 +19,23 @@
     the others, and the lowest ten of those.
 
 ## Other rules
+- If several dictionaries describe a value, that of the AS which the value begins with wins. If that
+  one doesn't describe it, the most specific of the others wins, and then the lowest AS number.
+- The first account to publish for an AS number holds it, until it withdraws the dictionary or
+  leaves.
+- Anyone may describe any values. That needs no approval, and only the limits below cap it.
+- "The same text" means the forms `64500:100` and `64500:1:2`. Other notations, such as
+  `(64500,100)` or `no-export`, come back as they were pasted, beside that form.
 - A standard pattern never matches a large community, or the other way round, so they never tie.
 - A tie is refused even if a third, narrower pattern would win on every value that the two share.
   A refusal names one pair, as it was sent, with its `positions` counted from 0.
 - A pattern is shown in its shortest form, so `5-5:0-65535` becomes `5:*`.
 - A number can't have a sign or a leading zero, in a community or a pattern.
-- A category is any text of up to 40 characters. A meaning has up to 500, and an operator's name 100.
-- A publish gets 400, with the `field`, if one of those is blank or has a control character. Those are
-  U+0000 to U+001F and U+007F to U+009F, so a carriage return is one. A dictionary that was saved
-  with such text is served as it was saved, until its owner replaces or withdraws it.
+- A category is any text of up to 40 characters. A meaning has up to 500, and an operator's name
+  100.
+- A publish gets 400, with the `field`, if one of those is blank or has a control character. Those
+  are U+0000 to U+001F and U+007F to U+009F, so a carriage return is one. A dictionary that was
+  saved with such text is served as it was saved, until its owner replaces or withdraws it.
 - A lookup leaves out punctuation and labels, such as `Large Community:`, and nothing else. A value
   that's pasted twice comes back twice. A word that only mentions communities, such as
   `customer-community`, isn't a label unless it ends in a colon, and comes back as unreadable. So
@@ -54,7 +44,8 @@
   space, and so do U+200B and U+FEFF. Inside a value such as `(64500, 1)`, each comes back as a
   plain space, even a tab or a line break.
 - Parentheses with commas in them are one value, as in `(64500, 1)`, if they hold a number and no
-  well-known name. So `(no-export, blackhole)` is two values.
+  well-known name. So `(no-export, blackhole)` is two values, `(alias, 65537)` and `(65537, 65538)`
+  are each one unreadable value, and `(65537, 65538, 65539)` is a large community.
 - An array in another, as in `[[64500, 1], [64500, 1, 2]]`, is one value if its numbers make a
   community.
 - Extended communities come back as unreadable. That's everything from a label such as
@@ -72,8 +63,8 @@
 - A follower's `after` still works once the data is restored from a backup, if the clock wasn't set
   back. They may be told of some versions again.
 - A follow is of an AS number, so it outlasts a withdrawal, of which followers aren't told.
-- Deleting an account deletes its dictionaries, follows and keys. Its dictionaries and `read` keys go
-  just after the reply, usually within a second.
+- Deleting an account deletes its dictionaries, follows and keys. Its dictionaries and `read` keys
+  go just after the reply, usually within a second.
 - A dictionary has at most 10,000 entries in a body of 4 MiB, and a lookup 2,000 values in a body of
   128 KiB or a request of 32 KB.
 - A member has at most 20 dictionaries, 1,000 follows and 100 keys of each scope, and can try 60

@@ -29,6 +29,17 @@ Each pasted value comes back in order, with its `text` and a `status`:
 A pattern has two 16-bit parts or three 32-bit ones, and each is a number, a range or `*`. Lists can
 be pasted in the notations of Cisco, Junos, BIRD, FRR, Huawei, Nokia and others.
 
+## Limits to know of
+- **Nobody checks who publishes for an AS number.** The first account to publish for one holds it,
+  whether or not it runs that network.
+- **A stranger can give a meaning to a value that its own AS doesn't describe.** So look at who it's
+  `published_by`, or ask for one `dictionary`.
+- **A lookup without `dictionary` takes longer the more such dictionaries there are.** Beside 8,000
+  that each hold `*:*`, 20 values take under 0.1 s, and 2,000 take about 1.5 s. Nothing caps their
+  number, so enough of them would make a long lookup run out of time.
+- A publish can't have control characters other than tabs and line feeds, or a blank operator. But a
+  dictionary that was saved before that rule is served as it was saved.
+
 ## Routes
 Send a session's token or a key as a bearer token. A session can use every route, and a `publish`
 key can do whatever a `read` key can.
@@ -60,12 +71,13 @@ Proved:
   number, `*` or a range that runs forward, within its width. The pattern matches just the values
   that those parts allow, its coverage is their count, and it reads back from the text that it's
   saved as.
-- **Ties.** A draft whose patterns can all be read is refused as ambiguous if and only if two of them
-  share a value and cover equally many. The refusal's `patterns` and `positions` are such a pair.
-  Otherwise its entries are accepted as they were sent, and a publish saves what was accepted.
+- **Ties.** A draft whose patterns can all be read is refused as ambiguous if and only if two of
+  them share a value and cover equally many. The refusal's `patterns` and `positions` are such a
+  pair. Otherwise its entries are accepted as they were sent, and a publish saves what was accepted.
 - **Saved dictionaries.** No route can save one that has a tie. No route can change another member's
   dictionary or follows, or change a dictionary without giving it a new serial number, which is what
-  decoded answers are kept under.
+  decoded answers are kept under. No route can save a version whose operator is blank, or whose
+  operator, meanings or categories fail the test for control characters.
 - **Lookups,** with or without `dictionary`. Each value that's read from the list has one result, in
   order. A community is `unknown` only if no dictionary in use describes it. Otherwise it gets the
   matching entry that covers fewer values than any other in its dictionary, with that dictionary's
@@ -84,12 +96,15 @@ Where the proofs stop:
   They take the store, its indexes and the rest of Stet's libraries as given.
 
 Only tested:
-- That an answer after a publish is the same as decoding afresh. Both lookup routes are compared with
-  a separate model over drawn publishes, withdrawals, restarts and repeated lists, with and without
-  `dictionary`. Another test has lookups race with a publish.
-- Splitting a pasted list into values, leaving out only labels and punctuation, telling extended
-  communities from standard ones, and reading tuples and well-known names. Drawn routes are printed
-  in eight routers' formats, which were written by hand, and not captured from routers.
+- That an answer after a publish is the same as decoding afresh. Both lookup routes are compared
+  with a separate model over drawn publishes, withdrawals, restarts and repeated lists, with and
+  without `dictionary`. Another test has lookups race with a publish.
+- Which characters count as control characters, that their refusal is a 400 that names the field,
+  and that older data which has them still opens.
+- Splitting a pasted list at each kind of space and separator, leaving out only labels and
+  punctuation, telling extended communities from standard ones, and reading tuples and well-known
+  names. Drawn routes are printed in eight routers' formats, which were written by hand, and not
+  captured from routers.
 - That the routes accept valid requests and pass them on to the proved code, and the replies' JSON,
   including a refusal's message and the order of news.
 - That a waiting follower is woken, and that `after` becomes their position. News is compared with a
