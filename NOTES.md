@@ -9,18 +9,38 @@ None.
    the refusal names both. No other dictionary is refused as ambiguous.
 3. A community that's read and written again is the same text, and each part fits its width.
 4. Every value that I paste comes back, in order, even if nobody has described it.
-5. After a publish, I get the same answer as decoding afresh against the new version.
-6. Nobody else can change my dictionary, or override what it says about my AS's values.
+5. After a publish or a withdrawal, I get the same answer as decoding afresh.
+6. Nobody else can change my dictionary, or override what it says about my AS's values. The one
+   exception is a private AS number's dictionary, in a lookup whose path doesn't have that number.
 7. If I follow a dictionary, I'm told of its newest version, even if I was away when it came.
 8. A pattern matches just the values that its text says, and is the same pattern after it's saved.
 9. A value under a label of extended communities is never decoded as a standard one.
 10. Nothing that's published from now on has a control character in it, but for tabs and line feeds.
-11. However many dictionaries describe my value, I get the winner among them all, the true count of
-    the others, and the lowest ten of those.
+11. However many of the dictionaries that count describe my value, I get the winner among them all,
+    the true count of the others, and the lowest ten of those.
+12. With a path, a dictionary that doesn't count for a value never changes that value's result, and
+    one that counts for no value doesn't slow the lookup.
+13. With a path, I get the best and the next best among the dictionaries that count, whatever paths
+    were asked about before.
+14. A reply shows each dictionary at one version throughout, even during a publish.
 
 ## Other rules
-- If several dictionaries describe a value, that of the AS which the value begins with wins. If that
-  one doesn't describe it, the most specific of the others wins, and then the lowest AS number.
+- Without a path or a `dictionary`, every dictionary counts. With a path, those of the hops count.
+  So does that of the AS which a value begins with, for that value, unless its number is private
+  (64512 to 65534, or 4200000000 to 4294967294).
+- If several dictionaries that count describe a value, that of the AS which the value begins with
+  wins. If that one isn't among them, the most specific wins, and then the nearest hop, or without a
+  path the lowest AS number.
+- With a path, a result's `runner_up` is what would have won without the winner's dictionary. Its AS
+  is one of the others that are counted, even if it isn't among the ten that are listed.
+- A path's words are parted by the spaces and separators of a list, and brackets only separate. A
+  word is a 32-bit number or two 16-bit ones with a dot, with or without `AS` in any case. A last
+  word of `i`, `e` or `?`, in either case, is ignored. A repeated number counts at its first place,
+  however it's written. A reserved number, such as 0 or 65535, is a hop with no dictionary.
+- A path with no words is no path, so it may go with `dictionary`. `i` alone is a path with no hops.
+- Any other word in a path, more than 100 hops, or a path with `dictionary` gets 400, with the
+  `field` `path`, even if that dictionary doesn't exist. The message quotes the first bad word. A
+  colon by itself is one, and so is a label such as `Path:`.
 - The first account to publish for an AS number holds it, until it withdraws the dictionary or
   leaves.
 - Anyone may describe any values. That needs no approval, and only the limits below cap it.
@@ -30,7 +50,7 @@ None.
 - A tie is refused even if a third, narrower pattern would win on every value that the two share.
   A refusal names one pair, as it was sent, with its `positions` counted from 0.
 - A pattern is shown in its shortest form, so `5-5:0-65535` becomes `5:*`.
-- A number can't have a sign or a leading zero, in a community or a pattern.
+- A number can't have a sign or a leading zero, in a community, a pattern or a path.
 - A category is any text of up to 40 characters. A meaning has up to 500, and an operator's name
   100.
 - A publish gets 400, with the `field`, if one of those is blank or has a control character. Those
