@@ -45,6 +45,12 @@ fn with_plain_spaces(text: Str) -> Text {
 
 const separators = ascii_set(" ,;|=\"'[]\{}<>()")
 
+// Splits the text at every space and separator, so brackets hold nothing together.
+pub fn plain_words(text: Str) -> List<Text> {
+  spaced = with_plain_spaces(text)
+  spaced.split_in(separators).filter(word => not word.is_empty()).map(word => copy word)
+}
+
 // Splits the text at separators, but keeps a value such as BIRD's "(64500, 1, 2)" in one piece.
 fn split(text: Str) -> List<Str> {
   var words = List<Str>(), at = 0
