@@ -1,5 +1,6 @@
 // Decodes communities against every dictionary that may describe them. Anyone can publish thousands
 // that describe every value, so they share their lists, and their matches are tallied and not kept.
+import ./as_path { AsPath, is_private }
 import ./batch { Positions }
 import ./community { Community }
 import ./dictionary { Entry }
@@ -8,8 +9,8 @@ import ./state { Asn, Publication, State }
 // Communities that a lookup's sources share.
 pub type Group = Frozen<List<Community>>
 
-// A dictionary, and the communities that it may describe.
-pub data Source { asn: Asn, publication: Publication, groups: List<Group> }
+// A dictionary, and the communities that it may describe. It has a `hop` if its AS is on the path.
+pub data Source { asn: Asn, hop: Size? = none, publication: Publication, groups: List<Group> }
 
 pub spec fn Source.describes(self, community: Community) -> Bool {
   holds(@groups, community) and @publication.dictionary.describes(community)
@@ -38,7 +39,7 @@ pub spec fn are_in_order(sources: [Source]) -> Bool {
 // Returns each dictionary that has a pattern whose first part may match.
 pub fn sources(state: State, communities: Set<Community>) -> List<Source> {
   claim every source in result {
-    identical(state.publications.row(source.asn), some(source.publication))
+    identical(state.publications.row(source.asn), some(source.publication)) and source.hop is none
   }
 
   claim are_in_order(result)
@@ -150,6 +151,46 @@ fn by_exact_first_part(state: State, communities: [Community]) -> Map<Asn, List<
   wanted
 }
 
+// Returns each dictionary that counts on this path, with the communities that it counts for. It
+// gets them by their AS numbers, so the others cost nothing.
+pub fn sources_along(state: State, communities: Set<Community>, path: AsPath) -> List<Source> {
+  claim every source in result {
+    identical(state.publications.row(source.asn), some(source.publication))
+      and source.hop == path.hop_of(source.asn)
+      and every one: Community {
+        if holds(source.groups, one) { path.counts(source.asn, one) }
+      }
+  }
+
+  claim are_in_order(result)
+  claim every community in communities {
+    every asn: Asn {
+      if path.counts(asn, community) and describes(state, asn, community) {
+        any source in result { source.asn == asn and holds(source.groups, community) }
+      }
+    }
+  }
+
+  listed = communities.keys()
+  var wanted = Map<Int, Group>()
+  for first_part, alike in listed.group_by(community => community.first_part()) {
+    if not is_private(first_part) { wanted[first_part] = Frozen.of(alike) }
+  }
+
+  whole = Frozen.of(listed)
+  for number in path.hops { wanted[number] = whole }
+
+  var found = List<Source>()
+  for number, group in wanted {
+    asn = Asn.of(number) else continue
+    publication = state.publications.get(asn) else continue
+    found.push(Source { asn, hop: path.hop_of(asn), publication, groups: [group] })
+  }
+
+  found.sort_by_int(source => source.asn)
+  found
+}
+
 spec fn describes(state: State, asn: Asn, community: Community) -> Bool {
   state.publications.row(asn) is some(row) and row.dictionary.describes(community)
 }
@@ -202,7 +243,11 @@ pub fn Search.run(self) -> Positions {
 }
 
 // One dictionary's most specific entry for a community.
-pub data Match { asn: Asn, position: Size, coverage: i128 }
+pub data Match { asn: Asn, hop: Size?, position: Size, coverage: i128 }
+
+// Between equally specific entries, the nearer hop comes first, or with no path the lower AS
+// number.
+fn Match.turn(self) -> Int { @hop else @asn }
 
 // Picks the dictionary whose entry is shown.
 pub fn choose(community: Community, matches: [Match]) -> Match? {
@@ -217,11 +262,11 @@ pub fn choose(community: Community, matches: [Match]) -> Match? {
   claim if result is some(chosen) and chosen.asn != community.first_part() {
     every other in matches {
       chosen.coverage < other.coverage
-        or (chosen.coverage == other.coverage and chosen.asn <= other.asn)
+        or (chosen.coverage == other.coverage and chosen.turn() <= other.turn())
     }
   }
 
-  matches.min_by(one => (one.asn != community.first_part(), one.coverage, one.asn))
+  matches.min_by(one => (one.asn != community.first_part(), one.coverage, one.turn()))
 }
 
 const max_listed = 10
@@ -237,7 +282,7 @@ spec fn Tally.has_best(self, community: Community) -> Bool {
   every other in @matches {
     @best.asn == community.first_part()
       or (other.asn != community.first_part()
-        and (@best.coverage, @best.asn) <= (other.coverage, other.asn))
+        and (@best.coverage, @best.turn()) <= (other.coverage, other.turn()))
   }
 }
 
@@ -261,7 +306,7 @@ pub type Tallies = Map<Community, Tally>
 // Whether this is the match that the source has to give for the community.
 spec fn Source.gives(self, community: Community, one: Match) -> Bool {
   entries = @publication.dictionary.entries
-  one.asn == @asn
+  (one.asn, one.hop) == (@asn, @hop)
     and holds(@groups, community)
     and one.position < entries.size
     and @publication.dictionary.gives(community, entries[one.position])
@@ -318,7 +363,7 @@ pub fn add_matches(edit tallies: Tallies, search: Search, positions: Positions) 
 
     position = positions[index] else continue
     coverage = source.publication.dictionary.entries[position].pattern.coverage()
-    found = Match { asn: source.asn, position, coverage }
+    found = Match { asn: source.asn, hop: source.hop, position, coverage }
     prove if search.is_answered_by(positions) { source.gives(community, found) }
     if edit tallies.get(community) is some(tally) {
       tally.add(community, found)
@@ -332,6 +377,7 @@ pub fn add_matches(edit tallies: Tallies, search: Search, positions: Positions) 
 // lowest.
 pub data Decoded {
   asn: Asn,
+  hop: Size?,
   publication: Publication,
   entry: Entry,
   others: List<Asn>,
@@ -351,7 +397,7 @@ pub spec fn is_summed_up(all: [Asn], listed: [Asn], count: Int) -> Bool {
 // Whether the answer comes from one of the sources, and no other source has a better one.
 pub spec fn Decoded.is_best_of(self, sources: [Source], community: Community) -> Bool {
   (any source in sources {
-    source.asn == @asn and identical(source.publication, @publication)
+    (source.asn, source.hop) == (@asn, @hop) and identical(source.publication, @publication)
   })
     and @publication.dictionary.gives(community, @entry)
     and (every source in sources {
@@ -359,7 +405,8 @@ pub spec fn Decoded.is_best_of(self, sources: [Source], community: Community) ->
         source.asn != community.first_part()
           and every rival in source.publication.dictionary.entries {
             if rival.pattern.matches(community) {
-              (@entry.pattern.coverage(), @asn) <= (rival.pattern.coverage(), source.asn)
+              (@entry.pattern.coverage(), @hop else @asn)
+                <= (rival.pattern.coverage(), source.hop else source.asn)
             }
           }
       }
@@ -421,7 +468,7 @@ pub fn combine(sources: [Source], tallies: Tallies) -> Map<Community, Decoded> {
       every one, answer in decoded { answer.is_best_of(sources, one) }
     }
 
-    Match { asn, position, .. } = tally.best
+    Match { asn, hop, position, .. } = tally.best
     publication = sources[sources.partition_point(source => source.asn < asn)].publication
     prove if is_answered { is_tally_of(tally, sources, community) and tally.is_rising() }
     prove if is_answered {
@@ -438,6 +485,7 @@ pub fn combine(sources: [Source], tallies: Tallies) -> Map<Community, Decoded> {
 
     answer = Decoded {
       asn,
+      hop,
       publication,
       entry: publication.dictionary.entries[position],
       others: tally.others(),

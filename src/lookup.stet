@@ -2,11 +2,12 @@
 import error
 import json { Json }
 import tasks
-import server/http { Anyone, Request, SignedIn }
+import server/http { Anyone, Request, Response, SignedIn }
 import server/rate
 import server/verbs { Verbs }
 import ./access
 import ./answers
+import ./as_path { AsPath }
 import ./community { Community }
 import ./decoding { are_in_order, are_tallies_of, Decoded, is_summed_up, Search, Source, Tallies }
 import ./dictionary { Entry }
@@ -23,25 +24,54 @@ pub fn add_routes(edit router: http.Router<Text>) {
   })
 }
 
-// `communities` is the list as a router prints it. With `dictionary`, only that AS's is used.
-data LookupQuery is http.Query { communities: Text, dictionary: Asn? }
-data LookupBody is Json { communities: Text, dictionary: Asn? }
+// `communities` is the list as a router prints it, and `path` is the route's AS path. With
+// `dictionary`, only that AS's is used.
+data LookupQuery is http.Query { communities: Text, dictionary: Asn?, path: Text? }
+data LookupBody is Json { communities: Text, dictionary: Asn?, path: Text? }
 
 type PublicLookups {}
 PublicLookups is http.Limit { rate = rate.Rate { name: "public_lookups", n: 600, per: 1m } }
 
-fn look_up_publicly(_: Anyone<PublicLookups>, request: Request, asked: LookupQuery) -> Results {
-  look_up(request, asked.communities, asked.dictionary)
+fn look_up_publicly(_: Anyone<PublicLookups>, request: Request, asked: LookupQuery) -> Response {
+  respond(request, asked.communities, asked.dictionary, asked.path)
 }
 
-fn look_up_signed_in(_: SignedIn<Text>, request: Request, asked: LookupBody) -> Results {
-  look_up(request, asked.communities, asked.dictionary)
+fn look_up_signed_in(_: SignedIn<Text>, request: Request, asked: LookupBody) -> Response {
+  respond(request, asked.communities, asked.dictionary, asked.path)
+}
+
+// Which dictionaries a lookup uses.
+type Scope = everyone | only(Asn) | along(AsPath)
+
+fn respond(request: Request, pasted: Str, dictionary: Asn?, printed_path: Text?) -> Response {
+  path = as_path.read(printed_path else "") catch bad {
+    return refuse_path(match bad {
+      :bad_word(word) => "\"{word}\" isn't an AS number, such as 3356, AS3356 or 1.10"
+      :too_many_hops => "can have at most {as_path.max_hops} hops"
+    })
+  }
+
+  scope: Scope = match (dictionary, path) {
+    (none, none) => :everyone
+    (some(asn), none) => :only(asn)
+    (none, some(given)) => :along(given)
+    (some(_), some(_)) => return refuse_path("can't be used together with dictionary")
+  }
+
+  http.json_of(200, look_up(request, pasted, scope))
+}
+
+data PathRefusal is Json { error: Text = "bad_request", message: Text, field: Text = "path" }
+
+// This isn't an `error.Error`, whose message is logged and so can't quote the caller.
+fn refuse_path(reason: Str) -> Response {
+  http.json(400, json.encode(PathRefusal { message: "path: {reason}" }))
 }
 
 // An ordinary BGP message has room for about 1,000 communities.
 const max_values = 2_000
 
-fn look_up(request: Request, pasted: Str, only: Asn?) -> Results {
+fn look_up(request: Request, pasted: Str, scope: Scope) -> Results {
   spec listed = paste.read(pasted)
 
   // What's sent is `results` of the pasted values, so each has one, in order.
@@ -58,7 +88,7 @@ fn look_up(request: Request, pasted: Str, only: Asn?) -> Results {
       if state.is_valid() {
         every at, value in listed {
           if value.community is some(community) {
-            is_right(result.results[at], state, only, community)
+            is_right(result.results[at], state, scope, community)
           }
         }
       }
@@ -73,7 +103,7 @@ fn look_up(request: Request, pasted: Str, only: Asn?) -> Results {
     )
   }
 
-  sources = database.read(request, state => sources_for(state, values, only))
+  sources = database.read(request, state => sources_for(state, values, scope))
   var tallies = Tallies()
   for at, source in sources {
     invariant if are_in_order(sources)
@@ -98,19 +128,22 @@ fn look_up(request: Request, pasted: Str, only: Asn?) -> Results {
   Results { results: shown }
 }
 
-fn sources_for(state: State, values: [Value], only: Asn?) -> List<Source> {
-  claim fails == (only is some(asn) and state.publications.row(asn) is none)
-  claim if succeeds { are_sources_for(result, state, values, only) }
+fn sources_for(state: State, values: [Value], scope: Scope) -> List<Source> {
+  claim fails == (scope is :only(asn) and state.publications.row(asn) is none)
+  claim if succeeds { are_sources_for(result, state, values, scope) }
 
   communities = Set.of(values.filter_map(value => value.community))
-  asn = only else return decoding.sources(state, communities)
-  [
-    Source {
-      asn,
-      publication: error.found(state.publications.get(asn)),
-      groups: [Frozen.of(communities.keys())],
-    },
-  ]
+  match scope {
+    :everyone => decoding.sources(state, communities)
+    :along(path) => decoding.sources_along(state, communities, path)
+    :only(asn) => [
+      Source {
+        asn,
+        publication: error.found(state.publications.get(asn)),
+        groups: [Frozen.of(communities.keys())],
+      },
+    ]
+  }
 }
 
 data Results is Json { results: List<Result> }
@@ -128,7 +161,7 @@ data Result {
   also_described_count: Int? = none,
 }
 
-data Publisher { asn: Asn, operator: Text, version: Int }
+data Publisher { asn: Asn, operator: Text, version: Int, hop: Size? }
 
 fn results(values: [Value], sources: [Source], tallies: Tallies) -> List<Result> {
   claim result.size == values.size
@@ -139,12 +172,12 @@ fn results(values: [Value], sources: [Source], tallies: Tallies) -> List<Result>
 
   // The tallies may have come from the cache, so this only holds if they're what the sources give.
   claim every state: State {
-    every only: Asn? {
-      if are_sources_for(sources, state, values, only)
+    every scope: Scope {
+      if are_sources_for(sources, state, values, scope)
           and are_tallies_of(tallies, sources)
           and state.is_valid() {
         every at, value in values {
-          if value.community is some(community) { is_right(result[at], state, only, community) }
+          if value.community is some(community) { is_right(result[at], state, scope, community) }
         }
       }
     }
@@ -168,6 +201,7 @@ fn result_for(value: Value, decoded: Map<Community, Decoded>) -> Result {
       asn: found.asn,
       operator: found.publication.operator,
       version: found.publication.version,
+      hop: found.hop,
     },
     also_described_by: found.others,
     also_described_count: found.other_count,
@@ -176,28 +210,30 @@ fn result_for(value: Value, decoded: Map<Community, Decoded>) -> Result {
 
 // Whether this is the result that a community has to get. It's worded in terms of the saved
 // entries alone, and not of how they're searched.
-spec fn is_right(shown: Result, state: State, only: Asn?, community: Community) -> Bool {
+spec fn is_right(shown: Result, state: State, scope: Scope, community: Community) -> Bool {
   shown.community == community.text() and match shown.status {
     :unreadable => false
     :unknown => shown.entry is none
-      and every asn: Asn { not describes(state, only, asn, community) }
+      and every asn: Asn { not describes(state, scope, asn, community) }
     :known => shown.entry is some(entry)
       and shown.published_by is some(by)
       and shown.also_described_by is some(others)
       and shown.also_described_count is some(count)
-      and in_scope(state, only, by.asn) is some(row)
-      and (by.operator, by.version) == (row.operator, row.version)
+      and in_scope(state, scope, by.asn, community) is some(row)
+      and (by.operator, by.version, by.hop) == (row.operator, row.version, scope.hop_of(by.asn))
       and row.dictionary.entries.has(entry)
       and entry.pattern.matches(community)
       and (any all: List<Asn> {
         is_summed_up(all, others, count) and every asn: Asn {
-          all.has(asn) == (asn != by.asn and describes(state, only, asn, community))
+          all.has(asn) == (asn != by.asn and describes(state, scope, asn, community))
         }
       })
       and every asn: Asn {
-        if in_scope(state, only, asn) is some(other) {
+        if in_scope(state, scope, asn, community) is some(other) {
           every rival in other.dictionary.entries {
-            if rival.pattern.matches(community) { beats(community, by.asn, entry, asn, rival) }
+            if rival.pattern.matches(community) {
+              beats(scope, community, by.asn, entry, asn, rival)
+            }
           }
         }
       }
@@ -206,31 +242,58 @@ spec fn is_right(shown: Result, state: State, only: Asn?, community: Community) 
 
 // Within a dictionary the narrower entry wins outright. Between two, the value's own AS comes
 // first.
-spec fn beats(community: Community, asn: Asn, entry: Entry, rival_asn: Asn, rival: Entry) -> Bool {
+spec fn beats(
+  scope: Scope,
+  community: Community,
+  asn: Asn,
+  entry: Entry,
+  rival_asn: Asn,
+  rival: Entry,
+) -> Bool {
   (coverage, rival_coverage) = (entry.pattern.coverage(), rival.pattern.coverage())
   if asn == rival_asn { return rival == entry or coverage < rival_coverage }
   if rival_asn == community.first_part() { return false }
-  asn == community.first_part() or (coverage, asn) < (rival_coverage, rival_asn)
+  if asn == community.first_part() { return true }
+  if coverage != rival_coverage { return coverage < rival_coverage }
+  if scope is not :along(_) { return asn < rival_asn }
+  scope.hop_of(asn) is some(hop) and scope.hop_of(rival_asn) is some(rival_hop) and hop < rival_hop
 }
 
-// The dictionary that a lookup may use for this AS number, if there is one.
-spec fn in_scope(state: State, only: Asn?, asn: Asn) -> Publication? {
-  if only is none or only == asn { state.publications.row(asn) } else { none }
+spec fn Scope.hop_of(self, asn: Asn) -> Size? {
+  if self is :along(path) { path.hop_of(asn) } else { none }
 }
 
-spec fn describes(state: State, only: Asn?, asn: Asn, community: Community) -> Bool {
-  in_scope(state, only, asn) is some(row) and row.dictionary.describes(community)
+spec fn Scope.counts(self, asn: Asn, community: Community) -> Bool {
+  match self {
+    :everyone => true
+    :only(chosen) => asn == chosen
+    :along(path) => path.counts(asn, community)
+  }
 }
 
-// Whether these are only current dictionaries, each once, and miss none that describes a value.
-spec fn are_sources_for(sources: [Source], state: State, values: [Value], only: Asn?) -> Bool {
+// This AS's dictionary, if it has one that counts for the community.
+spec fn in_scope(state: State, scope: Scope, asn: Asn, community: Community) -> Publication? {
+  if scope.counts(asn, community) { state.publications.row(asn) } else { none }
+}
+
+spec fn describes(state: State, scope: Scope, asn: Asn, community: Community) -> Bool {
+  in_scope(state, scope, asn, community) is some(row) and row.dictionary.describes(community)
+}
+
+// Whether these are only current dictionaries, each once and for values that it counts for, and
+// miss none that describes a value.
+spec fn are_sources_for(sources: [Source], state: State, values: [Value], scope: Scope) -> Bool {
   are_in_order(sources)
     and (every source in sources {
-      identical(in_scope(state, only, source.asn), some(source.publication))
+      identical(state.publications.row(source.asn), some(source.publication))
+        and source.hop == scope.hop_of(source.asn)
+        and every community: Community {
+          if source.describes(community) { scope.counts(source.asn, community) }
+        }
     })
     and every value in values {
       every asn: Asn {
-        if value.community is some(community) and describes(state, only, asn, community) {
+        if value.community is some(community) and describes(state, scope, asn, community) {
           any source in sources { source.asn == asn and source.describes(community) }
         }
       }

@@ -1,5 +1,5 @@
-import server/scenarios { Reply, anonymous, wait }
-import ./scenes { decode, put_dictionary, sign_up, with_server }
+import server/scenarios { Reply, TestClient, anonymous, wait }
+import ./scenes { decode, decode_along, put_dictionary, sign_up, with_server }
 
 with scenarios
 
@@ -108,5 +108,174 @@ test "lookups without signing in are limited to 600 a minute" {
     expect decode(ann, "1:1").status() == 200 and decode(anonymous(), "1:1").status() == 401
     wait(2m)
     expect anonymous().get("/lookup?communities=1:1").status() == 200
+  })
+}
+
+// Four networks, of which three describe the private value 65000:174.
+fn publish_networks() -> TestClient {
+  ann = sign_up("ann")
+  _ = put_dictionary(ann, 3356, [("3356:2", "Europe"), ("65000:*", "Don't announce")])
+  _ = put_dictionary(ann, 2914, [("65000:*", "Prepend"), ("65000:0", "Prepend to all")])
+  _ = put_dictionary(ann, 174, [("174:21000", "North America")])
+  _ = put_dictionary(ann, 101, [("*:*", "Anything"), ("65000:174", "Not ours to say")])
+  ann
+}
+
+// Each result on a line, with its pattern and publisher, and the others that it lists and counts.
+fn outline(reply: Reply) -> List<Text> {
+  expect reply.status() == 200
+  body = json.parse(reply.body)
+  var lines = List<Text>()
+  for result in body.at("results").items() {
+    if result.at("status").text() != "known" {
+      lines.push(result.at("status").text())
+      continue
+    }
+
+    (_, others, count) = describers(reply, lines.size)
+    lines.push("{meaning_line(result)}, also {others} of {count}")
+  }
+
+  lines
+}
+
+fn meaning_line(meaning: json.Node) -> Text {
+  by = meaning.at("published_by")
+  hop = by.at("hop").opt_int().map(hop => " at {hop}") else ""
+  "{meaning.at("entry").at("pattern").text()} of AS{by.at("asn").int()}{hop}"
+}
+
+test "with a path, only the hops and a value's own AS decode it" {
+  with_server(() => {
+    (ann, pasted) = (publish_networks(), "3356:2 65000:174 174:21000 174:5 70000:1")
+    expect outline(decode_along(ann, pasted, "3356 396982 i")) == [
+      "3356:2 of AS3356 at 1, also [] of 0",
+      "65000:* of AS3356 at 1, also [] of 0",
+      "174:21000 of AS174, also [] of 0",
+      "unknown",
+      "unreadable",
+    ]
+
+    without = decode(ann, pasted)
+    expect outline(without) == [
+      "3356:2 of AS3356, also [101] of 1",
+      "65000:174 of AS101, also [2914,3356] of 2",
+      "174:21000 of AS174, also [101] of 1",
+      "*:* of AS101, also [] of 0",
+      "unreadable",
+    ]
+
+    for field in ["path", "hop", "runner_up"] { expect not without.body.contains("\"{field}\"") }
+    for empty in ["", " [], "] { expect decode_along(ann, pasted, empty).body == without.body }
+  })
+}
+
+test "the most specific pattern wins, and then the nearest hop" {
+  with_server(() => {
+    ann = publish_networks()
+    expect outline(decode_along(ann, "65000:174 65000:0", "3356 3356 3356 2914"))
+      == ["65000:* of AS3356 at 1, also [2914] of 1", "65000:0 of AS2914 at 2, also [3356] of 1"]
+
+    expect outline(decode_along(ann, "65000:174 65000:0", "2914 3356 2914"))
+      == ["65000:* of AS2914 at 1, also [3356] of 1", "65000:0 of AS2914 at 1, also [3356] of 1"]
+  })
+}
+
+test "a private AS number's dictionary counts only if it's a hop" {
+  with_server(() => {
+    ann = publish_networks()
+    _ = put_dictionary(ann, 65000, [("65000:*", "Ours")])
+    expect outline(decode_along(ann, "65000:0", "3356")) == ["65000:* of AS3356 at 1, also [] of 0"]
+    expect outline(decode_along(ann, "65000:0", "3356 2914 65000"))
+      == ["65000:* of AS65000 at 3, also [2914,3356] of 2"]
+    expect outline(decode(ann, "65000:0")) == ["65000:* of AS65000, also [101,2914,3356] of 3"]
+  })
+}
+
+test "off the path, a dictionary counts for its own values on either side of the private ranges" {
+  with_server(() => {
+    ann = sign_up("ann")
+    public = [64_511, 65_536, 4_199_999_999]
+    for asn in public[..] + [64_512, 65_534, 4_200_000_000, 4_294_967_294] {
+      _ = put_dictionary(ann, asn, [("*:*:*", "Anything")])
+      own = if public.has(asn) { "*:*:* of AS{asn}, also [] of 0" } else { "unknown" }
+      expect outline(decode_along(ann, "{asn}:1:1 7:1:1", "7")) == [own, "unknown"]
+    }
+  })
+}
+
+test "a path with no networks leaves only each value's own AS" {
+  with_server(() => {
+    ann = publish_networks()
+    _ = put_dictionary(ann, 65000, [("65000:*", "Ours")])
+    reply = decode_along(ann, "3356:2 65000:174", "i")
+    expect outline(reply) == ["3356:2 of AS3356, also [] of 0", "unknown"]
+  })
+}
+
+test "a path's answers follow a publish and a withdrawal" {
+  with_server(() => {
+    ann = publish_networks()
+    _ = put_dictionary(ann, 65000, [("65000:*", "Ours")])
+    expect outline(decode_along(ann, "3356:2 65000:0", "2914"))
+      == ["3356:2 of AS3356, also [] of 0", "65000:0 of AS2914 at 1, also [] of 0"]
+
+    _ = put_dictionary(ann, 2914, [("3356:*", "From our peer")])
+    reply = decode_along(ann, "3356:2 65000:0", "2914")
+    expect outline(reply) == ["3356:2 of AS3356, also [2914] of 1", "unknown"]
+
+    _ = ann.delete("/dictionaries/3356")
+    expect outline(decode_along(ann, "3356:2 65000:0", "2914"))
+      == ["3356:* of AS2914 at 1, also [] of 0", "unknown"]
+  })
+}
+
+test "a large community's own AS counts off the path, unless it's private" {
+  with_server(() => {
+    ann = sign_up("ann")
+    _ = put_dictionary(ann, 396982, [("396982:1:*", "Public")])
+    _ = put_dictionary(ann, 4200000001, [("4200000001:*:*", "Private")])
+    _ = put_dictionary(ann, 3356, [("*:1:2", "Anyone's")])
+    expect outline(decode_along(ann, "396982:1:2 4200000001:1:2", "3356"))
+      == ["396982:1:* of AS396982, also [3356] of 1", "*:1:2 of AS3356 at 1, also [] of 0"]
+  })
+}
+
+fn path_refusal(reply: Reply) -> Text {
+  expect (reply.status(), reply.text_at("error"), reply.text_at("field"))
+    == (400, "bad_request", "path")
+  reply.text_at("message")
+}
+
+test "a path is refused if it has too many hops, or a bad word, which is quoted" {
+  with_server(() => {
+    ann = sign_up("ann")
+    for (path, word) in [
+      ("3356 foo", "foo"),
+      ("4294967296", "4294967296"),
+      ("03356", "03356"),
+      ("1.65536", "1.65536"),
+      ("3356 i 174", "i"),
+    ] {
+      expect path_refusal(decode_along(ann, "1:1", path)).contains("\"{word}\"")
+    }
+
+    too_long = List.filled_by(101, at => "{at + 1}").join(" ")
+    expect path_refusal(decode_along(ann, "1:1", too_long)) == "path: can have at most 100 hops"
+  })
+}
+
+test "a path can't go with a dictionary, unless it has no words" {
+  with_server(() => {
+    ann = publish_networks()
+    for (path, asn) in [("174", 174), ("i", 174), ("174", 7)] {
+      got = anonymous().get("/lookup?communities=174:21000&path={path}&dictionary={asn}")
+      expect path_refusal(got) == "path: can't be used together with dictionary"
+      body = json.object().put("communities", "174:21000").put("path", path).put("dictionary", asn)
+      expect path_refusal(ann.post("/lookup", body.finish())) == path_refusal(got)
+    }
+
+    expect outline(anonymous().get("/lookup?communities=174:21000&path=+,&dictionary=101"))
+      == ["*:* of AS101, also [] of 0"]
   })
 }

@@ -30,6 +30,15 @@ pub fn decode(client: TestClient, pasted: Str) -> Reply {
   client.post("/lookup", json.object().put("communities", pasted).finish())
 }
 
+// Looks the list up by both routes, which have to agree.
+pub fn decode_along(client: TestClient, pasted: Str, path: Str) -> Reply {
+  body = json.object().put("communities", pasted).put("path", path).finish()
+  posted = client.post("/lookup", body)
+  got = client.get("/lookup?communities={pasted.percent_encode()}&path={path.percent_encode()}")
+  expect (got.status(), got.body) == (posted.status(), posted.body)
+  posted
+}
+
 pub fn new_key(client: TestClient, scope: Str) -> Reply {
   body = json.object()
     .put("label", "{client.name} {scope}")
