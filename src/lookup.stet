@@ -95,6 +95,11 @@ fn look_up(request: Request, pasted: Str, scope: Scope) -> Results {
     }
   }
 
+  // The path shows the same state as the results do.
+  claim if succeeds {
+    every sources_for(state, _, _) returned _ { is_path_of(result.path, state, scope) }
+  }
+
   values = paste.read(pasted)
   if values.size > max_values {
     fail error.bad_request(
@@ -103,7 +108,9 @@ fn look_up(request: Request, pasted: Str, scope: Scope) -> Results {
     )
   }
 
-  sources = database.read(request, state => sources_for(state, values, scope))
+  // These are read together, so that the reply has each dictionary at one version.
+  (sources, path) =
+    database.read(request, state => (sources_for(state, values, scope), hops_for(state, scope)))
   var tallies = Tallies()
   for at, source in sources {
     invariant if are_in_order(sources)
@@ -125,7 +132,7 @@ fn look_up(request: Request, pasted: Str, scope: Scope) -> Results {
   // Naming the call lets the proof follow it through `compute`.
   prove any results(_, _, _) returned computed { identical(computed, shown) }
   prove shown.size == values.size
-  Results { results: shown }
+  Results { results: shown, path }
 }
 
 fn sources_for(state: State, values: [Value], scope: Scope) -> List<Source> {
@@ -146,7 +153,21 @@ fn sources_for(state: State, values: [Value], scope: Scope) -> List<Source> {
   }
 }
 
-data Results is Json { results: List<Result> }
+// A network on the path. It has an `operator` and a `version` if it has a dictionary.
+data Hop { asn: Int, operator: Text? = none, version: Int? = none }
+
+fn hops_for(state: State, scope: Scope) -> List<Hop>? {
+  claim is_path_of(result, state, scope)
+
+  :along(path) = scope else return none
+  path.hops.map(number => {
+    asn = Asn.of(number) else return Hop { asn: number }
+    publication = state.publications.get(asn) else return Hop { asn }
+    Hop { asn, operator: publication.operator, version: publication.version }
+  })
+}
+
+data Results is Json { results: List<Result>, path: List<Hop>? }
 
 // A value is `unknown` if no dictionary describes it, and `unreadable` if it isn't a community.
 type Status = known | unknown | unreadable
@@ -278,6 +299,20 @@ spec fn in_scope(state: State, scope: Scope, asn: Asn, community: Community) -> 
 
 spec fn describes(state: State, scope: Scope, asn: Asn, community: Community) -> Bool {
   in_scope(state, scope, asn, community) is some(row) and row.dictionary.describes(community)
+}
+
+// Whether these are the hops in order, each with its current dictionary, or none if there's no
+// path.
+spec fn is_path_of(shown: List<Hop>?, state: State, scope: Scope) -> Bool {
+  :along(path) = scope else return shown is none
+  shown is some(hops) and hops.size == path.hops.size and every at, hop in hops {
+    hop.asn == path.hops[at]
+      and if Asn.of(hop.asn) is some(asn) and state.publications.row(asn) is some(row) {
+        hop.operator == row.operator and hop.version == row.version
+      } else {
+        hop.operator is none and hop.version is none
+      }
+  }
 }
 
 // Whether these are only current dictionaries, each once and for values that it counts for, and

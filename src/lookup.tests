@@ -210,6 +210,7 @@ test "a path with no networks leaves only each value's own AS" {
     _ = put_dictionary(ann, 65000, [("65000:*", "Ours")])
     reply = decode_along(ann, "3356:2 65000:174", "i")
     expect outline(reply) == ["3356:2 of AS3356, also [] of 0", "unknown"]
+    expect reply.json_at("path") == "[]"
   })
 }
 
@@ -238,6 +239,38 @@ test "a large community's own AS counts off the path, unless it's private" {
     _ = put_dictionary(ann, 3356, [("*:1:2", "Anyone's")])
     expect outline(decode_along(ann, "396982:1:2 4200000001:1:2", "3356"))
       == ["396982:1:* of AS396982, also [3356] of 1", "*:1:2 of AS3356 at 1, also [] of 0"]
+  })
+}
+
+test "the reply lists each hop, with its operator and version if it has a dictionary" {
+  with_server(() => {
+    ann = publish_networks()
+    for pasted in ["3356:2 65000:174 174:21000 174:5 70000:1", "1:1", ""] {
+      expect decode_along(ann, pasted, "3356 396982 i").json_at("path")
+        == `[{"asn":3356,"operator":"Network 3356","version":1},{"asn":396982}]`
+    }
+
+    _ = put_dictionary(ann, 174, [])
+    _ = ann.delete("/dictionaries/3356")
+    expect decode_along(ann, "1:1", "0 3356 174 4294967295").json_at("path")
+      == `[{"asn":0},{"asn":3356},{"asn":174,"operator":"Network 174","version":2},`
+        + `{"asn":4294967295}]`
+  })
+}
+
+fn hop_numbers(reply: Reply) -> List<Int> {
+  List.filled_by(reply.int_at("path.size"), at => reply.int_at("path.{at}.asn"))
+}
+
+test "a path is taken as a router prints it, with up to 100 hops" {
+  with_server(() => {
+    ann = sign_up("ann")
+    expect hop_numbers(decode_along(ann, "1:1", "AS3356, (65001 65002) 1.10 \{64501,3356} 65535 ?"))
+      == [3356, 65001, 65002, 65546, 64501, 65535]
+
+    numbers = List.filled_by(100, at => at + 1)
+    prepended = numbers.map(number => "{number} ".repeat(3)).join("")
+    expect hop_numbers(decode_along(ann, "1:1", prepended)) == numbers
   })
 }
 
