@@ -272,18 +272,40 @@ pub fn choose(community: Community, matches: [Match]) -> Match? {
 const max_listed = 10
 
 // What's kept of a community's matches so far. Any of the first ones may turn out to be the winner,
-// so it has one more of their AS numbers than a result lists.
-pub type Tally { best: Match, first_asns: List<Asn>, count: Size, matches: ProofOnly<List<Match>> }
+// so it has one more of their AS numbers than a result lists. The runner-up is always a hop, since
+// the only match off a path is that of the value's own AS, which wins. So with no path there's
+// none.
+pub type Tally {
+  best: Match,
+  runner_up: Match? = none,
+  first_asns: List<Asn>,
+  count: Size,
+  matches: ProofOnly<List<Match>>,
+}
   claim @count == @matches.size and @matches.has(@best)
   claim @first_asns.size == min(@count, max_listed + 1)
   claim every at, asn in @first_asns { asn == @matches[at].asn }
 
+spec fn Match.is_ahead_of(self, other: Match, community: Community) -> Bool {
+  @asn == community.first_part()
+    or (other.asn != community.first_part()
+      and (@coverage, @turn()) <= (other.coverage, other.turn()))
+}
+
 spec fn Tally.has_best(self, community: Community) -> Bool {
-  every other in @matches {
-    @best.asn == community.first_part()
-      or (other.asn != community.first_part()
-        and (@best.coverage, @best.turn()) <= (other.coverage, other.turn()))
-  }
+  every other in @matches { @best.is_ahead_of(other, community) }
+}
+
+// Whether the runner-up is the best match of a hop other than the winner, or none if there's none.
+spec fn Tally.has_runner_up(self, community: Community) -> Bool {
+  (if @runner_up is some(next) {
+    @matches.has(next) and next.hop is not none and next.asn != @best.asn
+  })
+    and every other in @matches {
+      if other.hop is not none and other.asn != @best.asn {
+        @runner_up is some(next) and next.is_ahead_of(other, community)
+      }
+    }
 }
 
 fn Tally.new(found: Match) -> Tally {
@@ -293,8 +315,20 @@ fn Tally.new(found: Match) -> Tally {
 fn Tally.add(edit self, community: Community, found: Match) {
   claim @matches == old @matches + [found]
   claim if (old self).has_best(community) { @has_best(community) }
+  claim if (old self).has_best(community)
+      and (old self).has_runner_up(community)
+      and (old self).is_rising()
+      and every earlier in old @matches { earlier.asn < found.asn } {
+    @has_runner_up(community)
+  }
 
-  @best = choose(community, [@best, found]) else panic("there are two matches")
+  winner = choose(community, [@best, found]) else panic("there are two matches")
+  loser = if winner.asn == found.asn { @best } else { found }
+  @best = winner
+  if loser.hop is not none {
+    @runner_up = choose(community, [@runner_up else loser, loser])
+  }
+
   if @first_asns.size <= max_listed { @first_asns.push(found.asn) }
   @count += 1
   @matches = proof_only(@matches + [found])
@@ -317,6 +351,7 @@ spec fn Source.gives(self, community: Community, one: Match) -> Bool {
 spec fn is_tally_of(tally: Tally?, sources: [Source], community: Community) -> Bool {
   kept = tally else return every source in sources { not source.describes(community) }
   kept.has_best(community)
+    and kept.has_runner_up(community)
     and (every at, one in kept.matches {
       (any source in sources { source.gives(community, one) })
         and every earlier in 0..at { kept.matches[earlier].asn < one.asn }
@@ -373,16 +408,12 @@ pub fn add_matches(edit tallies: Tallies, search: Search, positions: Positions) 
   }
 }
 
+// One dictionary's entry for a community, and where it came from.
+pub data Pick { asn: Asn, hop: Size?, publication: Publication, entry: Entry }
+
 // What a community means. `other_count` other dictionaries describe it, and `others` are the
 // lowest.
-pub data Decoded {
-  asn: Asn,
-  hop: Size?,
-  publication: Publication,
-  entry: Entry,
-  others: List<Asn>,
-  other_count: Int,
-}
+pub data Decoded { best: Pick, runner_up: Pick?, others: List<Asn>, other_count: Int }
 
 // Whether `all` is in rising order, `listed` is its first ten, and `count` is its size.
 pub spec fn is_summed_up(all: [Asn], listed: [Asn], count: Int) -> Bool {
@@ -394,27 +425,46 @@ pub spec fn is_summed_up(all: [Asn], listed: [Asn], count: Int) -> Bool {
     }
 }
 
-// Whether the answer comes from one of the sources, and no other source has a better one.
+// Whether it's the entry that one of the sources gives for the community.
+pub spec fn Pick.is_from(self, sources: [Source], community: Community) -> Bool {
+  @publication.dictionary.gives(community, @entry) and any source in sources {
+    (source.asn, source.hop) == (@asn, @hop)
+      and identical(source.publication, @publication)
+      and source.describes(community)
+  }
+}
+
+// Whether the source has no better entry for the community.
+pub spec fn Pick.is_ahead_of(self, source: Source, community: Community) -> Bool {
+  @asn == community.first_part()
+    or (source.asn != community.first_part()
+      and every rival in source.publication.dictionary.entries {
+        if rival.pattern.matches(community) {
+          (@entry.pattern.coverage(), @hop else @asn)
+            <= (rival.pattern.coverage(), source.hop else source.asn)
+        }
+      })
+}
+
+// Whether the answer comes from one of the sources, and no other source has a better one. The same
+// goes for the runner-up, among the hops other than the winner.
 pub spec fn Decoded.is_best_of(self, sources: [Source], community: Community) -> Bool {
-  (any source in sources {
-    (source.asn, source.hop) == (@asn, @hop) and identical(source.publication, @publication)
-  })
-    and @publication.dictionary.gives(community, @entry)
+  @best.is_from(sources, community)
     and (every source in sources {
-      if source.describes(community) and @asn != community.first_part() {
-        source.asn != community.first_part()
-          and every rival in source.publication.dictionary.entries {
-            if rival.pattern.matches(community) {
-              (@entry.pattern.coverage(), @hop else @asn)
-                <= (rival.pattern.coverage(), source.hop else source.asn)
-            }
-          }
+      if source.describes(community) { @best.is_ahead_of(source, community) }
+    })
+    and (if @runner_up is some(next) {
+      next.is_from(sources, community) and next.hop is not none and next.asn != @best.asn
+    })
+    and (every source in sources {
+      if source.describes(community) and source.hop is not none and source.asn != @best.asn {
+        @runner_up is some(next) and next.is_ahead_of(source, community)
       }
     })
     and any all: List<Asn> {
       is_summed_up(all, @others, @other_count) and every other: Asn {
         all.has(other)
-          == (other != @asn
+          == (other != @best.asn
             and any source in sources { source.asn == other and source.describes(community) })
       }
     }
@@ -449,6 +499,11 @@ spec fn Tally.all_others(self) -> [Asn] {
   asns[..at] + asns[at + 1..]
 }
 
+fn Match.pick(self, sources: [Source]) -> Pick {
+  publication = sources[sources.partition_point(source => source.asn < @asn)].publication
+  Pick { asn: @asn, hop: @hop, publication, entry: publication.dictionary.entries[@position] }
+}
+
 // Turns the tallies of these sources into answers. A community that has no tally is left out.
 pub fn combine(sources: [Source], tallies: Tallies) -> Map<Community, Decoded> {
   spec is_answered = are_tallies_of(tallies, sources) and are_in_order(sources)
@@ -468,13 +523,11 @@ pub fn combine(sources: [Source], tallies: Tallies) -> Map<Community, Decoded> {
       every one, answer in decoded { answer.is_best_of(sources, one) }
     }
 
-    Match { asn, hop, position, .. } = tally.best
-    publication = sources[sources.partition_point(source => source.asn < asn)].publication
     prove if is_answered { is_tally_of(tally, sources, community) and tally.is_rising() }
     prove if is_answered {
       every other: Asn {
         tally.all_others().has(other)
-          == (other != asn
+          == (other != tally.best.asn
             and any source in sources { source.asn == other and source.describes(community) })
       }
     }
@@ -484,10 +537,8 @@ pub fn combine(sources: [Source], tallies: Tallies) -> Map<Community, Decoded> {
     }
 
     answer = Decoded {
-      asn,
-      hop,
-      publication,
-      entry: publication.dictionary.entries[position],
+      best: tally.best.pick(sources),
+      runner_up: tally.runner_up.map(next => next.pick(sources)),
       others: tally.others(),
       other_count: tally.count - 1,
     }

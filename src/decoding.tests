@@ -32,7 +32,7 @@ fn answer(state: State, text: Str) -> Text {
   value = community.read(text) else panic("that isn't a community")
   decoded = decode(state, [value])
   found = decoded.get(value) else return "unknown"
-  "{found.entry.pattern} of AS{found.asn}, also {found.others}"
+  "{found.best.entry.pattern} of AS{found.best.asn}, also {found.others}"
 }
 
 test "a stranger's narrower pattern doesn't override an operator on its own values" {

@@ -9,7 +9,9 @@ import ./access
 import ./answers
 import ./as_path { AsPath }
 import ./community { Community }
-import ./decoding { are_in_order, are_tallies_of, Decoded, is_summed_up, Search, Source, Tallies }
+import ./decoding {
+  are_in_order, are_tallies_of, Decoded, is_summed_up, Pick, Search, Source, Tallies,
+}
 import ./dictionary { Entry }
 import ./paste { Value }
 import ./state { Asn, database, Publication, State }
@@ -180,7 +182,11 @@ data Result {
   published_by: Publisher? = none,
   also_described_by: List<Asn>? = none,
   also_described_count: Int? = none,
+  runner_up: RunnerUp? = none,
 }
+
+// What would have won without the winner's dictionary. Only a lookup with a path has one.
+data RunnerUp { entry: Entry, published_by: Publisher }
 
 data Publisher { asn: Asn, operator: Text, version: Int, hop: Size? }
 
@@ -217,16 +223,20 @@ fn result_for(value: Value, decoded: Map<Community, Decoded>) -> Result {
     text,
     status: :known,
     community: community.text(),
-    entry: found.entry,
-    published_by: Publisher {
-      asn: found.asn,
-      operator: found.publication.operator,
-      version: found.publication.version,
-      hop: found.hop,
-    },
+    entry: found.best.entry,
+    published_by: publisher(found.best),
     also_described_by: found.others,
     also_described_count: found.other_count,
+    runner_up: found.runner_up.map(next => RunnerUp {
+      entry: next.entry,
+      published_by: publisher(next),
+    }),
   }
+}
+
+fn publisher(pick: Pick) -> Publisher {
+  Pick { asn, hop, publication, .. } = pick
+  Publisher { asn, operator: publication.operator, version: publication.version, hop }
 }
 
 // Whether this is the result that a community has to get. It's worded in terms of the saved
@@ -235,30 +245,49 @@ spec fn is_right(shown: Result, state: State, scope: Scope, community: Community
   shown.community == community.text() and match shown.status {
     :unreadable => false
     :unknown => shown.entry is none
+      and shown.runner_up is none
       and every asn: Asn { not describes(state, scope, asn, community) }
     :known => shown.entry is some(entry)
       and shown.published_by is some(by)
       and shown.also_described_by is some(others)
       and shown.also_described_count is some(count)
-      and in_scope(state, scope, by.asn, community) is some(row)
-      and (by.operator, by.version, by.hop) == (row.operator, row.version, scope.hop_of(by.asn))
-      and row.dictionary.entries.has(entry)
-      and entry.pattern.matches(community)
+      and wins(entry, by, state, scope, community, without: none)
       and (any all: List<Asn> {
         is_summed_up(all, others, count) and every asn: Asn {
           all.has(asn) == (asn != by.asn and describes(state, scope, asn, community))
         }
       })
-      and every asn: Asn {
-        if in_scope(state, scope, asn, community) is some(other) {
-          every rival in other.dictionary.entries {
-            if rival.pattern.matches(community) {
-              beats(scope, community, by.asn, entry, asn, rival)
-            }
-          }
-        }
+      and match shown.runner_up {
+        none => scope is not :along(_)
+          or every asn: Asn { asn == by.asn or not describes(state, scope, asn, community) }
+        some(next) => scope is :along(_)
+          and wins(next.entry, next.published_by, state, scope, community, without: by.asn)
       }
   }
+}
+
+// Whether the entry is its publisher's, and beats all that match in the dictionaries that count.
+// That of the AS `without` is left out.
+spec fn wins(
+  entry: Entry,
+  by: Publisher,
+  state: State,
+  scope: Scope,
+  community: Community,
+  without: Asn?,
+) -> Bool {
+  without != by.asn
+    and in_scope(state, scope, by.asn, community) is some(row)
+    and (by.operator, by.version, by.hop) == (row.operator, row.version, scope.hop_of(by.asn))
+    and row.dictionary.entries.has(entry)
+    and entry.pattern.matches(community)
+    and every asn: Asn {
+      if without != asn and in_scope(state, scope, asn, community) is some(other) {
+        every rival in other.dictionary.entries {
+          if rival.pattern.matches(community) { beats(scope, community, by.asn, entry, asn, rival) }
+        }
+      }
+    }
 }
 
 // Within a dictionary the narrower entry wins outright. Between two, the value's own AS comes

@@ -121,7 +121,7 @@ fn publish_networks() -> TestClient {
   ann
 }
 
-// Each result on a line, with its pattern and publisher, and the others that it lists and counts.
+// A line for each result, with its winner, any runner-up, and the others that it lists and counts.
 fn outline(reply: Reply) -> List<Text> {
   expect reply.status() == 200
   body = json.parse(reply.body)
@@ -133,7 +133,14 @@ fn outline(reply: Reply) -> List<Text> {
     }
 
     (_, others, count) = describers(reply, lines.size)
-    lines.push("{meaning_line(result)}, also {others} of {count}")
+    next = result.at("runner_up")
+    then = if next.at("entry").at("pattern").opt_text() is none {
+      ""
+    } else {
+      ", then {meaning_line(next)}"
+    }
+
+    lines.push("{meaning_line(result)}{then}, also {others} of {count}")
   }
 
   lines
@@ -173,11 +180,15 @@ test "with a path, only the hops and a value's own AS decode it" {
 test "the most specific pattern wins, and then the nearest hop" {
   with_server(() => {
     ann = publish_networks()
-    expect outline(decode_along(ann, "65000:174 65000:0", "3356 3356 3356 2914"))
-      == ["65000:* of AS3356 at 1, also [2914] of 1", "65000:0 of AS2914 at 2, also [3356] of 1"]
+    expect outline(decode_along(ann, "65000:174 65000:0", "3356 3356 3356 2914")) == [
+      "65000:* of AS3356 at 1, then 65000:* of AS2914 at 2, also [2914] of 1",
+      "65000:0 of AS2914 at 2, then 65000:* of AS3356 at 1, also [3356] of 1",
+    ]
 
-    expect outline(decode_along(ann, "65000:174 65000:0", "2914 3356 2914"))
-      == ["65000:* of AS2914 at 1, also [3356] of 1", "65000:0 of AS2914 at 1, also [3356] of 1"]
+    expect outline(decode_along(ann, "65000:174 65000:0", "2914 3356 2914")) == [
+      "65000:* of AS2914 at 1, then 65000:* of AS3356 at 2, also [3356] of 1",
+      "65000:0 of AS2914 at 1, then 65000:* of AS3356 at 2, also [3356] of 1",
+    ]
   })
 }
 
@@ -187,7 +198,7 @@ test "a private AS number's dictionary counts only if it's a hop" {
     _ = put_dictionary(ann, 65000, [("65000:*", "Ours")])
     expect outline(decode_along(ann, "65000:0", "3356")) == ["65000:* of AS3356 at 1, also [] of 0"]
     expect outline(decode_along(ann, "65000:0", "3356 2914 65000"))
-      == ["65000:* of AS65000 at 3, also [2914,3356] of 2"]
+      == ["65000:* of AS65000 at 3, then 65000:0 of AS2914 at 2, also [2914,3356] of 2"]
     expect outline(decode(ann, "65000:0")) == ["65000:* of AS65000, also [101,2914,3356] of 3"]
   })
 }
@@ -223,7 +234,11 @@ test "a path's answers follow a publish and a withdrawal" {
 
     _ = put_dictionary(ann, 2914, [("3356:*", "From our peer")])
     reply = decode_along(ann, "3356:2 65000:0", "2914")
-    expect outline(reply) == ["3356:2 of AS3356, also [2914] of 1", "unknown"]
+    expect outline(reply)
+      == ["3356:2 of AS3356, then 3356:* of AS2914 at 1, also [2914] of 1", "unknown"]
+    expect reply.json_at("results.0.runner_up")
+      == `{"entry":{"pattern":"3356:*","meaning":"From our peer","category":"origin"},`
+        + `"published_by":{"asn":2914,"operator":"Network 2914","version":2,"hop":1}}`
 
     _ = ann.delete("/dictionaries/3356")
     expect outline(decode_along(ann, "3356:2 65000:0", "2914"))
@@ -237,8 +252,10 @@ test "a large community's own AS counts off the path, unless it's private" {
     _ = put_dictionary(ann, 396982, [("396982:1:*", "Public")])
     _ = put_dictionary(ann, 4200000001, [("4200000001:*:*", "Private")])
     _ = put_dictionary(ann, 3356, [("*:1:2", "Anyone's")])
-    expect outline(decode_along(ann, "396982:1:2 4200000001:1:2", "3356"))
-      == ["396982:1:* of AS396982, also [3356] of 1", "*:1:2 of AS3356 at 1, also [] of 0"]
+    expect outline(decode_along(ann, "396982:1:2 4200000001:1:2", "3356")) == [
+      "396982:1:* of AS396982, then *:1:2 of AS3356 at 1, also [3356] of 1",
+      "*:1:2 of AS3356 at 1, also [] of 0",
+    ]
   })
 }
 
