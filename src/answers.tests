@@ -1,7 +1,7 @@
 import random { Rng }
 import tasks
 import server/scenarios { Reply, TestClient, day, kill, start, wait }
-import ./scenes { decode, put_dictionary, sign_up, with_server }
+import ./scenes { decode, decode_along, put_dictionary, sign_up, with_server }
 
 with scenarios
 
@@ -64,9 +64,50 @@ test "a lookup that races with a publish sees one whole version, and leaves no o
   })
 }
 
+test "a lookup along a path that races with publishes shows each dictionary at one version" {
+  with_server(() => {
+    ann = sign_up("ann")
+    for asn in 1..=2 { _ = put_dictionary(ann, asn, [("9:*", "Version 1")]) }
+    simulate(only: [], () => {
+      _ = tasks.map_index(4, i => {
+        for version in 2..=3 {
+          if i < 2 {
+            _ = put_dictionary(ann, i + 1, [("9:*", "Version {version}")])
+          }
+
+          reply = ann.get("/lookup?communities=9:1+9:2&path=1+2")
+          for at in 0..2 {
+            for hop, shown in ["results.{at}", "results.{at}.runner_up"] {
+              listed = reply.int_at("path.{hop}.version")
+              expect reply.int_at("{shown}.published_by.version") == listed
+              expect reply.text_at("{shown}.entry.meaning") == "Version {listed}"
+              if hop == i { expect listed == version }
+            }
+          }
+        }
+      })
+    })
+
+    expect meaning(decode_along(ann, "9:1 9:2", "2 1")) == "Version 3"
+  })
+}
+
+test "a path searches only the dictionaries that count, and another path reuses their answers" {
+  with_server(() => {
+    ann = sign_up("ann")
+    for asn in 1..=9 { _ = put_dictionary(ann, asn, [("*:*", "From {asn}")]) }
+    expect meaning(decode_along(ann, "65000:1 9:1", "1 2")) == "From 1"
+    expect cached.Store.add.calls.size == 3
+    expect meaning(decode_along(ann, "65000:1 9:1", "2 1")) == "From 2"
+    expect cached.Store.add.calls.size == 3
+  })
+}
+
 // The model below decodes afresh by reading every entry, and calls none of the server's code. Its
-// numbers are few, so that patterns overlap and dictionaries compete.
-type Small = u8 where 1 <= it <= 3
+// numbers are few, so that patterns overlap and dictionaries compete. The last is a private one.
+const few_numbers: [u16] = [1, 2, 3, 64_512]
+
+type Small = u16 where few_numbers.has(it)
 type Part = one(Small) | up_to(Small) | any_number
 type Shape = List<Part> where 2 <= it.size <= 3
 type Numbers = List<Small> where 2 <= it.size <= 3
@@ -79,7 +120,7 @@ fn Part.text(self) -> Text {
   }
 }
 
-fn Part.has(self, number: u8) -> Bool {
+fn Part.has(self, number: u16) -> Bool {
   match self {
     :one(n) => number == n
     :up_to(n) => number <= n
@@ -111,81 +152,130 @@ fn count_values(shape: [Part]) -> i128 {
 fn is_tie(a: [Part], b: [Part]) -> Bool {
   a.size == b.size
     and count_values(a) == count_values(b)
-    and every at, part in a { [u8(1), 2, 3].any(n => part.has(n) and b[at].has(n)) }
+    and every at, part in a { few_numbers.any(n => part.has(n) and b[at].has(n)) }
 }
 
 // Each entry's meaning names the step that published it, so an old answer can't pass for a new one.
 data Published { owner: Size, version: Int, step: Int, shapes: List<Shape> }
-data Candidate { asn: Int, published: Published, shape: Shape }
+data Candidate { asn: Int, hop: Int?, published: Published, shape: Shape }
 
-fn fresh_result(model: Map<Int, Published>, value: [Small], only: Int?) -> Text {
+// What's asked for, beside the list. A `path` may have repeats.
+data Filter { only: Int? = none, path: List<Int>? = none }
+
+fn Filter.allows(self, asn: Int, value: [Small]) -> Bool {
+  path = @path else return @only is none or @only == asn
+  path.has(asn) or (asn == value[0] and asn != 64_512)
+}
+
+fn Filter.hops(self) -> List<Int> {
+  var hops = List<Int>()
+  for asn in @path else [] { _ = hops.push_unique(asn) }
+  hops
+}
+
+fn winner(candidates: [Candidate], value: [Small]) -> Candidate? {
+  own = candidates.filter(one => one.asn == value[0])
+  (if own.is_empty() { copy candidates } else { own })
+    .sorted_by(one => (count_values(one.shape), one.hop else 0, one.asn))
+    .first()
+}
+
+fn Candidate.entry(self) -> json.Writer {
+  json.object()
+    .put("pattern", shape_text(@shape))
+    .put("meaning", "Step {@published.step}")
+    .put("category", "origin")
+}
+
+fn Candidate.publisher(self) -> json.Writer {
+  fields = network(@asn, @published)
+  if @hop is some(hop) { fields.put("hop", hop) } else { fields }
+}
+
+fn network(asn: Int, published: Published?) -> json.Writer {
+  fields = json.object().put("asn", asn)
+  current = published else return fields
+  fields.put("operator", "Network {asn}").put("version", current.version)
+}
+
+fn fresh_result(model: Map<Int, Published>, value: [Small], filter: Filter) -> Text {
   var candidates = List<Candidate>()
   for asn, published in model {
-    if only is not none and only != asn { continue }
+    if not filter.allows(asn, value) { continue }
+    hop = filter.hops().find(asn).map(at => at + 1)
     for shape in published.shapes {
-      if fits(shape, value) { candidates.push(Candidate { asn, published, shape }) }
+      if fits(shape, value) { candidates.push(Candidate { asn, hop, published, shape }) }
     }
   }
 
   text = value_text(value)
-  own = candidates.filter(one => one.asn == value[0])
-  best = (if own.is_empty() { candidates } else { own })
-      .sorted_by(one => (count_values(one.shape), one.asn))
-      .first()
+  best = winner(candidates, value)
     else return json.object()
       .put("text", text)
       .put("status", "unknown")
       .put("community", text)
       .finish()
 
-  entry = json.object()
-    .put("pattern", shape_text(best.shape))
-    .put("meaning", "Step {best.published.step}")
-    .put("category", "origin")
-  publisher = json.object()
-    .put("asn", best.asn)
-    .put("operator", "Network {best.asn}")
-    .put("version", best.published.version)
   others =
     model.keys().sorted().filter(asn => asn != best.asn and candidates.any(one => one.asn == asn))
 
-  json.object()
+  known = json.object()
     .put("text", text)
     .put("status", "known")
     .put("community", text)
-    .object("entry", entry)
-    .object("published_by", publisher)
+    .object("entry", best.entry())
+    .object("published_by", best.publisher())
     .put("also_described_by", copy others.first_items(10))
     .put("also_described_count", others.size)
-    .finish()
+  if filter.path is none { return known.finish() }
+
+  next = winner(candidates.filter(one => one.asn != best.asn), value) else return known.finish()
+  runner_up = json.object().object("entry", next.entry()).object("published_by", next.publisher())
+  known.object("runner_up", runner_up).finish()
+}
+
+fn fresh_reply(model: Map<Int, Published>, list: [Numbers], filter: Filter) -> Text {
+  results = `{"results":[` + list.map(value => fresh_result(model, value, filter)).join(",")
+  if filter.path is none { return results + "]}" }
+  results
+    + `],"path":[`
+    + filter.hops().map(asn => network(asn, model.get(asn)).finish()).join(",")
+    + "]}"
 }
 
 // Asks for the list by both routes, so the second reply always comes from the cache.
-fn check_lookup(client: TestClient, model: Map<Int, Published>, list: [Numbers], only: Int?) {
+fn check_lookup(client: TestClient, model: Map<Int, Published>, list: [Numbers], filter: Filter) {
   pasted = list.map(value => value_text(value)).join(",")
-  posted = client.post("/lookup", json.encode(Asked { communities: pasted, dictionary: only }))
+  path = filter.path.map(numbers => numbers.map(asn => "{asn},").join("") + "i")
+  posted = client.post("/lookup", json.encode(Asked {
+    communities: pasted,
+    dictionary: filter.only,
+    path,
+  }))
+
   kept = cached.Store.add.calls.size
-  got = client.get("/lookup?communities={pasted}{only.map(asn => "&dictionary={asn}") else ""}")
+  query = (filter.only.map(asn => "&dictionary={asn}") else "")
+    + (path.map(text => "&path={text}") else "")
+  got = client.get("/lookup?communities={pasted}{query}")
   expect cached.Store.add.calls.size == kept
 
   for reply in [posted, got] {
-    if only is some(asn) and not model.has(asn) {
+    if filter.only is some(asn) and not model.has(asn) {
       expect reply.status() == 404
     } else {
-      expect reply.body
-        == `{"results":[` + list.map(value => fresh_result(model, value, only)).join(",") + "]}"
+      expect reply.body == fresh_reply(model, list, filter)
     }
   }
 }
 
-data Asked is Json { communities: Text, dictionary: Int? }
+data Asked is Json { communities: Text, dictionary: Int?, path: Text? }
 
 type Member = ann | bo
 type Step = publish(Member, Small, List<Shape>) | withdraw(Member, Small) | restart
 
 // Generated lists are mostly too short for dictionaries to compete, or for an AS number to be
 // withdrawn and used again, so the steps are drawn from a seed.
-fn draw_number(edit rng: Rng) -> Small { u8(1 + rng.below(3)) }
+fn draw_number(edit rng: Rng) -> Small { few_numbers[rng.below(few_numbers.size)] }
 
 fn draw_size(edit rng: Rng) -> Size {
   if rng.below(4) == 0 { 3 } else { 2 }
@@ -252,8 +342,11 @@ test "after any publishes and withdrawals, a repeated list gets what a fresh dec
       // Lists that share values mustn't be given each other's answers.
       for list in [pasted, pasted.reversed(), copy pasted[1..]] {
         for only in [none, some(1), some(2), some(3)] {
-          check_lookup(clients[0], model, list, only)
+          check_lookup(clients[0], model, list, Filter { only })
         }
+
+        path = List.filled_by(rng.below(6), _ => Int(draw_number(edit rng)))
+        check_lookup(clients[0], model, list, Filter { path })
       }
     }
   })
@@ -271,7 +364,7 @@ fn draw_without_ties(edit rng: Rng) -> List<Shape> {
 
 // The crowd grows past ten in any order, so the winner is before, among and after those listed.
 test "however many dictionaries describe a value, it gets what a fresh decode gives" (seed: u64) {
-  var rng = random.new(seed), numbers = List.filled_by(40, at => at + 1)
+  var rng = random.new(seed), numbers = List.filled_by(39, at => at + 1) + [64_512]
   rng.shuffle(edit numbers)
   crowd = numbers.map(asn => (asn, draw_without_ties(edit rng)))
   pasted: List<Numbers> =
@@ -284,7 +377,10 @@ test "however many dictionaries describe a value, it gets what a fresh decode gi
       reply = put_dictionary(clients[owner], asn, texts.map(text => (text[..], label[..])))
       expect reply.status() == 201
       model[asn] = Published { owner, version: 1, step: at, shapes }
-      check_lookup(clients[0], model, pasted, none)
+      check_lookup(clients[0], model, pasted, Filter {})
+
+      path = List.filled_by(rng.below(60), _ => numbers[rng.below(numbers.size)])
+      check_lookup(clients[0], model, pasted, Filter { path })
     }
   })
 }
