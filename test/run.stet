@@ -13,14 +13,16 @@ data Joined is Json { token: Text }
 data Entry is Json { pattern: Text, meaning: Text, category: Text }
 data Draft is Json { operator: Text, entries: List<Entry> }
 data Contents is Json { version: Int, entries: List<Entry> }
-data Lookup is Json { communities: Text }
-data Publisher is Json { asn: Int, operator: Text }
+data Lookup is Json { communities: Text, path: Text? = none }
+data Publisher is Json { asn: Int, operator: Text, hop: Int? }
+data RunnerUp is Json { published_by: Publisher }
 
 data Result is Json {
   entry: Entry,
   published_by: Publisher,
   also_described_by: List<Int>,
   also_described_count: Int?,
+  runner_up: RunnerUp?,
 }
 
 data Results is Json { results: List<Result> }
@@ -75,10 +77,10 @@ fn sign_in(url: Url, route: Url, name: Str) -> web.Client {
 }
 
 // Returns the best of several times, each for a list in a new order, so that no answer was kept.
-fn time_lookup(api: web.Client, values: [Text]) -> Duration {
+fn time_lookup(api: web.Client, values: [Text], path: Text? = none) -> Duration {
   var best = 1h
   for turn in 0..5 {
-    body = json.encode(Lookup { communities: values[turn..].join(" ") })
+    body = json.encode(Lookup { communities: values[turn..].join(" "), path })
     began = Clock.monotonic()
     _ = api.request("/lookup", web.Request { method: "POST", body: web.Body.json(body) })
     best = min(best, Clock.monotonic() - began)
@@ -165,13 +167,43 @@ fn check_crowded_lookup(api: web.Client, size: Int) {
   if not is_right { panic("a crowded value got the wrong answer") }
 }
 
+// A path through twelve of the crowd, from 100031 down to 100020.
+const crowd_path = List.filled_by(12, at => "{100_031 - at}").join(" ")
+
+fn check_lookup_along_path(api: web.Client) {
+  values = List.filled_by(max_values, at => "65000:{at}")
+  body = json.encode(Lookup { communities: values.join(" "), path: crowd_path })
+  found = api.post_json<Results>("/lookup", body)
+  is_right = found.results.size == max_values and found.results.all(result => {
+    result.published_by == (Publisher { asn: 100_031, operator: "Example", hop: 1 })
+      and result.runner_up?.published_by
+        == (Publisher { asn: 100_030, operator: "Example", hop: 2 })
+      and result.also_described_by == List.filled_by(10, at => 100_020 + at)
+      and result.also_described_count == 11
+  })
+
+  if not is_right { panic("a crowded value got the wrong answer along a path") }
+}
+
+// Each `first` gives a list of its own, so that no answer was kept.
+fn time_along_path(api: web.Client, first: Int) -> Duration {
+  time_lookup(api, List.filled_by(max_values, at => "65000:{first + at}"), crowd_path)
+}
+
 fn check_crowd(url: Url, pattern: Str) {
   server = start()
   api = sign_up(url, "ann")
-  add_to_crowd(url, 0, 4_000, pattern)
+  add_to_crowd(url, 0, 40, pattern)
+  uncrowded = time_along_path(api, 10_000)
+  add_to_crowd(url, 40, 4_000, pattern)
   check_crowded_lookup(api, 4_000)
+  check_lookup_along_path(api)
   add_to_crowd(url, 4_000, 8_000, pattern)
   check_crowded_lookup(api, 8_000)
+
+  crowded = time_along_path(api, 20_000)
+  Console.print("along a path, {uncrowded} beside 40 dictionaries and {crowded} beside 8000")
+  if crowded > uncrowded * 3 { panic("dictionaries that don't count slowed a lookup") }
   _ = exec.stop(server, :kill, 0s)
   io.remove_tree("data")
 }
