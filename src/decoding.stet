@@ -249,24 +249,20 @@ pub data Match { asn: Asn, hop: Size?, position: Size, coverage: i128 }
 // number.
 fn Match.turn(self) -> Int { @hop else @asn }
 
-// Picks the dictionary whose entry is shown.
-pub fn choose(community: Community, matches: [Match]) -> Match? {
-  claim (result is none) == matches.is_empty()
-  claim if result is some(chosen) { matches.has(chosen) }
+// Whether this dictionary's entry is shown in preference to the other's.
+fn Match.outranks(self, other: Match, community: Community) -> Bool {
+  spec own = community.first_part()
 
   // However specific a stranger's pattern is, it can't override an operator on its own AS's values.
-  claim if matches.any(one => one.asn == community.first_part()) {
-    result?.asn == community.first_part()
+  claim if (@asn == own) != (other.asn == own) { result == (@asn == own) }
+
+  claim if @asn != own and other.asn != own {
+    result
+      == (@coverage < other.coverage or (@coverage == other.coverage and @turn() < other.turn()))
   }
 
-  claim if result is some(chosen) and chosen.asn != community.first_part() {
-    every other in matches {
-      chosen.coverage < other.coverage
-        or (chosen.coverage == other.coverage and chosen.turn() <= other.turn())
-    }
-  }
-
-  matches.min_by(one => (one.asn != community.first_part(), one.coverage, one.turn()))
+  first = community.first_part()
+  (@asn != first, @coverage, @turn()) < (other.asn != first, other.coverage, other.turn())
 }
 
 const max_listed = 10
@@ -322,11 +318,12 @@ fn Tally.add(edit self, community: Community, found: Match) {
     @has_runner_up(community)
   }
 
-  winner = choose(community, [@best, found]) else panic("there are two matches")
-  loser = if winner.asn == found.asn { @best } else { found }
-  @best = winner
-  if loser.hop is not none {
-    @runner_up = choose(community, [@runner_up else loser, loser])
+  if found.outranks(@best, community) {
+    if @best.hop is not none { @runner_up = @best }
+    @best = found
+  } else if found.hop is not none
+      and (@runner_up is not some(next) or found.outranks(next, community)) {
+    @runner_up = found
   }
 
   if @first_asns.size <= max_listed { @first_asns.push(found.asn) }
@@ -409,7 +406,7 @@ pub fn add_matches(edit tallies: Tallies, search: Search, positions: Positions) 
 }
 
 // One dictionary's entry for a community, and where it came from.
-pub data Pick { asn: Asn, hop: Size?, publication: Publication, entry: Entry }
+pub data Pick { asn: Asn, hop: Size?, publication: read Publication, entry: read Entry }
 
 // What a community means. `other_count` other dictionaries describe it, and `others` are the
 // lowest.
@@ -506,6 +503,7 @@ fn Match.pick(self, sources: [Source]) -> Pick {
 
 // Turns the tallies of these sources into answers. A community that has no tally is left out.
 pub fn combine(sources: [Source], tallies: Tallies) -> Map<Community, Decoded> {
+  from sources
   spec is_answered = are_tallies_of(tallies, sources) and are_in_order(sources)
   claim if is_answered {
     every community: Community {

@@ -14,10 +14,6 @@ fn add(edit state: State, asn: Asn, patterns: [Str]) {
   _ = state.publish(tx, asn, "Example", Accepted(entries))
 }
 
-fn decode(state: State, communities: [Community]) -> Map<Community, Decoded> {
-  decode_from(sources(state, Set.of(communities)))
-}
-
 fn decode_from(searched: [Source]) -> Map<Community, Decoded> {
   var tallies = Tallies()
   for source in searched {
@@ -30,7 +26,8 @@ fn decode_from(searched: [Source]) -> Map<Community, Decoded> {
 
 fn answer(state: State, text: Str) -> Text {
   value = community.read(text) else panic("that isn't a community")
-  decoded = decode(state, [value])
+  searched = sources(state, Set.of([value]))
+  decoded = decode_from(searched)
   found = decoded.get(value) else return "unknown"
   "{found.best.entry.pattern} of AS{found.best.asn}, also {found.others}"
 }
@@ -83,5 +80,6 @@ test "the indexes miss no dictionary, as versions replace each other" (
   everywhere = state.publications.all()
     .to_list()
     .map(((asn, publication)) => Source { asn, publication, groups: [Frozen.of(communities)] })
-  expect decode(state, communities) == decode_from(everywhere)
+  indexed = sources(state, Set.of(communities))
+  expect decode_from(indexed) == decode_from(everywhere)
 }
