@@ -171,17 +171,24 @@ pub fn sources_along(state: State, communities: Set<Community>, path: AsPath) ->
     }
   }
 
-  listed = communities.keys()
-  var wanted = Map<Int, Group>()
-  for first_part, alike in listed.group_by(community => community.first_part()) {
-    if not is_private(first_part) { wanted[first_part] = Frozen.of(alike) }
-  }
-
-  whole = Frozen.of(listed)
-  for number in path.hops { wanted[number] = whole }
-
+  wanted = counted_by_number(communities.keys(), path)
   var found = List<Source>()
   for number, group in wanted {
+    invariant found.all_distinct(source => source.asn)
+    invariant every source in found {
+      identical(state.publications.row(source.asn), some(source.publication))
+        and source.hop == path.hop_of(source.asn)
+        and not _rest.has(source.asn)
+        and source.groups.size == 1
+        and identical(wanted.get(source.asn), some(source.groups[0]))
+    }
+
+    invariant every asn: Asn {
+      if wanted.has(asn) and not _rest.has(asn) and state.publications.row(asn) is not none {
+        any source in found { source.asn == asn }
+      }
+    }
+
     asn = Asn.of(number) else continue
     publication = state.publications.get(asn) else continue
     found.push(Source { asn, hop: path.hop_of(asn), publication, groups: [group] })
@@ -189,6 +196,64 @@ pub fn sources_along(state: State, communities: Set<Community>, path: AsPath) ->
 
   found.sort_by_int(source => source.asn)
   found
+}
+
+// Returns the communities that each AS counts for, whether or not it has a dictionary.
+fn counted_by_number(communities: [Community], path: AsPath) -> Map<Int, Group> {
+  claim if communities.all_distinct(one => one) {
+    every _, group in result { group.all_distinct(one => one) }
+  }
+
+  claim every number: Int {
+    every one: Community {
+      (result.get(number) is some(group) and group.has(one))
+        == (communities.has(one) and path.counts(number, one))
+    }
+  }
+
+  var wanted = Map<Int, Group>()
+  grouped = communities.group_by(community => community.first_part())
+  prove every first_part, alike in grouped {
+    every one in alike { one.first_part() == first_part and communities.has(one) }
+  }
+
+  prove every one in communities {
+    grouped.get(one.first_part()) is some(alike) and alike.has(one)
+  }
+
+  prove if communities.all_distinct(one => one) {
+    every _, alike in grouped { alike.all_distinct(one => one) }
+  }
+
+  for first_part, alike in grouped {
+    invariant every number: Int {
+      identical(
+        wanted.get(number),
+        if _rest.has(number) or is_private(number) {
+          none
+        } else {
+          grouped.get(number).map(one => Frozen.of(one))
+        },
+      )
+    }
+
+    if not is_private(first_part) { wanted[first_part] = Frozen.of(alike) }
+  }
+
+  whole = Frozen.of(copy communities)
+  spec own = wanted
+  for done, number in path.hops {
+    invariant every other: Int {
+      identical(
+        wanted.get(other),
+        if path.hops[..done].has(other) { some(whole) } else { own.get(other) },
+      )
+    }
+
+    wanted[number] = whole
+  }
+
+  wanted
 }
 
 spec fn describes(state: State, asn: Asn, community: Community) -> Bool {

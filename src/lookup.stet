@@ -211,6 +211,24 @@ fn results(values: [Value], sources: [Source], tallies: Tallies) -> List<Result>
   }
 
   decoded = decoding.combine(sources, tallies)
+  prove every state: State {
+    every scope: Scope {
+      every value in values {
+        if are_sources_for(sources, state, values, scope)
+            and are_tallies_of(tallies, sources)
+            and state.is_valid() {
+          if value.community is some(community) {
+            is_right(result_for(value, decoded), state, scope, community)
+          }
+        }
+      }
+    }
+  } by {
+    if value.community is some(community) {
+      result_is_right(value, decoded, sources, state, values, scope, community)
+    }
+  }
+
   values.map(value => result_for(value, decoded))
 }
 
@@ -244,8 +262,7 @@ fn publisher(pick: Pick) -> Publisher {
 spec fn is_right(shown: Result, state: State, scope: Scope, community: Community) -> Bool {
   shown.community == community.text() and match shown.status {
     :unreadable => false
-    :unknown => shown.entry is none
-      and shown.runner_up is none
+    :unknown => shown == (Result { text: shown.text, status: :unknown, community: shown.community })
       and every asn: Asn { not describes(state, scope, asn, community) }
     :known => shown.entry is some(entry)
       and shown.published_by is some(by)
@@ -263,6 +280,42 @@ spec fn is_right(shown: Result, state: State, scope: Scope, community: Community
         some(next) => scope is :along(_)
           and wins(next.entry, next.published_by, state, scope, community, without: by.asn)
       }
+  }
+}
+
+// Whatever is published or withdrawn off the path, a value's result stays the same, unless that's
+// by the value's own AS and its number is public.
+pub proof fn strangers_change_nothing(
+  path: AsPath,
+  community: Community,
+  before: State,
+  after: State,
+  first: Result,
+  second: Result,
+) {
+  require every asn: Asn {
+    identical(before.publications.row(asn), after.publications.row(asn))
+      or (not path.hops.has(asn) and (asn != community.first_part() or as_path.is_private(asn)))
+  }
+
+  require is_right(first, before, :along(path), community)
+  require is_right(second, after, :along(path), community)
+
+  claim if first.text == second.text { first == second }
+
+  prove first.status == second.status
+  prove first.entry == second.entry and first.published_by == second.published_by
+  prove first.runner_up == second.runner_up
+  prove every one: List<Asn> {
+    every other: List<Asn> {
+      if one.strictly_sorted((a, b) => a < b)
+          and other.strictly_sorted((a, b) => a < b)
+          and every asn: Asn { one.has(asn) == other.has(asn) } {
+        identical(one, other)
+      }
+    }
+  } by {
+    same_members_sorted(one, other, (a, b) => a < b)
   }
 }
 
@@ -288,6 +341,66 @@ spec fn wins(
         }
       }
     }
+}
+
+// The best of the sources is the best of the saved entries.
+proof fn result_is_right(
+  value: Value,
+  decoded: Map<Community, Decoded>,
+  sources: [Source],
+  state: State,
+  values: [Value],
+  scope: Scope,
+  community: Community,
+) {
+  require are_sources_for(sources, state, values, scope) and state.is_valid()
+  require values.has(value) and value.community == community
+  require match decoded.get(community) {
+    none => not any source in sources { source.describes(community) }
+    some(found) => found.is_best_of(sources, community)
+  }
+
+  claim is_right(result_for(value, decoded), state, scope, community)
+
+  prove every asn: Asn {
+    describes(state, scope, asn, community)
+      == any source in sources { source.asn == asn and source.describes(community) }
+  }
+
+  if decoded.get(community) is some(found) {
+    pick_wins(found.best, sources, state, values, scope, community, without: none)
+
+    // The only source that can be off the path is the value's own AS, which then wins.
+    prove every source in sources {
+      if source.describes(community) and source.asn != found.best.asn {
+        (source.hop is not none) == (scope is :along(_))
+      }
+    }
+
+    if found.runner_up is some(next) {
+      pick_wins(next, sources, state, values, scope, community, without: found.best.asn)
+    }
+  }
+}
+
+// A pick that no source is ahead of, but for that of `without`, wins among the saved entries.
+proof fn pick_wins(
+  pick: Pick,
+  sources: [Source],
+  state: State,
+  values: [Value],
+  scope: Scope,
+  community: Community,
+  without: Asn?,
+) {
+  require are_sources_for(sources, state, values, scope) and state.is_valid()
+  require any value in values { value.community == community }
+  require pick.is_from(sources, community) and without != pick.asn
+  require every source in sources {
+    if source.describes(community) and without != source.asn { pick.is_ahead_of(source, community) }
+  }
+
+  claim wins(pick.entry, publisher(pick), state, scope, community, without)
 }
 
 // Within a dictionary the narrower entry wins outright. Between two, the value's own AS comes
