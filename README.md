@@ -29,14 +29,49 @@ Each pasted value comes back in order, with its `text` and a `status`:
 A pattern has two 16-bit parts or three 32-bit ones, and each is a number, a range or `*`. Lists can
 be pasted in the notations of Cisco, Junos, BIRD, FRR, Huawei, Nokia and others.
 
+## Decoding along an AS path
+Many networks give their own meanings to the same private values, such as `65000:*`. Give a lookup
+the route's `path`, with the nearest network first, and it uses only the dictionaries of those
+networks and of the AS that each value begins with:
+
+    curl -G 127.0.0.1:8080/lookup --data-urlencode 'communities=65000:0' \
+      --data-urlencode 'path=3356 3356 2914 396982 i'
+
+    {"results": [{
+       "text": "65000:0", "status": "known", "community": "65000:0",
+       "entry": {"pattern": "65000:0", "meaning": "Prepend to all", "category": "action"},
+       "published_by": {"asn": 2914, "operator": "Far Net", "version": 1, "hop": 2},
+       "also_described_by": [3356], "also_described_count": 1,
+       "runner_up": {
+         "entry": {"pattern": "65000:*", "meaning": "Don't announce", "category": "action"},
+         "published_by": {"asn": 3356, "operator": "Near Net", "version": 4, "hop": 1}}}],
+     "path": [
+       {"asn": 3356, "operator": "Near Net", "version": 4},
+       {"asn": 2914, "operator": "Far Net", "version": 1},
+       {"asn": 396982}]}
+
+**A router leaves its own AS out of the paths that it prints, and a route server usually leaves
+itself out too. Put those in,** or their dictionaries won't count as hops.
+
+- The value's own AS wins, then the most specific pattern, and then the nearest hop. An AS that's
+  off the path counts only for its own values, and has no `hop`. If its number is private (64512 to
+  65534, or 4200000000 to 4294967294), it doesn't count at all.
+- Two networks may both act on one value, so `runner_up` is what would have won without the winner's
+  dictionary. The reply's `path` shows which hops have published nothing.
+- A number may be written as `3356`, `AS3356` or `1.10`, and counts once, at its first place.
+  Brackets only separate, and a last `i`, `e` or `?` is ignored. Any other word, more than 100 hops,
+  or a path together with `dictionary` gets 400.
+
 ## Limits to know of
 - **Nobody checks who publishes for an AS number.** The first account to publish for one holds it,
   whether or not it runs that network.
 - **A stranger can give a meaning to a value that its own AS doesn't describe.** So look at who it's
-  `published_by`, or ask for one `dictionary`.
-- **A lookup without `dictionary` takes longer the more such dictionaries there are.** Beside 8,000
-  that each hold `*:*`, 20 values take under 0.1 s, and 2,000 take about 1.5 s. Nothing caps their
+  `published_by`, give a `path`, or ask for one `dictionary`.
+- **A lookup with neither takes longer the more such dictionaries there are.** Beside 8,000 that
+  each hold `*:*`, 20 values take under 0.1 s, and 2,000 take about 1.5 s. Nothing caps their
   number, so enough of them would make a long lookup run out of time.
+- **A private AS number has just one dictionary here.** If your path has that number, as a
+  confederation's may, that dictionary counts, though it may be another network's.
 - A publish can't have control characters other than tabs and line feeds, or a blank operator. But a
   dictionary that was saved before that rule is served as it was saved.
 
@@ -46,7 +81,7 @@ key can do whatever a `read` key can.
 
 | Route | Needs | What it does |
 |-|-|-|
-| `GET /lookup?communities=` | | Decodes a list. Add `&dictionary=64500` to use only that one |
+| `GET /lookup?communities=` | | Decodes a list. Add `&path=3356+2914` to use the route's networks, or `&dictionary=64500` to use only that one |
 | `POST /lookup` | `read` key | The same from a JSON body, with no rate limit |
 | `GET /dictionaries?from=&limit=` | | Lists dictionaries. `from` is the last page's `next` |
 | `GET /dictionaries/:asn` | | Shows the current version |
@@ -78,12 +113,18 @@ Proved:
   dictionary or follows, or change a dictionary without giving it a new serial number, which is what
   decoded answers are kept under. No route can save a version whose operator is blank, or whose
   operator, meanings or categories fail the test for control characters.
-- **Lookups,** with or without `dictionary`. Each value that's read from the list has one result, in
-  order. A community is `unknown` only if no dictionary in use describes it. Otherwise it gets the
-  matching entry that covers fewer values than any other in its dictionary, with that dictionary's
-  operator and version. Its own AS's dictionary comes first, then the most specific, and then the
-  lowest AS number. `also_described_count` is the number of other dictionaries that describe it, and
+- **Lookups,** with a `path`, a `dictionary` or neither. Each value that's read from the list has one
+  result, in order. A community is `unknown` only if no dictionary that counts for it describes it.
+  Otherwise it gets the matching entry that covers fewer values than any other in its dictionary,
+  with that dictionary's operator, version and hop. Of those that count, its own AS's dictionary
+  comes first, then the most specific, and then the nearest hop, or without a path the lowest AS
+  number. `also_described_count` is the number of the others that describe it, and
   `also_described_by` is the lowest ten of just those, in rising order.
+- **Paths,** once they've been read. Just the hops' dictionaries count for a community, and its own
+  AS's unless that's private. Nothing that anyone else publishes or withdraws changes its result.
+  It has a `runner_up` if and only if there's a path and a second dictionary that counts describes
+  it, and that's what would win without the first. The reply's `path` has each hop in order, with
+  the same operator and version as the results were decoded from.
 - **News.** A reply lists a dictionary if and only if you follow it and its current version came
   after both your follow and your position. It gives that version, and its `next` is before any
   later publish. No route can move the start of a follow.
@@ -96,9 +137,11 @@ Where the proofs stop:
   They take the store, its indexes and the rest of Stet's libraries as given.
 
 Only tested:
-- That an answer after a publish is the same as decoding afresh. Both lookup routes are compared
-  with a separate model over drawn publishes, withdrawals, restarts and repeated lists, with and
-  without `dictionary`. Another test has lookups race with a publish.
+- That an answer after a publish or a withdrawal is the same as decoding afresh, whatever paths were
+  asked about before. Both lookup routes are compared with a separate model over drawn publishes,
+  withdrawals, restarts and repeated lists, with a drawn `path`, a `dictionary` or neither. Two more
+  tests have lookups race with publishes.
+- Reading a path's text as hops, and refusing a bad one.
 - Which characters count as control characters, that their refusal is a 400 that names the field,
   and that older data which has them still opens.
 - Splitting a pasted list at each kind of space and separator, leaving out only labels and
@@ -111,6 +154,7 @@ Only tested:
   model over drawn publishes, follows and restarts. Another test draws restores from backups.
 - That a stranger's two largest dictionaries make the largest lookup less than 20 times slower.
 - That the largest lookup succeeds beside 8,000 dictionaries that each describe all of its values.
+  With a path that they aren't on, it takes less than three times as long as beside 40.
 - Keys, and recovery from a crash.
 
 The quotas of dictionaries and follows are checked at run time, on every change. The limits on sizes
