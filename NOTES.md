@@ -1,7 +1,14 @@
 # Notes
 
 ## Open questions
-None.
+1. **What if a sibling has a dictionary of its own?** The ticket on siblings refuses neither publish,
+   and has the dictionary that lists a number win on that number's values. Anyone could then override
+   an operator by listing its number, against rule 6. So both publishes are accepted, in either order
+   and whoever owns them, and the number's own dictionary comes first: on its values, in a tie at its
+   hop, and in the reply's `path`. The one that lists it still counts. That leaves two things. A
+   stranger can list 3356 to get onto every path through it, and then win on a value such as `65000:1`
+   by a narrower pattern. And a stranger can publish under my sibling, and then come before me on its
+   values. Should either publish get 409 instead?
 
 ## Rules that must always hold
 1. Of a dictionary's patterns that match my value, I get the one that covers the fewest values.
@@ -10,8 +17,9 @@ None.
 3. A community that's read and written again is the same text, and each part fits its width.
 4. Every value that I paste comes back, in order, even if nobody has described it.
 5. After a publish or a withdrawal, I get the same answer as decoding afresh.
-6. Nobody else can change my dictionary, or override what it says about my AS's values. The one
-   exception is a private AS number's dictionary, in a lookup whose path doesn't have that number.
+6. Nobody else can change my dictionary, or override what it says about my AS's values, even by
+   listing my AS as a sibling. My AS is the number that I published under. The one exception is a
+   private AS number's dictionary, in a lookup whose path doesn't have that number.
 7. If I follow a dictionary, I'm told of its newest version, even if I was away when it came.
 8. A pattern matches just the values that its text says, and is the same pattern after it's saved.
 9. A value under a label of extended communities is never decoded as a standard one.
@@ -23,16 +31,26 @@ None.
 13. With a path, I get the best and the next best among the dictionaries that count, whatever paths
     were asked about before.
 14. A reply shows each dictionary at one version throughout, even during a publish.
+15. A dictionary counts once for a value, however many of its numbers are on the path.
+16. No two dictionaries list the same sibling, and a refused publish changes nothing.
+17. While no dictionary has siblings, they change no answer and slow no lookup.
 
 ## Other rules
-- Without a path or a `dictionary`, every dictionary counts. With a path, those of the hops count.
-  So does that of the AS which a value begins with, for that value, unless its number is private
-  (64512 to 65534, or 4200000000 to 4294967294).
-- If several dictionaries that count describe a value, that of the AS which the value begins with
-  wins. If that one isn't among them, the most specific wins, and then the nearest hop, or without a
-  path the lowest AS number.
+- A dictionary's numbers are the one that it's published under and its siblings.
+- Without a path or a `dictionary`, every dictionary counts. With a path, one counts if any of its
+  numbers is a hop, and its `hop` is the nearest of those. It also counts for a value that begins
+  with one of its numbers, unless that's private (64512 to 65534, or 4200000000 to 4294967294).
+- If several dictionaries that count describe a value, the one that's published under the value's
+  first part wins, and next one that lists that as a sibling. Among the rest the most specific wins,
+  and then the nearest hop, or without a path the lowest AS number. Of two at one hop, the one that's
+  published under that hop's number is the nearer.
 - With a path, a result's `runner_up` is what would have won without the winner's dictionary. Its AS
-  is one of the others that are counted, even if it isn't among the ten that are listed.
+  is one of the others that are counted, even if it isn't among the ten that are listed. It has no
+  `hop` if it's off the path, and counts only by a sibling.
+- A publish's `siblings` may be left out, null or empty, and then the dictionary has none, even if it
+  had some before. Only `GET /dictionaries/:asn` shows them.
+- A bad list of siblings gets its 400 before a tie's 422, then comes the 403 for another's dictionary,
+  and then the 409 for a sibling that's taken, even by another of the same member's dictionaries.
 - A path's words are parted by the spaces and separators of a list, and brackets only separate. A
   word is a 32-bit number or two 16-bit ones with a dot, with or without `AS` in any case. A last
   word of `i`, `e` or `?`, in either case, is ignored. A repeated number counts at its first place,
