@@ -11,7 +11,7 @@ fn add(edit state: State, asn: Asn, patterns: [Str]) {
   })
 
   tx = saved_state.fake_tx("ann", Moment.epoch())
-  _ = state.publish(tx, asn, "Example", Accepted(entries))
+  _ = state.publish(tx, asn, "Example", Accepted(entries), siblings: [])
 }
 
 fn decode_from(searched: [Source]) -> Map<Community, Decoded> {

@@ -2,7 +2,9 @@
 import server/access_test { Customer }
 import server/request_search
 import server/scenarios { day, wait }
-import ./scenes { log_in, new_key, put_dictionary, sign_up, with_key, with_server }
+import ./scenes {
+  log_in, new_key, put_dictionary, put_with_siblings, sign_up, with_key, with_server,
+}
 
 with scenarios
 
@@ -12,6 +14,11 @@ fn set_up_customer(name: Str) -> Customer {
   _ = put_dictionary(owner, asn, [])
   _ = owner.put("/follows/{asn}", "")
   _ = put_dictionary(owner, asn, [("{asn}:1", "Customer route"), ("*:*", "Anything else")])
+
+  // The list is full, or the test would add a number of its own, which only one dictionary can
+  // have.
+  siblings = List.filled_by(10, at => asn * 100 + at)
+  _ = put_with_siblings(owner, asn + 100_000, [], siblings)
   keys = ["publish", "read"].map(scope => with_key(new_key(owner, scope)))
   spare_key = new_key(owner, "publish")
   Customer {

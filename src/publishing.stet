@@ -5,9 +5,10 @@ import server/http { Anyone, Request, Response, SignedIn }
 import server/rate
 import server/verbs { Verbs }
 import ./access
+import ./as_path { is_private }
 import ./dictionary { Accepted, Category, Entry, has_no_controls, max_entries, Meaning, Tie }
 import ./pattern { Pattern, spells }
-import ./state { Asn, database, OperatorName, Publication }
+import ./state { are_fit_siblings, Asn, database, OperatorName, Publication, Siblings }
 
 pub fn add_routes(edit router: http.Router<Text>) {
   router.read("GET /dictionaries", list)
@@ -52,18 +53,20 @@ data Contents is Json {
   operator: Text,
   version: Int,
   published_at: Moment,
+  siblings: List<Asn>?,
   entries: List<Entry>,
 }
 
 fn show(_: Anyone, request: Request, asn: Asn) -> Response {
   database.read(request, state => {
-    Publication { operator, version, published_at, dictionary, .. } =
+    Publication { operator, version, published_at, dictionary, siblings, .. } =
       error.found(state.publications.get(asn))
     http.json_of(200, Contents {
       asn,
       operator,
       version,
       published_at,
+      siblings: if siblings.is_empty() { none } else { siblings },
       entries: dictionary.entries,
     })
   })
@@ -84,13 +87,14 @@ type DraftCategory = Category
 data DraftEntry is Json { pattern: Text, meaning: DraftMeaning, category: DraftCategory }
 
 type DraftEntries = List<DraftEntry> where it.size <= max_entries
-data Draft is Json { operator: DraftOperator, entries: DraftEntries }
+data Draft is Json { operator: DraftOperator, entries: DraftEntries, siblings: Siblings? }
 
 // Looking for ties in a large dictionary is slow enough that one member could keep a core busy.
 const publishes = rate.Rate { name: "publishes", n: 60, per: 1m }
 
 fn publish(caller: SignedIn<Text>, request: Request, asn: Asn, draft: Draft) -> Response {
   rate.enforce(publishes, caller.id)
+  siblings = check_siblings(asn, draft.siblings else [])
   dictionary = match request.compute(() => check_draft(draft)) {
     :accepted(accepted) => accepted
     :refused(refusal) => return http.json(422, json.encode(refusal))
@@ -98,9 +102,41 @@ fn publish(caller: SignedIn<Text>, request: Request, asn: Asn, draft: Draft) -> 
 
   database.write(request, caller, (state, tx) => {
     access.permit_changing(state, tx, asn)
-    publication = state.publish(tx, asn, draft.operator, dictionary)
+    if siblings.any(sibling => state.listing(sibling) is some((other, _)) and other != asn) {
+      fail error.conflict("Another dictionary lists one of these siblings.", code: "sibling_taken")
+    }
+
+    publication = state.publish(tx, asn, draft.operator, dictionary, siblings)
     http.json_of(if publication.version == 1 { 201 } else { 200 }, summary(asn, publication))
   })
+}
+
+// Returns them in rising order. Their type has already refused a long list and a reserved number.
+fn check_siblings(asn: Asn, sent: Siblings) -> Siblings {
+  claim succeeds
+    == (sent.all_distinct(number => number) and every number in sent {
+      number != asn and not is_private(number) and not is_private(asn)
+    })
+
+  claim if succeeds {
+    is_permutation(result, sent) and are_fit_siblings(asn, result)
+  }
+
+  for at, number in sent {
+    if is_private(asn) { fail bad_siblings("a private AS number can't have any") }
+    if is_private(number) { fail bad_siblings("can't have a private AS number") }
+    if number == asn {
+      fail bad_siblings("can't have the dictionary's own AS number")
+    }
+
+    if sent[..at].has(number) { fail bad_siblings("can't have a number twice") }
+  }
+
+  sent.sorted()
+}
+
+fn bad_siblings(reason: error.Sentence) -> error.Error {
+  error.with_field(error.bad_request(reason), "siblings")
 }
 
 data TieRefusal is Json { error: Text, message: Text, patterns: List<Text>, positions: List<Int> }

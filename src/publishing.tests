@@ -1,7 +1,10 @@
 import tasks
 import unicode
 import server/scenarios { Reply, TestClient, anonymous, kill, start, wait }
-import ./scenes { decode, draft, new_key, put_dictionary, sign_up, with_key, with_server }
+import ./scenes {
+  decode, draft, entries_of_2914, new_key, publish_siblings, put_dictionary, put_with_siblings,
+  sign_up, with_key, with_server,
+}
 
 with scenarios
 
@@ -269,5 +272,126 @@ test "an operator's name is blank whenever a meaning would be" {
       expect put_texts(ann, "a", blank, "a").text_at("field") == "entries[0].meaning"
       expect put_texts(ann, blank, "a", "a").text_at("field") == "operator"
     }
+  })
+}
+
+test "a dictionary shows its siblings in rising order, and goes by its own number alone" {
+  with_server(() => {
+    (_, bo) = publish_siblings()
+    kill()
+    start([])
+    expect anonymous().get("/dictionaries/3356").json_at("siblings") == "[209,3549]"
+    expect not anonymous().get("/dictionaries/2914").body.contains("siblings")
+
+    listed = anonymous().get("/dictionaries")
+    expect listed.int_at("dictionaries.size") == 2 and not listed.body.contains("siblings")
+    expect (listed.int_at("dictionaries.0.asn"), listed.int_at("dictionaries.1.asn"))
+      == (2914, 3356)
+    expect anonymous().get("/dictionaries/3549").status() == 404
+    expect anonymous().get("/lookup?communities=3549:7&dictionary=3549").status() == 404
+    expect bo.put("/follows/3549", "").status() == 404
+    expect bo.delete("/dictionaries/3549").status() == 404
+  })
+}
+
+fn is_bad_siblings(reply: Reply) -> Bool {
+  (reply.status(), reply.text_at("error")) == (400, "bad_request")
+    and reply.text_at("field").starts_with("siblings")
+}
+
+test "a bad or a taken sibling is refused, and nothing changes" {
+  with_server(() => {
+    (ann, bo) = publish_siblings()
+    before = anonymous().get("/dictionaries/2914").body
+    taken = put_with_siblings(bo, 2914, entries_of_2914, [3549])
+    expect (taken.status(), taken.text_at("error")) == (409, "sibling_taken")
+    expect put_with_siblings(ann, 1299, [], [7, 209]).status() == 409
+
+    for number in [2914, 65_000, 0, 65_535, 4_294_967_295, 4_294_967_296, -1] {
+      expect is_bad_siblings(put_with_siblings(bo, 2914, entries_of_2914, [number]))
+    }
+
+    lists: List<List<Int>> = [[7, 7], [7, 8, 7], [7, 2914], List.filled_by(11, at => at + 1)]
+    for list in lists {
+      expect is_bad_siblings(put_with_siblings(bo, 2914, entries_of_2914, list))
+    }
+
+    expect anonymous().get("/dictionaries/2914").body == before
+    expect is_bad_siblings(put_with_siblings(bo, 65_001, [], [7]))
+    expect anonymous().get("/dictionaries").int_at("dictionaries.size") == 2
+    expect put_with_siblings(bo, 174, [("174:1", "Peer")], List.filled_by(10, at => at + 1))
+        .status()
+      == 201
+  })
+}
+
+test "a number on either side of the private ranges may have siblings, or be one" {
+  with_server(() => {
+    ann = sign_up("ann")
+    for private in [64_512, 65_534, 4_200_000_000, 4_294_967_294] {
+      expect is_bad_siblings(put_with_siblings(ann, 1, [], [private]))
+      expect is_bad_siblings(put_with_siblings(ann, private, [], [1]))
+      expect put_with_siblings(ann, private, [], []).status() == 201
+    }
+
+    for at, public in [64_511, 65_536, 4_199_999_999] {
+      expect put_with_siblings(ann, at + 1, [], [public]).status() == 201
+      expect put_with_siblings(ann, public, [], [at + 11]).status() == 201
+    }
+  })
+}
+
+test "siblings are a list of numbers, or null" {
+  with_server(() => {
+    ann = sign_up("ann")
+    start_of_body = `{"operator":"Example","entries":[],"siblings":`
+    for bad in ["7", `"7"`, `["7"]`, "[7.5]", "[null]", "[[7]]", "[99999999999999999999]"] {
+      expect is_bad_siblings(ann.put("/dictionaries/1", start_of_body + bad + "}"))
+    }
+
+    for empty in ["null", "[]"] {
+      _ = put_with_siblings(ann, 1, [], [7])
+      expect ann.put("/dictionaries/1", start_of_body + empty + "}").status() == 200
+      expect not anonymous().get("/dictionaries/1").body.contains("siblings")
+    }
+  })
+}
+
+test "bad siblings are refused before a tie, and another's dictionary before a taken sibling" {
+  with_server(() => {
+    (ann, _) = publish_siblings()
+    tied = [("1:1", "a"), ("1:1", "b")]
+    expect put_with_siblings(ann, 2914, tied, [209, 209]).status() == 400
+    expect put_with_siblings(ann, 2914, tied, [209]).status() == 422
+    expect put_with_siblings(ann, 2914, [], [209]).status() == 403
+  })
+}
+
+test "a sibling is free again once it's left out, or its dictionary or its member has gone" {
+  with_server(() => {
+    (ann, bo) = (sign_up("ann"), sign_up("bo"))
+    for asn in 1..=4 { _ = put_with_siblings(ann, asn, [], [asn + 10, asn + 20]) }
+    expect put_with_siblings(ann, 1, [], [21]).status() == 200
+    expect put_with_siblings(bo, 5, [], [21]).status() == 409
+    _ = put_dictionary(ann, 2, [])
+    _ = ann.delete("/dictionaries/3")
+    expect put_with_siblings(bo, 5, [], [11, 12, 22, 13, 23]).status() == 201
+
+    expect put_with_siblings(bo, 5, [], [14]).status() == 409
+    expect ann.delete("/me").status() == 204
+    wait(5s)
+    expect put_with_siblings(bo, 5, [], [14, 21]).status() == 200
+  })
+}
+
+test "when two members list one sibling at once, only one gets it" {
+  with_server(() => {
+    rivals = [sign_up("ann"), sign_up("bo")]
+    statuses = simulate(only: [], () => {
+      tasks.map_index(2, i => put_with_siblings(rivals[i], i + 1, [], [i + 3, 7]).status())
+    })
+
+    expect statuses.sorted() == [201, 409]
+    expect anonymous().get("/dictionaries").int_at("dictionaries.size") == 1
   })
 }

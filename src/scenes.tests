@@ -17,14 +17,42 @@ pub fn log_in(name: Str) -> TestClient {
 data DraftEntry is json.Json { pattern: Text, meaning: Text, category: Text = "origin" }
 
 // The body of a publish, from pairs of a pattern and its meaning.
-pub fn draft(operator: Str, entries: [(Str, Str)]) -> Text {
+pub fn draft(operator: Str, entries: [(Str, Str)]) -> Text { fields(operator, entries).finish() }
+
+fn fields(operator: Str, entries: [(Str, Str)]) -> json.Writer {
   listed = entries.map(((pattern, meaning)) => DraftEntry { pattern, meaning })
-  json.object().put("operator", operator).put("entries", listed).finish()
+  json.object().put("operator", operator).put("entries", listed)
 }
 
 pub fn put_dictionary(client: TestClient, asn: Int, entries: [(Str, Str)]) -> Reply {
   client.put("/dictionaries/{asn}", draft("Network {asn}", entries))
 }
+
+pub fn put_with_siblings(
+  client: TestClient,
+  asn: Int,
+  entries: [(Str, Str)],
+  siblings: List<Int>,
+) -> Reply {
+  body = fields("Network {asn}", entries).put("siblings", siblings).finish()
+  client.put("/dictionaries/{asn}", body)
+}
+
+// Ann publishes AS3356 with the siblings 3549 and 209, and Bo publishes AS2914 with none.
+pub fn publish_siblings() -> (TestClient, TestClient) {
+  (ann, bo) = (sign_up("ann"), sign_up("bo"))
+  expect put_with_siblings(ann, 3356, entries_of_3356, [3549, 209]).status() == 201
+  expect put_dictionary(bo, 2914, entries_of_2914).status() == 201
+  (ann, bo)
+}
+
+pub const entries_of_3356: [(Str, Str)] = [
+  ("3356:2", "Europe"),
+  ("3549:*", "Legacy"),
+  ("65000:*", "Don't announce"),
+]
+
+pub const entries_of_2914: [(Str, Str)] = [("3549:7", "From our peer"), ("65000:*", "Prepend")]
 
 pub fn decode(client: TestClient, pasted: Str) -> Reply {
   client.post("/lookup", json.object().put("communities", pasted).finish())

@@ -3,12 +3,16 @@
 import server/api_keys
 import server/saved_state { Tx }
 import server/store
+import ./as_path { is_private }
 import ./dictionary { Accepted, Dictionary, has_no_controls, has_no_ties }
 
 // An AS number that a network can have. RFC 7607 and RFC 7300 reserve the three that are left out.
 pub type Asn = Int where 1 <= it <= 0xffff_fffe and it != 0xffff
 
 pub type OperatorName = Text where 1 <= it.char_count() <= 100
+
+// A network's other AS numbers, which its dictionary also serves.
+pub type Siblings = List<Asn> where it.size <= 10, "can have at most 10 numbers"
 
 // The current version of an AS's dictionary. `owner` is a member's id, and isn't shown to anyone.
 // `version` starts again if the dictionary is withdrawn, but `serial` rises with each publish of
@@ -20,7 +24,20 @@ pub data Publication {
   serial: Int,
   published_at: Moment,
   dictionary: Frozen<Dictionary>,
+  siblings: Siblings = [],
 }
+
+// Whether the dictionary of this AS may be saved with these siblings.
+pub fn are_fit_siblings(asn: Asn, siblings: [Asn]) -> Bool {
+  every at, sibling in siblings {
+    not is_private(asn)
+      and not is_private(sibling)
+      and sibling != asn
+      and (at == 0 or siblings[at - 1] < sibling)
+  }
+}
+
+pub fn Publication.lists(self, number: Int) -> Bool { @siblings.any(sibling => sibling == number) }
 
 // Rows that are older than this rule may break it, so it isn't a `where` on their types.
 fn Publication.is_fit_to_show(self) -> Bool {
@@ -35,6 +52,7 @@ pub data PublicationIndexes {
   owner: store.Index<Text>,
   first_part: store.Index<Int>,
   has_first_range: store.Index<Bool>,  // Its only key is true.
+  sibling: store.Index<Int>,
 }
 
 pub PublicationIndexes is store.Indexes<Asn, Publication> {
@@ -48,7 +66,13 @@ pub PublicationIndexes is store.Indexes<Asn, Publication> {
           or (not has_range and any entry in entries { entry.pattern.first.low == number }))
     }
 
+    claim every number: Int {
+      @sibling.has(number) == ((old @sibling).has(number) or publication.lists(number))
+    }
+
     @owner.add(publication.owner)
+    for sibling in publication.siblings { @sibling.add_unique(sibling) }
+
     spans = publication.dictionary.entries.map(entry => entry.pattern.first)
     if spans.any(span => span.low < span.high) {
       @has_first_range.add(true)
@@ -86,6 +110,11 @@ const max_follows = 1_000
 
 pub fn State.last_serial(self) -> Int { @counters.get("serial") else 0 }
 
+// Returns the dictionary that lists this number as a sibling, and the AS that it's published under.
+pub fn State.listing(self, number: Int) -> (Asn, Publication)? {
+  @publications.find(it => it.sibling, number)
+}
+
 // No saved dictionary has a tie. `rules` has every change prove that it keeps this true.
 pub spec fn State.is_valid(self) -> Bool {
   every asn: Asn {
@@ -102,10 +131,12 @@ pub fn State.publish(
   asn: Asn,
   operator: OperatorName,
   accepted: Accepted,
+  siblings: Siblings,
 ) -> Publication {
   claim identical(@publications.row(asn), some(result))
   claim @publications.differs_only_at(old @publications, asn)
   claim result.dictionary.entries == accepted.dictionary.entries and result.operator == operator
+  claim result.siblings == siblings
   claim result.version == ((old @publications).row(asn)?.version else 0) + 1
 
   version = (@publications.get(asn)?.version else 0) + 1
@@ -119,6 +150,7 @@ pub fn State.publish(
     serial,
     published_at: tx.now,
     dictionary: accepted.dictionary,
+    siblings,
   }
 
   @counters.put("serial", serial)
@@ -180,6 +212,14 @@ pub State is saved_state.Stored {
     kept_texts_are_fit =
       tx.keeps_rule("a new version names its operator and has no control character", texts_are_fit)
     proved require kept_texts_are_fit
+
+    siblings_are_fit = publications.all_changes(before.publications, (asn, _, saved) => {
+      saved is not some(row) or are_fit_siblings(asn, row.siblings)
+    })
+
+    kept_siblings_are_fit =
+      tx.keeps_rule("siblings are a public AS's other public numbers, in order", siblings_are_fit)
+    proved require kept_siblings_are_fit
 
     // A later start would hide a version from its follower, and an earlier one would repeat one.
     follows_start_now = follows.all_changes(before.follows, (_, earlier, saved) => {

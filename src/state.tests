@@ -16,7 +16,7 @@ fn is_allowed(user_id: Str, make_edit: fn(edit State)) -> Bool {
 
 fn publish_as(edit state: State, owner: Str, asn: Asn) {
   tx = saved_state.fake_tx(owner, Moment.epoch())
-  _ = state.publish(tx, asn, "Example", Accepted([]))
+  _ = state.publish(tx, asn, "Example", Accepted([]), siblings: [])
 }
 
 test "only its owner can change a dictionary" {
@@ -50,6 +50,20 @@ test "a new version names its operator and has no control character" {
   expect not allows_texts(each(" ", "a\u{1b}"), "Peer", "origin")
   expect not allows_texts("Example", "a\u{1b}", "origin")
   expect not allows_texts("Example", "Peer", "a\u{1b}")
+}
+
+fn allows_siblings(asn: Asn, siblings: Siblings) -> Bool {
+  tx = saved_state.fake_tx("ann", Moment.epoch())
+  is_allowed("ann", state => _ = state.publish(tx, asn, "Example", Accepted([]), siblings))
+}
+
+test "siblings are a public AS's other public numbers, in order" {
+  expect allows_siblings(1, [2, 3]) and allows_siblings(65_000, [])
+  expect not allows_siblings(1, [3, 2])
+  expect not allows_siblings(1, [2, 2])
+  expect not allows_siblings(1, [1, 2])
+  expect not allows_siblings(1, [2, 65_000])
+  expect not allows_siblings(65_000, [2])
 }
 
 test "a member has at most 20 dictionaries" {

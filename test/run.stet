@@ -11,8 +11,8 @@ import web
 data Login is Json { name: Text, password: Text }
 data Joined is Json { token: Text }
 data Entry is Json { pattern: Text, meaning: Text, category: Text }
-data Draft is Json { operator: Text, entries: List<Entry> }
-data Contents is Json { version: Int, entries: List<Entry> }
+data Draft is Json { operator: Text, entries: List<Entry>, siblings: List<Int>? }
+data Contents is Json { version: Int, entries: List<Entry>, siblings: List<Int>? = none }
 data Lookup is Json { communities: Text, path: Text? = none }
 data Publisher is Json { asn: Int, operator: Text, hop: Int? }
 data RunnerUp is Json { published_by: Publisher }
@@ -49,8 +49,8 @@ fn largest_dictionary(meaning: Str) -> List<Entry> {
   })
 }
 
-fn publish(api: web.Client, asn: Int, entries: List<Entry>) {
-  body = web.Body.json(json.encode(Draft { operator: "Example", entries }))
+fn publish(api: web.Client, asn: Int, entries: List<Entry>, siblings: List<Int>? = none) {
+  body = web.Body.json(json.encode(Draft { operator: "Example", entries, siblings }))
   _ = api.request("/dictionaries/{asn}", web.Request { method: "PUT", body })
 }
 
@@ -224,6 +224,10 @@ fn check_old_data<E>(url: Url, change: fn(web.Client) fails E) {
     panic("the saved text has changed")
   }
 
+  if owner.get_json<Contents>("/dictionaries/64501").siblings is not none {
+    panic("an old dictionary has siblings")
+  }
+
   change(owner)
   if owner.request("/lookup?communities=64501:1", web.Request {}).body.contains("[2J") {
     panic("the old version is still served")
@@ -236,6 +240,7 @@ fn check_old_data<E>(url: Url, change: fn(web.Client) fails E) {
 fn main() {
   url = settings.url("URL") else panic("URL isn't set")
   check_old_data(url, owner => publish(owner, 64501, []))
+  check_old_data(url, owner => publish(owner, 64501, [], siblings: [64502]))
   check_old_data(url, owner => withdraw(owner, 64501))
 
   // A lookup finds these two kinds of dictionary by different indexes.
