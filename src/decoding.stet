@@ -307,27 +307,39 @@ pub fn Search.run(self) -> Positions {
   batch.find_all(@source.publication.dictionary, @communities)
 }
 
+// How a dictionary stands to the AS that a value begins with, from the strongest. That AS's own
+// comes before one that lists it, or anyone could override an operator by listing its number.
+pub type Standing = own | sibling | stranger
+
+fn Source.standing(self, community: Community) -> Standing {
+  first = community.first_part()
+  if @asn == first { return :own }
+  if @publication.lists(first) { :sibling } else { :stranger }
+}
+
 // One dictionary's most specific entry for a community.
-pub data Match { asn: Asn, hop: Size?, position: Size, coverage: i128 }
+pub data Match { asn: Asn, hop: Size?, standing: Standing, position: Size, coverage: i128 }
 
 // Between equally specific entries, the nearer hop comes first, or with no path the lower AS
 // number.
 fn Match.turn(self) -> Int { @hop else @asn }
 
 // Whether this dictionary's entry is shown in preference to the other's.
-fn Match.outranks(self, other: Match, community: Community) -> Bool {
-  spec own = community.first_part()
-
+fn Match.outranks(self, other: Match) -> Bool {
   // However specific a stranger's pattern is, it can't override an operator on its own AS's values.
-  claim if (@asn == own) != (other.asn == own) { result == (@asn == own) }
+  claim if (@standing is :own) != (other.standing is :own) { result == (@standing is :own) }
 
-  claim if @asn != own and other.asn != own {
+  // Nor can it on those of a sibling.
+  claim if (@standing is :stranger) != (other.standing is :stranger) {
+    result == (other.standing is :stranger)
+  }
+
+  claim if @standing == other.standing {
     result
       == (@coverage < other.coverage or (@coverage == other.coverage and @turn() < other.turn()))
   }
 
-  first = community.first_part()
-  (@asn != first, @coverage, @turn()) < (other.asn != first, other.coverage, other.turn())
+  (Int(@standing), @coverage, @turn()) < (Int(other.standing), other.coverage, other.turn())
 }
 
 const max_listed = 10
@@ -347,24 +359,22 @@ pub type Tally {
   claim @first_asns.size == min(@count, max_listed + 1)
   claim every at, asn in @first_asns { asn == @matches[at].asn }
 
-spec fn Match.is_ahead_of(self, other: Match, community: Community) -> Bool {
-  @asn == community.first_part()
-    or (other.asn != community.first_part()
-      and (@coverage, @turn()) <= (other.coverage, other.turn()))
+spec fn Match.is_ahead_of(self, other: Match) -> Bool {
+  (Int(@standing), @coverage, @turn()) <= (Int(other.standing), other.coverage, other.turn())
 }
 
-spec fn Tally.has_best(self, community: Community) -> Bool {
-  every other in @matches { @best.is_ahead_of(other, community) }
+spec fn Tally.has_best(self) -> Bool {
+  every other in @matches { @best.is_ahead_of(other) }
 }
 
 // Whether the runner-up is the best match of a hop other than the winner, or none if there's none.
-spec fn Tally.has_runner_up(self, community: Community) -> Bool {
+spec fn Tally.has_runner_up(self) -> Bool {
   (if @runner_up is some(next) {
     @matches.has(next) and next.hop is not none and next.asn != @best.asn
   })
     and every other in @matches {
       if other.hop is not none and other.asn != @best.asn {
-        @runner_up is some(next) and next.is_ahead_of(other, community)
+        @runner_up is some(next) and next.is_ahead_of(other)
       }
     }
 }
@@ -373,21 +383,20 @@ fn Tally.new(found: Match) -> Tally {
   Tally { best: found, first_asns: [found.asn], count: 1, matches: proof_only([found]) }
 }
 
-fn Tally.add(edit self, community: Community, found: Match) {
+fn Tally.add(edit self, found: Match) {
   claim @matches == old @matches + [found]
-  claim if (old self).has_best(community) { @has_best(community) }
-  claim if (old self).has_best(community)
-      and (old self).has_runner_up(community)
+  claim if (old self).has_best() { @has_best() }
+  claim if (old self).has_best()
+      and (old self).has_runner_up()
       and (old self).is_rising()
       and every earlier in old @matches { earlier.asn < found.asn } {
-    @has_runner_up(community)
+    @has_runner_up()
   }
 
-  if found.outranks(@best, community) {
+  if found.outranks(@best) {
     if @best.hop is not none { @runner_up = @best }
     @best = found
-  } else if found.hop is not none
-      and (@runner_up is not some(next) or found.outranks(next, community)) {
+  } else if found.hop is not none and (@runner_up is not some(next) or found.outranks(next)) {
     @runner_up = found
   }
 
@@ -402,7 +411,7 @@ pub type Tallies = Map<Community, Tally>
 // Whether this is the match that the source has to give for the community.
 spec fn Source.gives(self, community: Community, one: Match) -> Bool {
   entries = @publication.dictionary.entries
-  (one.asn, one.hop) == (@asn, @hop)
+  (one.asn, one.hop, one.standing) == (@asn, @hop, @standing(community))
     and holds(@groups, community)
     and one.position < entries.size
     and @publication.dictionary.gives(community, entries[one.position])
@@ -412,8 +421,8 @@ spec fn Source.gives(self, community: Community, one: Match) -> Bool {
 // Whether the tally has the match of each source that describes the community, in order.
 spec fn is_tally_of(tally: Tally?, sources: [Source], community: Community) -> Bool {
   kept = tally else return every source in sources { not source.describes(community) }
-  kept.has_best(community)
-    and kept.has_runner_up(community)
+  kept.has_best()
+    and kept.has_runner_up()
     and (every at, one in kept.matches {
       (any source in sources { source.gives(community, one) })
         and every earlier in 0..at { kept.matches[earlier].asn < one.asn }
@@ -460,10 +469,17 @@ pub fn add_matches(edit tallies: Tallies, search: Search, positions: Positions) 
 
     position = positions[index] else continue
     coverage = source.publication.dictionary.entries[position].pattern.coverage()
-    found = Match { asn: source.asn, hop: source.hop, position, coverage }
+    found = Match {
+      asn: source.asn,
+      hop: source.hop,
+      standing: source.standing(community),
+      position,
+      coverage,
+    }
+
     prove if search.is_answered_by(positions) { source.gives(community, found) }
     if edit tallies.get(community) is some(tally) {
-      tally.add(community, found)
+      tally.add(found)
     } else {
       tallies[community] = Tally(found)
     }
@@ -471,7 +487,13 @@ pub fn add_matches(edit tallies: Tallies, search: Search, positions: Positions) 
 }
 
 // One dictionary's entry for a community, and where it came from.
-pub data Pick { asn: Asn, hop: Size?, publication: read Publication, entry: read Entry }
+pub data Pick {
+  asn: Asn,
+  hop: Size?,
+  standing: Standing,
+  publication: read Publication,
+  entry: read Entry,
+}
 
 // What a community means. `other_count` other dictionaries describe it, and `others` are the
 // lowest.
@@ -490,7 +512,7 @@ pub spec fn is_summed_up(all: [Asn], listed: [Asn], count: Int) -> Bool {
 // Whether it's the entry that one of the sources gives for the community.
 pub spec fn Pick.is_from(self, sources: [Source], community: Community) -> Bool {
   @publication.dictionary.gives(community, @entry) and any source in sources {
-    (source.asn, source.hop) == (@asn, @hop)
+    (source.asn, source.hop, source.standing(community)) == (@asn, @hop, @standing)
       and identical(source.publication, @publication)
       and source.describes(community)
   }
@@ -498,14 +520,12 @@ pub spec fn Pick.is_from(self, sources: [Source], community: Community) -> Bool 
 
 // Whether the source has no better entry for the community.
 pub spec fn Pick.is_ahead_of(self, source: Source, community: Community) -> Bool {
-  @asn == community.first_part()
-    or (source.asn != community.first_part()
-      and every rival in source.publication.dictionary.entries {
-        if rival.pattern.matches(community) {
-          (@entry.pattern.coverage(), @hop else @asn)
-            <= (rival.pattern.coverage(), source.hop else source.asn)
-        }
-      })
+  every rival in source.publication.dictionary.entries {
+    if rival.pattern.matches(community) {
+      (Int(@standing), @entry.pattern.coverage(), @hop else @asn)
+        <= (Int(source.standing(community)), rival.pattern.coverage(), source.hop else source.asn)
+    }
+  }
 }
 
 // Whether the answer comes from one of the sources, and no other source has a better one. The same
@@ -563,7 +583,13 @@ spec fn Tally.all_others(self) -> [Asn] {
 
 fn Match.pick(self, sources: [Source]) -> Pick {
   publication = sources[sources.partition_point(source => source.asn < @asn)].publication
-  Pick { asn: @asn, hop: @hop, publication, entry: publication.dictionary.entries[@position] }
+  Pick {
+    asn: @asn,
+    hop: @hop,
+    standing: @standing,
+    publication,
+    entry: publication.dictionary.entries[@position],
+  }
 }
 
 // Turns the tallies of these sources into answers. A community that has no tally is left out.

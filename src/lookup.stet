@@ -337,7 +337,9 @@ spec fn wins(
     and every asn: Asn {
       if without != asn and in_scope(state, scope, asn, community) is some(other) {
         every rival in other.dictionary.entries {
-          if rival.pattern.matches(community) { beats(scope, community, by.asn, entry, asn, rival) }
+          if rival.pattern.matches(community) {
+            beats(scope, community, (by.asn, row, entry), (asn, other, rival))
+          }
         }
       }
     }
@@ -404,19 +406,20 @@ proof fn pick_wins(
 }
 
 // Within a dictionary the narrower entry wins outright. Between two, the value's own AS comes
-// first.
+// first, and then one that lists it as a sibling.
 spec fn beats(
   scope: Scope,
   community: Community,
-  asn: Asn,
-  entry: Entry,
-  rival_asn: Asn,
-  rival: Entry,
+  ours: (Asn, Publication, Entry),
+  theirs: (Asn, Publication, Entry),
 ) -> Bool {
+  ((asn, row, entry), (rival_asn, rival_row, rival)) = (ours, theirs)
   (coverage, rival_coverage) = (entry.pattern.coverage(), rival.pattern.coverage())
   if asn == rival_asn { return rival == entry or coverage < rival_coverage }
   if rival_asn == community.first_part() { return false }
   if asn == community.first_part() { return true }
+  if rival_row.has_sibling(community.first_part()) { return false }
+  if row.has_sibling(community.first_part()) { return true }
   if coverage != rival_coverage { return coverage < rival_coverage }
   if scope is not :along(_) { return asn < rival_asn }
   scope.hop_of(asn) is some(hop) and scope.hop_of(rival_asn) is some(rival_hop) and hop < rival_hop

@@ -1,5 +1,7 @@
 import server/scenarios { Reply, TestClient, anonymous, wait }
-import ./scenes { decode, decode_along, put_dictionary, sign_up, with_server }
+import ./scenes {
+  decode, decode_along, publish_siblings, put_dictionary, put_with_siblings, sign_up, with_server,
+}
 
 with scenarios
 
@@ -327,5 +329,34 @@ test "a path can't go with a dictionary, unless it has no words" {
 
     expect outline(anonymous().get("/lookup?communities=174:21000&path=+,&dictionary=101"))
       == ["*:* of AS101, also [] of 0"]
+  })
+}
+
+test "a value that begins with a sibling is the dictionary's own, if it describes it as written" {
+  with_server(() => {
+    (ann, _) = publish_siblings()
+    expect outline(decode(ann, "3549:7 209:2 65000:1"))
+      == ["3549:* of AS3356, also [2914] of 1", "unknown", "65000:* of AS2914, also [3356] of 1"]
+
+    expect outline(anonymous().get("/lookup?communities=3549:7&dictionary=2914"))
+      == ["3549:7 of AS2914, also [] of 0"]
+  })
+}
+
+test "listing an AS as a sibling doesn't override its own dictionary, whichever came first" {
+  with_server(() => {
+    (ann, bo) = (sign_up("ann"), sign_up("bo"))
+    _ = put_dictionary(ann, 3356, [("3356:0-99", "Ours"), ("3356:*:*", "Ours")])
+    narrower = ["3356:2", "3356:100-199", "3356:1:1", "174:2"].map(pattern => (pattern[..], "Not"))
+    expect put_with_siblings(bo, 7, narrower, [174, 3356]).status() == 201
+    expect put_dictionary(ann, 174, [("174:*", "Ours")]).status() == 201
+    _ = put_dictionary(bo, 1, [("3356:100", "A stranger's")])
+
+    expect outline(decode(ann, "3356:2 3356:1:1 174:2 3356:100")) == [
+      "3356:0-99 of AS3356, also [7] of 1",
+      "3356:*:* of AS3356, also [7] of 1",
+      "174:* of AS174, also [7] of 1",
+      "3356:100-199 of AS7, also [1] of 1",
+    ]
   })
 }

@@ -37,7 +37,15 @@ pub fn are_fit_siblings(asn: Asn, siblings: [Asn]) -> Bool {
   }
 }
 
-pub fn Publication.lists(self, number: Int) -> Bool { @siblings.any(sibling => sibling == number) }
+pub spec fn Publication.has_sibling(self, number: Int) -> Bool {
+  any sibling in @siblings { sibling == number }
+}
+
+pub fn Publication.lists(self, number: Int) -> Bool {
+  claim result == @has_sibling(number)
+
+  @siblings.any(sibling => sibling == number)
+}
 
 // Rows that are older than this rule may break it, so it isn't a `where` on their types.
 fn Publication.is_fit_to_show(self) -> Bool {
@@ -67,7 +75,7 @@ pub PublicationIndexes is store.Indexes<Asn, Publication> {
     }
 
     claim every number: Int {
-      @sibling.has(number) == ((old @sibling).has(number) or publication.lists(number))
+      @sibling.has(number) == ((old @sibling).has(number) or publication.has_sibling(number))
     }
 
     @owner.add(publication.owner)
