@@ -1,5 +1,5 @@
 // Reads a route's AS path as a router prints it.
-import ./community { Community, read_part }
+import ./community { read_part }
 import ./paste
 
 pub const max_hops = 100
@@ -9,23 +9,8 @@ pub const max_hops = 100
 pub type AsPath { pub readonly hops: List<Int> }
   claim @hops.size <= 100 and @hops.all_distinct(number => number)
 
-// Returns the network's place on the path, counted from 1, or none if it's off the path.
-pub fn AsPath.hop_of(self, number: Int) -> Size? {
-  claim (result is none) == not @hops.has(number)
-  claim if result is some(hop) { 1 <= hop <= @hops.size and @hops[hop - 1] == number }
-
-  @hops.find(number).map(at => at + 1)
-}
-
 // RFC 6996 lets any network use these, so none of them belongs to one.
 pub fn is_private(number: Int) -> Bool { number is 64_512..=65_534 | 4_200_000_000..=4_294_967_294 }
-
-// Whether this AS's dictionary may decode the community on a route with this path.
-pub spec fn AsPath.counts(self, asn: Int, community: Community) -> Bool {
-  @hops.has(asn)
-    or (asn == community.first_part()
-      and not (64_512 <= asn <= 65_534 or 4_200_000_000 <= asn <= 4_294_967_294))
-}
 
 pub type BadPath = bad_word(Text) | too_many_hops
 

@@ -9,8 +9,50 @@ import ./state { Asn, Publication, State }
 // Communities that a lookup's sources share.
 pub type Group = Frozen<List<Community>>
 
-// A dictionary, and the communities that it may describe. It has a `hop` if its AS is on the path.
-pub data Source { asn: Asn, hop: Size? = none, publication: Publication, groups: List<Group> }
+// Where a dictionary is on a lookup's path. That's the nearest hop that's one of its numbers,
+// counted from 1, which is either the one that it's published under or a sibling.
+pub type Place = no_path | off_path | own_hop(Size) | sibling_hop(Size)
+
+pub fn Place.hop(self) -> Size? {
+  match self {
+    :own_hop(hop) | :sibling_hop(hop) => hop
+    :no_path | :off_path => none
+  }
+}
+
+// Between equally specific entries, the nearer hop comes first, and at one hop that number's own
+// dictionary. With no hop, the lower AS number does.
+fn Place.turn(self, asn: Asn) -> Int {
+  match self {
+    :own_hop(hop) => 2 * hop
+    :sibling_hop(hop) => 2 * hop + 1
+    :no_path | :off_path => asn
+  }
+}
+
+pub fn place_on(path: AsPath, asn: Asn, publication: Publication) -> Place {
+  claim match result {
+    :no_path => false
+    :off_path => true
+    :own_hop(hop) => 1 <= hop <= path.hops.size and path.hops[hop - 1] == asn
+    :sibling_hop(hop) => 1 <= hop <= path.hops.size
+      and path.hops[hop - 1] != asn
+      and publication.has_sibling(path.hops[hop - 1])
+  }
+
+  claim every at, number in path.hops {
+    if number == asn or publication.has_sibling(number) {
+      result.hop() is some(hop) and hop <= at + 1
+    }
+  }
+
+  at = path.hops.find_where(number => number == asn or publication.lists(number))
+    else return :off_path
+  if path.hops[at] == asn { :own_hop(at + 1) } else { :sibling_hop(at + 1) }
+}
+
+// A dictionary, and the communities that it may describe.
+pub data Source { asn: Asn, place: Place = :no_path, publication: Publication, groups: List<Group> }
 
 pub spec fn Source.describes(self, community: Community) -> Bool {
   holds(@groups, community) and @publication.dictionary.describes(community)
@@ -39,7 +81,8 @@ pub spec fn are_in_order(sources: [Source]) -> Bool {
 // Returns each dictionary that has a pattern whose first part may match.
 pub fn sources(state: State, communities: Set<Community>) -> List<Source> {
   claim every source in result {
-    identical(state.publications.row(source.asn), some(source.publication)) and source.hop is none
+    identical(state.publications.row(source.asn), some(source.publication))
+      and source.place is :no_path
   }
 
   claim are_in_order(result)
@@ -54,7 +97,7 @@ pub fn sources(state: State, communities: Set<Community>) -> List<Source> {
   }
 
   listed = communities.keys()
-  var wanted = by_exact_first_part(state, listed)
+  var wanted = by_first_part(state, listed, :pattern)
   whole = Frozen.of(listed)
   ranged = state.publications.all_with_key(it => it.has_first_range, true).keys()
   spec before = wanted
@@ -86,15 +129,36 @@ pub fn sources(state: State, communities: Set<Community>) -> List<Source> {
   found
 }
 
-// Returns the communities for each dictionary that names their first parts exactly.
-fn by_exact_first_part(state: State, communities: [Community]) -> Map<Asn, List<Group>> {
+// What ties a dictionary to a value's first part: a pattern that names it exactly, or its being one
+// of the dictionary's numbers, and public.
+type Link = pattern | number
+
+spec fn Link.ties(self, state: State, asn: Asn, first_part: Int) -> Bool {
+  match self {
+    :pattern => names(state, asn, first_part)
+    :number => state.serves(asn, first_part) and not is_private(first_part)
+  }
+}
+
+fn Link.find(self, state: State, first_part: Int) -> List<Asn> {
+  claim result.all_distinct(asn => asn)
+  claim every asn: Asn { result.has(asn) == @ties(state, asn, first_part) }
+
+  match self {
+    :pattern => state.publications.all_with_key(it => it.first_part, first_part).keys()
+    :number => if is_private(first_part) { [] } else { state.serving(first_part) }
+  }
+}
+
+// Returns the communities for each dictionary that has this link to their first parts.
+fn by_first_part(state: State, communities: [Community], link: Link) -> Map<Asn, List<Group>> {
   claim if communities.all_distinct(one => one) {
     every _, groups in result { have_no_repeats(groups) }
   }
 
-  claim every one in communities {
-    every asn: Asn {
-      if names(state, asn, one.first_part()) { wants(result, asn, one) }
+  claim every asn: Asn {
+    every one: Community {
+      wants(result, asn, one) == (communities.has(one) and link.ties(state, asn, one.first_part()))
     }
   }
 
@@ -122,16 +186,14 @@ fn by_exact_first_part(state: State, communities: [Community]) -> Map<Asn, List<
         wants(wanted, asn, one)
           == (communities.has(one)
             and not _rest.has(one.first_part())
-            and names(state, asn, one.first_part()))
+            and link.ties(state, asn, one.first_part()))
       }
     }
 
     spec before = wanted
     group = Frozen.of(alike)
-    exact = state.publications.all_with_key(it => it.first_part, first_part).keys()
-    prove exact.all_distinct(asn => asn)
-    prove every asn: Asn { exact.has(asn) == names(state, asn, first_part) }
-    for done, asn in exact {
+    linked = link.find(state, first_part)
+    for done, asn in linked {
       invariant if communities.all_distinct(one => one) {
         every _, groups in wanted { have_no_repeats(groups) }
       }
@@ -139,7 +201,7 @@ fn by_exact_first_part(state: State, communities: [Community]) -> Map<Asn, List<
       invariant every other: Asn {
         every one: Community {
           wants(wanted, other, one)
-            == (wants(before, other, one) or (exact[..done].has(other) and alike.has(one)))
+            == (wants(before, other, one) or (linked[..done].has(other) and alike.has(one)))
         }
       }
 
@@ -151,109 +213,46 @@ fn by_exact_first_part(state: State, communities: [Community]) -> Map<Asn, List<
   wanted
 }
 
+// Whether this AS's dictionary may decode the community on a route with this path.
+pub spec fn counts_along(state: State, path: AsPath, asn: Asn, community: Community) -> Bool {
+  first = community.first_part()
+  (any number in path.hops { state.serves(asn, number) })
+    or (state.serves(asn, first)
+      and not (64_512 <= first <= 65_534 or 4_200_000_000 <= first <= 4_294_967_294))
+}
+
 // Returns each dictionary that counts on this path, with the communities that it counts for. It
 // gets them by their AS numbers, so the others cost nothing.
 pub fn sources_along(state: State, communities: Set<Community>, path: AsPath) -> List<Source> {
   claim every source in result {
     identical(state.publications.row(source.asn), some(source.publication))
-      and source.hop == path.hop_of(source.asn)
+      and source.place == place_on(path, source.asn, source.publication)
       and every one: Community {
-        if holds(source.groups, one) { path.counts(source.asn, one) }
+        if holds(source.groups, one) { counts_along(state, path, source.asn, one) }
       }
   }
 
   claim are_in_order(result)
   claim every community in communities {
     every asn: Asn {
-      if path.counts(asn, community) and describes(state, asn, community) {
+      if counts_along(state, path, asn, community) and describes(state, asn, community) {
         any source in result { source.asn == asn and holds(source.groups, community) }
       }
     }
   }
 
-  wanted = counted_by_number(communities.keys(), path)
-  var found = List<Source>()
-  for number, group in wanted {
-    invariant found.all_distinct(source => source.asn)
-    invariant every source in found {
-      identical(state.publications.row(source.asn), some(source.publication))
-        and source.hop == path.hop_of(source.asn)
-        and not _rest.has(source.asn)
-        and source.groups.size == 1
-        and identical(wanted.get(source.asn), some(source.groups[0]))
-    }
+  listed = communities.keys()
+  var wanted = by_first_part(state, listed, :number)
+  whole = Frozen.of(listed)
+  for asn in path.hops.flat_map(number => state.serving(number)) { wanted[asn] = [whole] }
 
-    invariant every asn: Asn {
-      if wanted.has(asn) and not _rest.has(asn) and state.publications.row(asn) is not none {
-        any source in found { source.asn == asn }
-      }
-    }
-
-    asn = Asn.of(number) else continue
-    publication = state.publications.get(asn) else continue
-    found.push(Source { asn, hop: path.hop_of(asn), publication, groups: [group] })
-  }
+  var found = wanted.map((asn, groups) => {
+    publication = state.publications.get(asn) else panic("an index only has rows of its table")
+    Source { asn, place: place_on(path, asn, publication), publication, groups }
+  })
 
   found.sort_by_int(source => source.asn)
   found
-}
-
-// Returns the communities that each AS counts for, whether or not it has a dictionary.
-fn counted_by_number(communities: [Community], path: AsPath) -> Map<Int, Group> {
-  claim if communities.all_distinct(one => one) {
-    every _, group in result { group.all_distinct(one => one) }
-  }
-
-  claim every number: Int {
-    every one: Community {
-      (result.get(number) is some(group) and group.has(one))
-        == (communities.has(one) and path.counts(number, one))
-    }
-  }
-
-  var wanted = Map<Int, Group>()
-  grouped = communities.group_by(community => community.first_part())
-  prove every first_part, alike in grouped {
-    every one in alike { one.first_part() == first_part and communities.has(one) }
-  }
-
-  prove every one in communities {
-    grouped.get(one.first_part()) is some(alike) and alike.has(one)
-  }
-
-  prove if communities.all_distinct(one => one) {
-    every _, alike in grouped { alike.all_distinct(one => one) }
-  }
-
-  for first_part, alike in grouped {
-    invariant every number: Int {
-      identical(
-        wanted.get(number),
-        if _rest.has(number) or is_private(number) {
-          none
-        } else {
-          grouped.get(number).map(one => Frozen.of(one))
-        },
-      )
-    }
-
-    if not is_private(first_part) { wanted[first_part] = Frozen.of(alike) }
-  }
-
-  whole = Frozen.of(copy communities)
-  spec own = wanted
-  for done, number in path.hops {
-    invariant every other: Int {
-      identical(
-        wanted.get(other),
-        if path.hops[..done].has(other) { some(whole) } else { own.get(other) },
-      )
-    }
-
-    wanted[number] = whole
-  }
-
-  wanted
 }
 
 spec fn describes(state: State, asn: Asn, community: Community) -> Bool {
@@ -318,11 +317,9 @@ fn Source.standing(self, community: Community) -> Standing {
 }
 
 // One dictionary's most specific entry for a community.
-pub data Match { asn: Asn, hop: Size?, standing: Standing, position: Size, coverage: i128 }
+pub data Match { asn: Asn, place: Place, standing: Standing, position: Size, coverage: i128 }
 
-// Between equally specific entries, the nearer hop comes first, or with no path the lower AS
-// number.
-fn Match.turn(self) -> Int { @hop else @asn }
+fn Match.turn(self) -> Int { @place.turn(@asn) }
 
 // Whether this dictionary's entry is shown in preference to the other's.
 fn Match.outranks(self, other: Match) -> Bool {
@@ -345,9 +342,7 @@ fn Match.outranks(self, other: Match) -> Bool {
 const max_listed = 10
 
 // What's kept of a community's matches so far. Any of the first ones may turn out to be the winner,
-// so it has one more of their AS numbers than a result lists. The runner-up is always a hop, since
-// the only match off a path is that of the value's own AS, which wins. So with no path there's
-// none.
+// so it has one more of their AS numbers than a result lists. With no path there's no runner-up.
 pub type Tally {
   best: Match,
   runner_up: Match? = none,
@@ -367,13 +362,14 @@ spec fn Tally.has_best(self) -> Bool {
   every other in @matches { @best.is_ahead_of(other) }
 }
 
-// Whether the runner-up is the best match of a hop other than the winner, or none if there's none.
+// Whether the runner-up is the best match other than the winner, or none if there's none or no
+// path.
 spec fn Tally.has_runner_up(self) -> Bool {
   (if @runner_up is some(next) {
-    @matches.has(next) and next.hop is not none and next.asn != @best.asn
+    @matches.has(next) and next.place is not :no_path and next.asn != @best.asn
   })
     and every other in @matches {
-      if other.hop is not none and other.asn != @best.asn {
+      if other.place is not :no_path and other.asn != @best.asn {
         @runner_up is some(next) and next.is_ahead_of(other)
       }
     }
@@ -394,9 +390,9 @@ fn Tally.add(edit self, found: Match) {
   }
 
   if found.outranks(@best) {
-    if @best.hop is not none { @runner_up = @best }
+    if @best.place is not :no_path { @runner_up = @best }
     @best = found
-  } else if found.hop is not none and (@runner_up is not some(next) or found.outranks(next)) {
+  } else if found.place is not :no_path and (@runner_up is not some(next) or found.outranks(next)) {
     @runner_up = found
   }
 
@@ -411,7 +407,7 @@ pub type Tallies = Map<Community, Tally>
 // Whether this is the match that the source has to give for the community.
 spec fn Source.gives(self, community: Community, one: Match) -> Bool {
   entries = @publication.dictionary.entries
-  (one.asn, one.hop, one.standing) == (@asn, @hop, @standing(community))
+  (one.asn, one.place, one.standing) == (@asn, @place, @standing(community))
     and holds(@groups, community)
     and one.position < entries.size
     and @publication.dictionary.gives(community, entries[one.position])
@@ -471,7 +467,7 @@ pub fn add_matches(edit tallies: Tallies, search: Search, positions: Positions) 
     coverage = source.publication.dictionary.entries[position].pattern.coverage()
     found = Match {
       asn: source.asn,
-      hop: source.hop,
+      place: source.place,
       standing: source.standing(community),
       position,
       coverage,
@@ -489,7 +485,7 @@ pub fn add_matches(edit tallies: Tallies, search: Search, positions: Positions) 
 // One dictionary's entry for a community, and where it came from.
 pub data Pick {
   asn: Asn,
-  hop: Size?,
+  place: Place,
   standing: Standing,
   publication: read Publication,
   entry: read Entry,
@@ -512,7 +508,7 @@ pub spec fn is_summed_up(all: [Asn], listed: [Asn], count: Int) -> Bool {
 // Whether it's the entry that one of the sources gives for the community.
 pub spec fn Pick.is_from(self, sources: [Source], community: Community) -> Bool {
   @publication.dictionary.gives(community, @entry) and any source in sources {
-    (source.asn, source.hop, source.standing(community)) == (@asn, @hop, @standing)
+    (source.asn, source.place, source.standing(community)) == (@asn, @place, @standing)
       and identical(source.publication, @publication)
       and source.describes(community)
   }
@@ -522,24 +518,28 @@ pub spec fn Pick.is_from(self, sources: [Source], community: Community) -> Bool 
 pub spec fn Pick.is_ahead_of(self, source: Source, community: Community) -> Bool {
   every rival in source.publication.dictionary.entries {
     if rival.pattern.matches(community) {
-      (Int(@standing), @entry.pattern.coverage(), @hop else @asn)
-        <= (Int(source.standing(community)), rival.pattern.coverage(), source.hop else source.asn)
+      (Int(@standing), @entry.pattern.coverage(), @place.turn(@asn))
+        <= (
+          Int(source.standing(community)),
+          rival.pattern.coverage(),
+          source.place.turn(source.asn),
+        )
     }
   }
 }
 
 // Whether the answer comes from one of the sources, and no other source has a better one. The same
-// goes for the runner-up, among the hops other than the winner.
+// goes for the runner-up, among those other than the winner, if there's a path.
 pub spec fn Decoded.is_best_of(self, sources: [Source], community: Community) -> Bool {
   @best.is_from(sources, community)
     and (every source in sources {
       if source.describes(community) { @best.is_ahead_of(source, community) }
     })
     and (if @runner_up is some(next) {
-      next.is_from(sources, community) and next.hop is not none and next.asn != @best.asn
+      next.is_from(sources, community) and next.place is not :no_path and next.asn != @best.asn
     })
     and (every source in sources {
-      if source.describes(community) and source.hop is not none and source.asn != @best.asn {
+      if source.describes(community) and source.place is not :no_path and source.asn != @best.asn {
         @runner_up is some(next) and next.is_ahead_of(source, community)
       }
     })
@@ -585,7 +585,7 @@ fn Match.pick(self, sources: [Source]) -> Pick {
   publication = sources[sources.partition_point(source => source.asn < @asn)].publication
   Pick {
     asn: @asn,
-    hop: @hop,
+    place: @place,
     standing: @standing,
     publication,
     entry: publication.dictionary.entries[@position],

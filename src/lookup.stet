@@ -10,7 +10,7 @@ import ./answers
 import ./as_path { AsPath }
 import ./community { Community }
 import ./decoding {
-  are_in_order, are_tallies_of, Decoded, is_summed_up, Pick, Search, Source, Tallies,
+  are_in_order, are_tallies_of, Decoded, is_summed_up, Pick, Place, Search, Source, Tallies,
 }
 import ./dictionary { Entry }
 import ./paste { Value }
@@ -155,7 +155,8 @@ fn sources_for(state: State, values: [Value], scope: Scope) -> List<Source> {
   }
 }
 
-// A network on the path. It has an `operator` and a `version` if it has a dictionary.
+// A network on the path. It has an `operator` and a `version` if it has a dictionary, or failing
+// that if a dictionary lists it as a sibling.
 data Hop { asn: Int, operator: Text? = none, version: Int? = none }
 
 fn hops_for(state: State, scope: Scope) -> List<Hop>? {
@@ -164,7 +165,7 @@ fn hops_for(state: State, scope: Scope) -> List<Hop>? {
   :along(path) = scope else return none
   path.hops.map(number => {
     asn = Asn.of(number) else return Hop { asn: number }
-    publication = state.publications.get(asn) else return Hop { asn }
+    publication = state.publications.get(asn) else state.listing(asn)?.1 else return Hop { asn }
     Hop { asn, operator: publication.operator, version: publication.version }
   })
 }
@@ -253,8 +254,8 @@ fn result_for(value: Value, decoded: Map<Community, Decoded>) -> Result {
 }
 
 fn publisher(pick: Pick) -> Publisher {
-  Pick { asn, hop, publication, .. } = pick
-  Publisher { asn, operator: publication.operator, version: publication.version, hop }
+  Pick { asn, place, publication, .. } = pick
+  Publisher { asn, operator: publication.operator, version: publication.version, hop: place.hop() }
 }
 
 // Whether this is the result that a community has to get. It's worded in terms of the saved
@@ -283,8 +284,8 @@ spec fn is_right(shown: Result, state: State, scope: Scope, community: Community
   }
 }
 
-// Whatever is published or withdrawn off the path, a value's result stays the same, unless that's
-// by the value's own AS and its number is public.
+// Whatever is published or withdrawn, a value's result stays the same, unless one of that
+// dictionary's numbers, before or after, is a hop or is the value's own AS and public.
 pub proof fn strangers_change_nothing(
   path: AsPath,
   community: Community,
@@ -294,8 +295,12 @@ pub proof fn strangers_change_nothing(
   second: Result,
 ) {
   require every asn: Asn {
-    identical(before.publications.row(asn), after.publications.row(asn))
-      or (not path.hops.has(asn) and (asn != community.first_part() or as_path.is_private(asn)))
+    identical(before.publications.row(asn), after.publications.row(asn)) or every number: Int {
+      if before.serves(asn, number) or after.serves(asn, number) {
+        not path.hops.has(number)
+          and (number != community.first_part() or as_path.is_private(number))
+      }
+    }
   }
 
   require is_right(first, before, :along(path), community)
@@ -331,7 +336,8 @@ spec fn wins(
 ) -> Bool {
   without != by.asn
     and in_scope(state, scope, by.asn, community) is some(row)
-    and (by.operator, by.version, by.hop) == (row.operator, row.version, scope.hop_of(by.asn))
+    and (by.operator, by.version, by.hop)
+      == (row.operator, row.version, scope.place_of(by.asn, row).hop())
     and row.dictionary.entries.has(entry)
     and entry.pattern.matches(community)
     and every asn: Asn {
@@ -371,14 +377,6 @@ proof fn result_is_right(
 
   if decoded.get(community) is some(found) {
     pick_wins(found.best, sources, state, values, scope, community, without: none)
-
-    // The only source that can be off the path is the value's own AS, which then wins.
-    prove every source in sources {
-      if source.describes(community) and source.asn != found.best.asn {
-        (source.hop is not none) == (scope is :along(_))
-      }
-    }
-
     if found.runner_up is some(next) {
       pick_wins(next, sources, state, values, scope, community, without: found.best.asn)
     }
@@ -421,33 +419,35 @@ spec fn beats(
   if rival_row.has_sibling(community.first_part()) { return false }
   if row.has_sibling(community.first_part()) { return true }
   if coverage != rival_coverage { return coverage < rival_coverage }
-  if scope is not :along(_) { return asn < rival_asn }
-  scope.hop_of(asn) is some(hop) and scope.hop_of(rival_asn) is some(rival_hop) and hop < rival_hop
+  :along(path) = scope else return asn < rival_asn
+  scope.place_of(asn, row).hop() is some(hop)
+    and scope.place_of(rival_asn, rival_row).hop() is some(rival_hop)
+    and (hop < rival_hop or (hop == rival_hop and path.hops.get(hop - 1) == asn))
 }
 
-spec fn Scope.hop_of(self, asn: Asn) -> Size? {
-  if self is :along(path) { path.hop_of(asn) } else { none }
+spec fn Scope.place_of(self, asn: Asn, row: Publication) -> Place {
+  if self is :along(path) { decoding.place_on(path, asn, row) } else { :no_path }
 }
 
-spec fn Scope.counts(self, asn: Asn, community: Community) -> Bool {
+spec fn Scope.counts(self, state: State, asn: Asn, community: Community) -> Bool {
   match self {
     :everyone => true
     :only(chosen) => asn == chosen
-    :along(path) => path.counts(asn, community)
+    :along(path) => decoding.counts_along(state, path, asn, community)
   }
 }
 
 // This AS's dictionary, if it has one that counts for the community.
 spec fn in_scope(state: State, scope: Scope, asn: Asn, community: Community) -> Publication? {
-  if scope.counts(asn, community) { state.publications.row(asn) } else { none }
+  if scope.counts(state, asn, community) { state.publications.row(asn) } else { none }
 }
 
 spec fn describes(state: State, scope: Scope, asn: Asn, community: Community) -> Bool {
   in_scope(state, scope, asn, community) is some(row) and row.dictionary.describes(community)
 }
 
-// Whether these are the hops in order, each with its current dictionary, or none if there's no
-// path.
+// Whether these are the hops in order, each with its own dictionary or else the one that lists it,
+// or none if there's no path.
 spec fn is_path_of(shown: List<Hop>?, state: State, scope: Scope) -> Bool {
   :along(path) = scope else return shown is none
   shown is some(hops) and hops.size == path.hops.size and every at, hop in hops {
@@ -455,7 +455,15 @@ spec fn is_path_of(shown: List<Hop>?, state: State, scope: Scope) -> Bool {
       and if Asn.of(hop.asn) is some(asn) and state.publications.row(asn) is some(row) {
         hop.operator == row.operator and hop.version == row.version
       } else {
-        hop.operator is none and hop.version is none
+        (any asn: Asn {
+          state.publications.row(asn) is some(row)
+            and row.has_sibling(hop.asn)
+            and hop.operator == row.operator
+            and hop.version == row.version
+        })
+          or (hop.operator is none
+            and hop.version is none
+            and every asn: Asn { not state.serves(asn, hop.asn) })
       }
   }
 }
@@ -466,9 +474,9 @@ spec fn are_sources_for(sources: [Source], state: State, values: [Value], scope:
   are_in_order(sources)
     and (every source in sources {
       identical(state.publications.row(source.asn), some(source.publication))
-        and source.hop == scope.hop_of(source.asn)
+        and source.place == scope.place_of(source.asn, source.publication)
         and every community: Community {
-          if source.describes(community) { scope.counts(source.asn, community) }
+          if source.describes(community) { scope.counts(state, source.asn, community) }
         }
     })
     and every value in values {

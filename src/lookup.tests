@@ -1,6 +1,7 @@
-import server/scenarios { Reply, TestClient, anonymous, wait }
+import server/scenarios { Reply, TestClient, anonymous, kill, start, wait }
 import ./scenes {
-  decode, decode_along, publish_siblings, put_dictionary, put_with_siblings, sign_up, with_server,
+  decode, decode_along, entries_of_2914, entries_of_3356, publish_siblings, put_dictionary,
+  put_with_siblings, sign_up, with_server,
 }
 
 with scenarios
@@ -358,5 +359,93 @@ test "listing an AS as a sibling doesn't override its own dictionary, whichever 
       "174:* of AS174, also [7] of 1",
       "3356:100-199 of AS7, also [1] of 1",
     ]
+  })
+}
+
+test "off the path, a dictionary counts for its siblings' values and no others" {
+  with_server(() => {
+    (ann, _) = publish_siblings()
+    expect outline(decode_along(ann, "3549:7 65000:1", "2914")) == [
+      "3549:* of AS3356, then 3549:7 of AS2914 at 1, also [2914] of 1",
+      "65000:* of AS2914 at 1, also [] of 0",
+    ]
+
+    _ = put_with_siblings(ann, 174, [("*:*", "Anything"), ("*:*:*", "Anything")], [7, 396982])
+    expect outline(decode_along(ann, "174:1 7:1 396982:1:1 7:2 8:1", "i")) == [
+      "*:* of AS174, also [] of 0",
+      "*:* of AS174, also [] of 0",
+      "*:*:* of AS174, also [] of 0",
+      "*:* of AS174, also [] of 0",
+      "unknown",
+    ]
+  })
+}
+
+test "a dictionary counts once on a path, at the nearest of its numbers" {
+  with_server(() => {
+    (ann, _) = publish_siblings()
+    for _ in 0..2 {
+      reply = decode_along(ann, "65000:1", "3549 2914 3356")
+      expect outline(reply)
+        == ["65000:* of AS3356 at 1, then 65000:* of AS2914 at 2, also [2914] of 1"]
+      expect reply.json_at("path")
+        == `[{"asn":3549,"operator":"Network 3356","version":1},`
+          + `{"asn":2914,"operator":"Network 2914","version":1},`
+          + `{"asn":3356,"operator":"Network 3356","version":1}]`
+
+      expect outline(decode_along(ann, "65000:1", "2914 209 3549"))
+        == ["65000:* of AS2914 at 1, then 65000:* of AS3356 at 2, also [3356] of 1"]
+      expect outline(decode_along(ann, "3549:7", "209 3549 3356"))
+        == ["3549:* of AS3356 at 1, also [] of 0"]
+
+      kill()
+      start([])
+    }
+  })
+}
+
+test "answers follow a sibling that's dropped, withdrawn and listed by another dictionary" {
+  with_server(() => {
+    (ann, bo) = publish_siblings()
+    expect outline(decode(ann, "3549:7")) == ["3549:* of AS3356, also [2914] of 1"]
+    expect outline(decode_along(ann, "65000:1", "3549")) == ["65000:* of AS3356 at 1, also [] of 0"]
+
+    _ = put_with_siblings(ann, 3356, entries_of_3356, [209])
+    expect outline(decode(ann, "3549:7")) == ["3549:7 of AS2914, also [3356] of 1"]
+    dropped = decode_along(ann, "65000:1", "3549")
+    expect outline(dropped) == ["unknown"] and dropped.json_at("path") == `[{"asn":3549}]`
+    expect decode_along(ann, "65000:1", "209").json_at("results.0.published_by")
+      == `{"asn":3356,"operator":"Network 3356","version":2,"hop":1}`
+
+    _ = ann.delete("/dictionaries/3356")
+    expect outline(decode_along(ann, "65000:1", "209")) == ["unknown"]
+    expect put_with_siblings(bo, 2914, entries_of_2914, [209, 3549]).status() == 200
+    expect decode_along(ann, "65000:1", "209").json_at("results.0.published_by")
+      == `{"asn":2914,"operator":"Network 2914","version":2,"hop":1}`
+  })
+}
+
+test "on a path, a number's own dictionary comes before the one that lists it, and both count" {
+  with_server(() => {
+    (ann, bo) = (sign_up("ann"), sign_up("bo"))
+    _ = put_dictionary(ann, 3356, [("3356:0-99", "Ours"), ("65000:*", "Ours")])
+    theirs = ["3356:2", "3356:100", "65000:*", "65000:2"].map(pattern => (pattern[..], "Theirs"))
+    _ = put_with_siblings(bo, 7, theirs, [3356])
+
+    reply = decode_along(ann, "3356:2 3356:100 65000:1 65000:2", "3356")
+    expect reply.json_at("path") == `[{"asn":3356,"operator":"Network 3356","version":1}]`
+    expect outline(reply) == [
+      "3356:0-99 of AS3356 at 1, then 3356:2 of AS7 at 1, also [7] of 1",
+      "3356:100 of AS7 at 1, also [] of 0",
+      "65000:* of AS3356 at 1, then 65000:* of AS7 at 1, also [7] of 1",
+      "65000:2 of AS7 at 1, then 65000:* of AS3356 at 1, also [3356] of 1",
+    ]
+
+    expect outline(decode_along(ann, "3356:2", "7"))
+      == ["3356:0-99 of AS3356, then 3356:2 of AS7 at 1, also [7] of 1"]
+
+    _ = put_dictionary(bo, 1, [("3356:2", "A stranger's")])
+    expect outline(decode_along(ann, "3356:2", "1"))
+      == ["3356:0-99 of AS3356, then 3356:2 of AS7, also [1,7] of 2"]
   })
 }

@@ -123,6 +123,22 @@ pub fn State.listing(self, number: Int) -> (Asn, Publication)? {
   @publications.find(it => it.sibling, number)
 }
 
+// Whether the AS has a dictionary, and this number is either that AS or one of its siblings.
+pub spec fn State.serves(self, asn: Asn, number: Int) -> Bool {
+  @publications.row(asn) is some(row) and (asn == number or row.has_sibling(number))
+}
+
+// Returns the number's own dictionary, and the one that lists it, if there are such.
+pub fn State.serving(self, number: Int) -> List<Asn> {
+  claim result.all_distinct(asn => asn)
+  claim every asn: Asn { result.has(asn) == @serves(asn, number) }
+
+  var found = List<Asn>()
+  if Asn.of(number) is some(asn) and @publications.has(asn) { found.push(asn) }
+  if @listing(number) is some((asn, _)) { _ = found.push_unique(asn) }
+  found
+}
+
 // No saved dictionary has a tie. `rules` has every change prove that it keeps this true.
 pub spec fn State.is_valid(self) -> Bool {
   every asn: Asn {
