@@ -1,7 +1,7 @@
 import random { Rng }
 import tasks
 import server/scenarios { Reply, TestClient, day, kill, start, wait }
-import ./scenes { decode, decode_along, put_dictionary, sign_up, with_server }
+import ./scenes { decode, decode_along, put_dictionary, put_with_siblings, sign_up, with_server }
 
 with scenarios
 
@@ -92,6 +92,36 @@ test "a lookup along a path that races with publishes shows each dictionary at o
   })
 }
 
+// The sibling passes from AS1 to AS2, whose version 1 doesn't list it.
+test "a lookup that races with a sibling's move shows the same dictionary in its path and results" {
+  with_server(() => {
+    (ann, bo) = (sign_up("ann"), sign_up("bo"))
+    _ = put_with_siblings(ann, 1, [("*:*", "First")], [7])
+    _ = put_dictionary(bo, 2, [("*:*", "Not yet")])
+    simulate(only: [], () => {
+      _ = tasks.map_index(3, i => {
+        if i == 0 {
+          _ = put_dictionary(ann, 1, [("*:*", "No longer")])
+          expect put_with_siblings(bo, 2, [("*:*", "Second")], [7]).status() == 200
+          return
+        }
+
+        for _ in 0..2 {
+          reply = ann.get("/lookup?communities=65000:1&path=7")
+          expect reply.json_at("path.0") == match meaning(reply) {
+            "First" => `{"asn":7,"operator":"Network 1","version":1}`
+            "Second" => `{"asn":7,"operator":"Network 2","version":2}`
+            "unknown" => `{"asn":7}`
+            else => panic("a version that doesn't list the hop was used")
+          }
+        }
+      })
+    })
+
+    expect meaning(decode_along(ann, "65000:1", "7")) == "Second"
+  })
+}
+
 test "a path searches only the dictionaries that count, and another path reuses their answers" {
   with_server(() => {
     ann = sign_up("ann")
@@ -100,6 +130,17 @@ test "a path searches only the dictionaries that count, and another path reuses 
     expect cached.Store.add.calls.size == 3
     expect meaning(decode_along(ann, "65000:1 9:1", "2 1")) == "From 2"
     expect cached.Store.add.calls.size == 3
+  })
+}
+
+test "a dictionary is searched once, however many of its numbers a lookup has" {
+  with_server(() => {
+    ann = sign_up("ann")
+    _ = put_with_siblings(ann, 1, [("*:*", "Ours")], [2, 3])
+    _ = put_with_siblings(ann, 4, [("*:*", "Off the path")], [5, 6])
+    _ = put_with_siblings(ann, 7, [("*:*", "A stranger's")], [8, 9])
+    expect meaning(decode_along(ann, "65000:1 1:1 2:1 4:1 5:1 6:1", "3 2 1")) == "Ours"
+    expect cached.Store.add.calls.size == 2
   })
 }
 
@@ -156,15 +197,15 @@ fn is_tie(a: [Part], b: [Part]) -> Bool {
 }
 
 // Each entry's meaning names the step that published it, so an old answer can't pass for a new one.
-data Published { owner: Size, version: Int, step: Int, shapes: List<Shape> }
-data Candidate { asn: Int, hop: Int?, published: Published, shape: Shape }
+data Published { owner: Size, version: Int, step: Int, shapes: List<Shape>, siblings: List<Int> }
+data Candidate { asn: Int, hop: Int?, is_own_hop: Bool, published: Published, shape: Shape }
 
 // What's asked for, beside the list. A `path` may have repeats.
 data Filter { only: Int? = none, path: List<Int>? = none }
 
-fn Filter.allows(self, asn: Int, value: [Small]) -> Bool {
+fn Filter.allows(self, asn: Int, numbers: [Int], value: [Small]) -> Bool {
   path = @path else return @only is none or @only == asn
-  path.has(asn) or (asn == value[0] and asn != 64_512)
+  numbers.any(number => path.has(number) or (number == value[0] and number != 64_512))
 }
 
 fn Filter.hops(self) -> List<Int> {
@@ -174,9 +215,13 @@ fn Filter.hops(self) -> List<Int> {
 }
 
 fn winner(candidates: [Candidate], value: [Small]) -> Candidate? {
-  own = candidates.filter(one => one.asn == value[0])
+  var own = candidates.filter(one => one.asn == value[0])
+  if own.is_empty() {
+    own = candidates.filter(one => one.published.siblings.has(value[0]))
+  }
+
   (if own.is_empty() { copy candidates } else { own })
-    .sorted_by(one => (count_values(one.shape), one.hop else 0, one.asn))
+    .sorted_by(one => (count_values(one.shape), one.hop else 0, not one.is_own_hop, one.asn))
     .first()
 }
 
@@ -188,23 +233,37 @@ fn Candidate.entry(self) -> json.Writer {
 }
 
 fn Candidate.publisher(self) -> json.Writer {
-  fields = network(@asn, @published)
+  fields = network(@asn, (@asn, @published))
   if @hop is some(hop) { fields.put("hop", hop) } else { fields }
 }
 
-fn network(asn: Int, published: Published?) -> json.Writer {
-  fields = json.object().put("asn", asn)
-  current = published else return fields
+fn dictionary_of(model: Map<Int, Published>, number: Int) -> (Int, Published)? {
+  if model.get(number) is some(own) { return (number, own) }
+  for asn, published in model {
+    if published.siblings.has(number) { return (asn, published) }
+  }
+
+  none
+}
+
+fn network(number: Int, dictionary: (Int, Published)?) -> json.Writer {
+  fields = json.object().put("asn", number)
+  (asn, current) = dictionary else return fields
   fields.put("operator", "Network {asn}").put("version", current.version)
 }
 
 fn fresh_result(model: Map<Int, Published>, value: [Small], filter: Filter) -> Text {
+  hops = filter.hops()
   var candidates = List<Candidate>()
   for asn, published in model {
-    if not filter.allows(asn, value) { continue }
-    hop = filter.hops().find(asn).map(at => at + 1)
+    numbers = published.siblings + [asn]
+    if not filter.allows(asn, numbers, value) { continue }
+    nearest = numbers.filter_map(number => hops.find(number)).min()
+    (hop, is_own_hop) = (nearest.map(at => at + 1), nearest == hops.find(asn))
     for shape in published.shapes {
-      if fits(shape, value) { candidates.push(Candidate { asn, hop, published, shape }) }
+      if fits(shape, value) {
+        candidates.push(Candidate { asn, hop, is_own_hop, published, shape })
+      }
     }
   }
 
@@ -239,7 +298,7 @@ fn fresh_reply(model: Map<Int, Published>, list: [Numbers], filter: Filter) -> T
   if filter.path is none { return results + "]}" }
   results
     + `],"path":[`
-    + filter.hops().map(asn => network(asn, model.get(asn)).finish()).join(",")
+    + filter.hops().map(asn => network(asn, dictionary_of(model, asn)).finish()).join(",")
     + "]}"
 }
 
@@ -271,7 +330,7 @@ fn check_lookup(client: TestClient, model: Map<Int, Published>, list: [Numbers],
 data Asked is Json { communities: Text, dictionary: Int?, path: Text? }
 
 type Member = ann | bo
-type Step = publish(Member, Small, List<Shape>) | withdraw(Member, Small) | restart
+type Step = publish(Member, Small, List<Shape>, List<Int>) | withdraw(Member, Small) | restart
 
 // Generated lists are mostly too short for dictionaries to compete, or for an AS number to be
 // withdrawn and used again, so the steps are drawn from a seed.
@@ -289,12 +348,33 @@ fn draw_shape(edit rng: Rng) -> Shape {
   })
 }
 
+// Any of the numbers, in any order, but seldom one that makes the list a bad one.
+fn draw_siblings(edit rng: Rng, asn: Int) -> List<Int> {
+  var siblings = List<Int>()
+  for number in few_numbers {
+    is_bad = number == asn or number == 64_512 or asn == 64_512
+    if rng.below(if is_bad { 40 } else { 3 }) == 0 { siblings.push(number) }
+  }
+
+  rng.shuffle(edit siblings)
+  siblings
+}
+
+fn is_taken(model: Map<Int, Published>, asn: Int, sibling: Int) -> Bool {
+  model.any((other, published) => other != asn and published.siblings.has(sibling))
+}
+
 fn draw_step(edit rng: Rng) -> Step {
   (member, asn) = (if rng.below(5) == 0 { Member.bo } else { :ann }, draw_number(edit rng))
   match rng.below(12) {
     0 => :restart
     1..=3 => :withdraw(member, asn)
-    else => :publish(member, asn, List.filled_by(rng.below(6), _ => draw_shape(edit rng)))
+    else => :publish(
+      member,
+      asn,
+      List.filled_by(rng.below(6), _ => draw_shape(edit rng)),
+      draw_siblings(edit rng, asn),
+    )
   }
 }
 
@@ -310,18 +390,24 @@ test "after any publishes and withdrawals, a repeated list gets what a fresh dec
     var model = Map<Int, Published>()
     for at, step in steps {
       match step {
-        :publish(member, asn, shapes) => {
+        :publish(member, asn, shapes, siblings) => {
           (texts, label) = (shapes.map(shape => shape_text(shape)), "Step {at}")
-          reply =
-            put_dictionary(clients[Int(member)], asn, texts.map(text => (text[..], label[..])))
-          if any later, shape in shapes { shapes[..later].any(other => is_tie(other, shape)) } {
+          entries = texts.map(text => (text[..], label[..]))
+          reply = put_with_siblings(clients[Int(member)], asn, entries, siblings)
+          if siblings.any(sibling => sibling == asn or sibling == 64_512 or asn == 64_512) {
+            expect reply.status() == 400
+          } else if any later, shape in shapes {
+            shapes[..later].any(other => is_tie(other, shape))
+          } {
             expect reply.status() == 422
           } else if model.get(asn) is some(current) and current.owner != Int(member) {
             expect reply.status() == 403
+          } else if siblings.any(sibling => is_taken(model, asn, sibling)) {
+            expect reply.status() == 409
           } else {
             version = (model.get(asn)?.version else 0) + 1
             expect reply.int_at("version") == version
-            model[asn] = Published { owner: Int(member), version, step: at, shapes }
+            model[asn] = Published { owner: Int(member), version, step: at, shapes, siblings }
           }
         }
         :withdraw(member, asn) => {
@@ -366,6 +452,7 @@ fn draw_without_ties(edit rng: Rng) -> List<Shape> {
 test "however many dictionaries describe a value, it gets what a fresh decode gives" (seed: u64) {
   var rng = random.new(seed), numbers = List.filled_by(39, at => at + 1) + [64_512]
   rng.shuffle(edit numbers)
+  hops = numbers + List.filled_by(11, at => at + 40)
   crowd = numbers.map(asn => (asn, draw_without_ties(edit rng)))
   pasted: List<Numbers> =
     List.filled_by(8, _ => List.filled_by(draw_size(edit rng), _ => draw_number(edit rng)))
@@ -374,12 +461,17 @@ test "however many dictionaries describe a value, it gets what a fresh decode gi
     var model = Map<Int, Published>()
     for at, (asn, shapes) in crowd {
       (owner, texts, label) = (at % 2, shapes.map(shape => shape_text(shape)), "Step {at}")
-      reply = put_dictionary(clients[owner], asn, texts.map(text => (text[..], label[..])))
+
+      // A sibling may have its own dictionary already, get one later or never have one.
+      drawn = Set.of(List.filled_by(rng.below(3), _ => rng.below(50) + 1)).keys()
+      siblings = drawn.filter(one => asn != 64_512 and one != asn and not is_taken(model, asn, one))
+      entries = texts.map(text => (text[..], label[..]))
+      reply = put_with_siblings(clients[owner], asn, entries, siblings)
       expect reply.status() == 201
-      model[asn] = Published { owner, version: 1, step: at, shapes }
+      model[asn] = Published { owner, version: 1, step: at, shapes, siblings }
       check_lookup(clients[0], model, pasted, Filter {})
 
-      path = List.filled_by(rng.below(60), _ => numbers[rng.below(numbers.size)])
+      path = List.filled_by(rng.below(60), _ => hops[rng.below(hops.size)])
       check_lookup(clients[0], model, pasted, Filter { path })
     }
   })
