@@ -4,7 +4,12 @@ import json { Json }
 // A standard community (RFC 1997) has two 16-bit halves, and a large one (RFC 8092) has three
 // 32-bit parts. By convention, the first is the AS number of the network that gives it its meaning.
 pub type Community = standard(u16, u16) | large(u32, u32, u32)
-pub Community is Json
+
+// This is only written in the keys of kept answers, where its length is much of a lookup's time.
+pub Community is Json {
+  standard as "s"
+  large as "l"
+}
 
 pub fn Community.first_part(self) -> Int {
   claim @text().starts_with("{result}:")

@@ -46,9 +46,15 @@ pub fn place_on(path: AsPath, asn: Asn, publication: Publication) -> Place {
     }
   }
 
-  at = path.hops.find_where(number => number == asn or publication.lists(number))
-    else return :off_path
-  if path.hops[at] == asn { :own_hop(at + 1) } else { :sibling_hop(at + 1) }
+  own = path.hops.find(asn)
+  if not publication.siblings.is_empty() {
+    nearer = path.hops[..own else path.hops.size]
+    if nearer.find_where(number => publication.lists(number)) is some(at) {
+      return :sibling_hop(at + 1)
+    }
+  }
+
+  if own is some(at) { :own_hop(at + 1) } else { :off_path }
 }
 
 // A dictionary, and the communities that it may describe.
@@ -97,7 +103,7 @@ pub fn sources(state: State, communities: Set<Community>) -> List<Source> {
   }
 
   listed = communities.keys()
-  var wanted = by_first_part(state, listed, :pattern)
+  var wanted = by_exact_first_part(state, listed)
   whole = Frozen.of(listed)
   ranged = state.publications.all_with_key(it => it.has_first_range, true).keys()
   spec before = wanted
@@ -129,36 +135,15 @@ pub fn sources(state: State, communities: Set<Community>) -> List<Source> {
   found
 }
 
-// What ties a dictionary to a value's first part: a pattern that names it exactly, or its being one
-// of the dictionary's numbers, and public.
-type Link = pattern | number
-
-spec fn Link.ties(self, state: State, asn: Asn, first_part: Int) -> Bool {
-  match self {
-    :pattern => names(state, asn, first_part)
-    :number => state.serves(asn, first_part) and not is_private(first_part)
-  }
-}
-
-fn Link.find(self, state: State, first_part: Int) -> List<Asn> {
-  claim result.all_distinct(asn => asn)
-  claim every asn: Asn { result.has(asn) == @ties(state, asn, first_part) }
-
-  match self {
-    :pattern => state.publications.all_with_key(it => it.first_part, first_part).keys()
-    :number => if is_private(first_part) { [] } else { state.serving(first_part) }
-  }
-}
-
-// Returns the communities for each dictionary that has this link to their first parts.
-fn by_first_part(state: State, communities: [Community], link: Link) -> Map<Asn, List<Group>> {
+// Returns the communities for each dictionary that names their first parts exactly.
+fn by_exact_first_part(state: State, communities: [Community]) -> Map<Asn, List<Group>> {
   claim if communities.all_distinct(one => one) {
     every _, groups in result { have_no_repeats(groups) }
   }
 
-  claim every asn: Asn {
-    every one: Community {
-      wants(result, asn, one) == (communities.has(one) and link.ties(state, asn, one.first_part()))
+  claim every one in communities {
+    every asn: Asn {
+      if names(state, asn, one.first_part()) { wants(result, asn, one) }
     }
   }
 
@@ -186,14 +171,16 @@ fn by_first_part(state: State, communities: [Community], link: Link) -> Map<Asn,
         wants(wanted, asn, one)
           == (communities.has(one)
             and not _rest.has(one.first_part())
-            and link.ties(state, asn, one.first_part()))
+            and names(state, asn, one.first_part()))
       }
     }
 
     spec before = wanted
     group = Frozen.of(alike)
-    linked = link.find(state, first_part)
-    for done, asn in linked {
+    exact = state.publications.all_with_key(it => it.first_part, first_part).keys()
+    prove exact.all_distinct(asn => asn)
+    prove every asn: Asn { exact.has(asn) == names(state, asn, first_part) }
+    for done, asn in exact {
       invariant if communities.all_distinct(one => one) {
         every _, groups in wanted { have_no_repeats(groups) }
       }
@@ -201,7 +188,7 @@ fn by_first_part(state: State, communities: [Community], link: Link) -> Map<Asn,
       invariant every other: Asn {
         every one: Community {
           wants(wanted, other, one)
-            == (wants(before, other, one) or (linked[..done].has(other) and alike.has(one)))
+            == (wants(before, other, one) or (exact[..done].has(other) and alike.has(one)))
         }
       }
 
@@ -241,18 +228,101 @@ pub fn sources_along(state: State, communities: Set<Community>, path: AsPath) ->
     }
   }
 
-  listed = communities.keys()
-  var wanted = by_first_part(state, listed, :number)
-  whole = Frozen.of(listed)
-  for asn in path.hops.flat_map(number => state.serving(number)) { wanted[asn] = [whole] }
+  wanted = counted_by_number(state, communities.keys(), path)
+  var found = List<Source>()
+  for number, group in wanted {
+    invariant found.all_distinct(source => source.asn)
+    invariant every source in found {
+      identical(state.publications.row(source.asn), some(source.publication))
+        and source.place == place_on(path, source.asn, source.publication)
+        and not _rest.has(source.asn)
+        and source.groups.size == 1
+        and identical(wanted.get(source.asn), some(source.groups[0]))
+    }
 
-  var found = wanted.map((asn, groups) => {
-    publication = state.publications.get(asn) else panic("an index only has rows of its table")
-    Source { asn, place: place_on(path, asn, publication), publication, groups }
-  })
+    invariant every asn: Asn {
+      if wanted.has(asn) and not _rest.has(asn) and state.publications.row(asn) is not none {
+        any source in found { source.asn == asn }
+      }
+    }
+
+    asn = Asn.of(number) else continue
+    publication = state.publications.get(asn) else continue
+    found.push(Source {
+      asn,
+      place: place_on(path, asn, publication),
+      publication,
+      groups: [group],
+    })
+  }
 
   found.sort_by_int(source => source.asn)
   found
+}
+
+// Returns the communities that each AS's dictionary counts for. Some of them may have none.
+fn counted_by_number(state: State, communities: [Community], path: AsPath) -> Map<Int, Group> {
+  claim if communities.all_distinct(one => one) {
+    every _, group in result { group.all_distinct(one => one) }
+  }
+
+  claim every asn: Asn {
+    every one: Community {
+      if state.publications.row(asn) is not none {
+        has_in(result, asn, one) == (communities.has(one) and counts_along(state, path, asn, one))
+      }
+    }
+  }
+
+  var wanted = Map<Int, Group>()
+  grouped = communities.group_by(community => community.first_part())
+  prove every first_part, alike in grouped {
+    every one in alike { one.first_part() == first_part and communities.has(one) }
+  }
+
+  prove every one in communities {
+    grouped.get(one.first_part()) is some(alike) and alike.has(one)
+  }
+
+  prove if communities.all_distinct(one => one) {
+    every _, alike in grouped { alike.all_distinct(one => one) }
+  }
+
+  for first_part, alike in grouped {
+    invariant every number: Int {
+      identical(
+        wanted.get(number),
+        if _rest.has(number) or is_private(number) {
+          none
+        } else {
+          grouped.get(number).map(one => Frozen.of(one))
+        },
+      )
+    }
+
+    if not is_private(first_part) { wanted[first_part] = Frozen.of(alike) }
+  }
+
+  listers = state.listers(path.hops + grouped.keys())
+  for sibling, asn in listers {
+    if not is_private(sibling) and grouped.get(sibling) is some(alike) {
+      var joined = Set.of(alike)
+      if wanted.get(asn) is some(group) { joined.extend(group) }
+      wanted[asn] = Frozen.of(joined.keys())
+    }
+  }
+
+  whole = Frozen.of(copy communities)
+  for number in path.hops {
+    wanted[number] = whole
+    if listers.get(number) is some(asn) { wanted[asn] = whole }
+  }
+
+  wanted
+}
+
+spec fn has_in(wanted: Map<Int, Group>, number: Int, community: Community) -> Bool {
+  wanted.get(number) is some(group) and group.has(community)
 }
 
 spec fn describes(state: State, asn: Asn, community: Community) -> Bool {

@@ -163,9 +163,12 @@ fn hops_for(state: State, scope: Scope) -> List<Hop>? {
   claim is_path_of(result, state, scope)
 
   :along(path) = scope else return none
+  listers = state.listers(path.hops)
   path.hops.map(number => {
     asn = Asn.of(number) else return Hop { asn: number }
-    publication = state.publications.get(asn) else state.listing(asn)?.1 else return Hop { asn }
+    publication = state.publications.get(asn)
+      else state.publications.get(listers.get(asn) else return Hop { asn })
+      else panic("an index only has rows of its table")
     Hop { asn, operator: publication.operator, version: publication.version }
   })
 }

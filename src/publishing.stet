@@ -102,7 +102,7 @@ fn publish(caller: SignedIn<Text>, request: Request, asn: Asn, draft: Draft) -> 
 
   database.write(request, caller, (state, tx) => {
     access.permit_changing(state, tx, asn)
-    if siblings.any(sibling => state.listing(sibling) is some((other, _)) and other != asn) {
+    if state.listers(siblings).any((_, lister) => lister != asn) {
       fail error.conflict("Another dictionary lists one of these siblings.", code: "sibling_taken")
     }
 

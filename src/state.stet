@@ -61,6 +61,7 @@ pub data PublicationIndexes {
   first_part: store.Index<Int>,
   has_first_range: store.Index<Bool>,  // Its only key is true.
   sibling: store.Index<Int>,
+  has_siblings: store.Index<Bool>,  // Its only key is true.
 }
 
 pub PublicationIndexes is store.Indexes<Asn, Publication> {
@@ -78,7 +79,11 @@ pub PublicationIndexes is store.Indexes<Asn, Publication> {
       @sibling.has(number) == ((old @sibling).has(number) or publication.has_sibling(number))
     }
 
+    claim @has_siblings.has(true)
+      == ((old @has_siblings).has(true) or not publication.siblings.is_empty())
+
     @owner.add(publication.owner)
+    if not publication.siblings.is_empty() { @has_siblings.add(true) }
     for sibling in publication.siblings { @sibling.add_unique(sibling) }
 
     spans = publication.dictionary.entries.map(entry => entry.pattern.first)
@@ -118,24 +123,27 @@ const max_follows = 1_000
 
 pub fn State.last_serial(self) -> Int { @counters.get("serial") else 0 }
 
-// Returns the dictionary that lists this number as a sibling, and the AS that it's published under.
-pub fn State.listing(self, number: Int) -> (Asn, Publication)? {
-  @publications.find(it => it.sibling, number)
-}
-
 // Whether the AS has a dictionary, and this number is either that AS or one of its siblings.
 pub spec fn State.serves(self, asn: Asn, number: Int) -> Bool {
   @publications.row(asn) is some(row) and (asn == number or row.has_sibling(number))
 }
 
-// Returns the number's own dictionary, and the one that lists it, if there are such.
-pub fn State.serving(self, number: Int) -> List<Asn> {
-  claim result.all_distinct(asn => asn)
-  claim every asn: Asn { result.has(asn) == @serves(asn, number) }
+// Returns the dictionary that lists each of these numbers, for those that are siblings.
+pub fn State.listers(self, numbers: [Int]) -> Map<Int, Asn> {
+  claim every number: Int {
+    every asn: Asn {
+      (result.get(number) == asn)
+        == (numbers.has(number) and @publications.row(asn) is some(row) and row.has_sibling(number))
+    }
+  }
 
-  var found = List<Asn>()
-  if Asn.of(number) is some(asn) and @publications.has(asn) { found.push(asn) }
-  if @listing(number) is some((asn, _)) { _ = found.push_unique(asn) }
+  // Asking for each number would slow a lookup along a path even while there are no siblings.
+  var found = Map<Int, Asn>()
+  if @publications.count_by(it => it.has_siblings, true) == 0 { return found }
+  for number in numbers {
+    if @publications.find(it => it.sibling, number) is some((asn, _)) { found[number] = asn }
+  }
+
   found
 }
 
