@@ -305,6 +305,20 @@ fn counted_by_number(state: State, communities: [Community], path: AsPath) -> Ma
 
   listers = state.listers(path.hops + grouped.keys())
   for sibling, asn in listers {
+    invariant if communities.all_distinct(one => one) {
+      every _, group in wanted { group.all_distinct(one => one) }
+    }
+
+    invariant every other: Asn {
+      every one: Community {
+        has_in(wanted, other, one)
+          == (communities.has(one)
+            and not is_private(one.first_part())
+            and (other == one.first_part()
+              or (listers.get(one.first_part()) == other and not _rest.has(one.first_part()))))
+      }
+    }
+
     if not is_private(sibling) and grouped.get(sibling) is some(alike) {
       var joined = Set.of(alike)
       if wanted.get(asn) is some(group) { joined.extend(group) }
@@ -313,7 +327,23 @@ fn counted_by_number(state: State, communities: [Community], path: AsPath) -> Ma
   }
 
   whole = Frozen.of(copy communities)
-  for number in path.hops {
+  spec own = wanted
+  for done, number in path.hops {
+    invariant if communities.all_distinct(one => one) {
+      every _, group in wanted { group.all_distinct(one => one) }
+    }
+
+    invariant every other: Asn {
+      identical(
+        wanted.get(other),
+        if any hop in path.hops[..done] { hop == other or listers.get(hop) == other } {
+          some(whole)
+        } else {
+          own.get(other)
+        },
+      )
+    }
+
     wanted[number] = whole
     if listers.get(number) is some(asn) { wanted[asn] = whole }
   }

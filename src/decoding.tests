@@ -2,6 +2,7 @@ import server/saved_state
 import ./community
 import ./dictionary { Accepted, Tie }
 import ./pattern { Pattern }
+import ./state { Numbers }
 
 fn add(edit state: State, asn: Asn, patterns: [Str]) {
   entries = patterns.map(text => Entry {
@@ -11,7 +12,7 @@ fn add(edit state: State, asn: Asn, patterns: [Str]) {
   })
 
   tx = saved_state.fake_tx("ann", Moment.epoch())
-  _ = state.publish(tx, asn, "Example", Accepted(entries), siblings: [])
+  _ = state.publish(tx, Numbers(asn, []), "Example", Accepted(entries))
 }
 
 fn decode_from(searched: [Source]) -> Map<Community, Decoded> {

@@ -327,6 +327,28 @@ pub proof fn strangers_change_nothing(
   }
 }
 
+// Whatever others publish or list as their siblings, an operator's description of its own AS's
+// value is the one that's shown, unless its number is private or another dictionary was asked for.
+pub proof fn nobody_overrides_an_operator(
+  state: State,
+  scope: Scope,
+  asn: Asn,
+  community: Community,
+  shown: Result,
+) {
+  require asn == community.first_part()
+  require state.publications.row(asn) is some(row) and row.dictionary.describes(community)
+  require match scope {
+    :everyone => true
+    :only(chosen) => chosen == asn
+    :along(path) => path.hops.has(asn) or not as_path.is_private(asn)
+  }
+
+  require is_right(shown, state, scope, community)
+
+  claim shown.published_by?.asn == asn
+}
+
 // Whether the entry is its publisher's, and beats all that match in the dictionaries that count.
 // That of the AS `without` is left out.
 spec fn wins(
@@ -404,6 +426,32 @@ proof fn pick_wins(
   }
 
   claim wins(pick.entry, publisher(pick), state, scope, community, without)
+
+  prove every source in sources {
+    every rival in source.publication.dictionary.entries {
+      if source.describes(community)
+          and without != source.asn
+          and rival.pattern.matches(community) {
+        beats(
+          scope,
+          community,
+          (pick.asn, pick.publication, pick.entry),
+          (source.asn, source.publication, rival),
+        )
+      }
+    }
+  } by {
+    if source.asn != pick.asn { share_no_sibling(state, pick.asn, source.asn) }
+  }
+}
+
+proof fn share_no_sibling(state: State, one: Asn, other: Asn) {
+  require state.is_valid() and one != other
+
+  claim if state.publications.row(one) is some(row)
+      and state.publications.row(other) is some(rival) {
+    every sibling in row.siblings { not rival.has_sibling(sibling) }
+  }
 }
 
 // Within a dictionary the narrower entry wins outright. Between two, the value's own AS comes

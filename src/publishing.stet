@@ -8,7 +8,7 @@ import ./access
 import ./as_path { is_private }
 import ./dictionary { Accepted, Category, Entry, has_no_controls, max_entries, Meaning, Tie }
 import ./pattern { Pattern, spells }
-import ./state { are_fit_siblings, Asn, database, OperatorName, Publication, Siblings }
+import ./state { Asn, database, Numbers, OperatorName, Publication, Siblings }
 
 pub fn add_routes(edit router: http.Router<Text>) {
   router.read("GET /dictionaries", list)
@@ -94,33 +94,31 @@ const publishes = rate.Rate { name: "publishes", n: 60, per: 1m }
 
 fn publish(caller: SignedIn<Text>, request: Request, asn: Asn, draft: Draft) -> Response {
   rate.enforce(publishes, caller.id)
-  siblings = check_siblings(asn, draft.siblings else [])
+  numbers = check_siblings(asn, draft.siblings else [])
   dictionary = match request.compute(() => check_draft(draft)) {
     :accepted(accepted) => accepted
     :refused(refusal) => return http.json(422, json.encode(refusal))
   }
 
   database.write(request, caller, (state, tx) => {
-    access.permit_changing(state, tx, asn)
-    if state.listers(siblings).any((_, lister) => lister != asn) {
+    access.permit_changing(state, tx, numbers.asn)
+    if state.listers(numbers.siblings).any((_, lister) => lister != numbers.asn) {
       fail error.conflict("Another dictionary lists one of these siblings.", code: "sibling_taken")
     }
 
-    publication = state.publish(tx, asn, draft.operator, dictionary, siblings)
+    publication = state.publish(tx, numbers, draft.operator, dictionary)
     http.json_of(if publication.version == 1 { 201 } else { 200 }, summary(asn, publication))
   })
 }
 
-// Returns them in rising order. Their type has already refused a long list and a reserved number.
-fn check_siblings(asn: Asn, sent: Siblings) -> Siblings {
+// The list's type has already refused one that's too long or has a reserved number.
+fn check_siblings(asn: Asn, sent: Siblings) -> Numbers {
   claim succeeds
     == (sent.all_distinct(number => number) and every number in sent {
       number != asn and not is_private(number) and not is_private(asn)
     })
 
-  claim if succeeds {
-    is_permutation(result, sent) and are_fit_siblings(asn, result)
-  }
+  claim if succeeds { result.asn == asn and is_permutation(result.siblings, sent) }
 
   for at, number in sent {
     if is_private(asn) { fail bad_siblings("a private AS number can't have any") }
@@ -132,7 +130,7 @@ fn check_siblings(asn: Asn, sent: Siblings) -> Siblings {
     if sent[..at].has(number) { fail bad_siblings("can't have a number twice") }
   }
 
-  sent.sorted()
+  Numbers(asn, sent.sorted())
 }
 
 fn bad_siblings(reason: error.Sentence) -> error.Error {

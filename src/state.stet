@@ -28,13 +28,23 @@ pub data Publication {
 }
 
 // Whether the dictionary of this AS may be saved with these siblings.
-pub fn are_fit_siblings(asn: Asn, siblings: [Asn]) -> Bool {
+fn are_fit_siblings(asn: Asn, siblings: [Asn]) -> Bool {
   every at, sibling in siblings {
     not is_private(asn)
       and not is_private(sibling)
       and sibling != asn
       and (at == 0 or siblings[at - 1] < sibling)
   }
+}
+
+// The AS numbers that a dictionary may be published with.
+pub type Numbers { pub readonly asn: Asn, pub readonly siblings: Siblings }
+  claim are_fit_siblings(@asn, @siblings)
+
+pub fn Numbers.new(asn: Asn, siblings: Siblings) -> Numbers {
+  proved require are_fit_siblings(asn, siblings)
+
+  Numbers { asn, siblings }
 }
 
 pub spec fn Publication.has_sibling(self, number: Int) -> Bool {
@@ -132,8 +142,7 @@ pub spec fn State.serves(self, asn: Asn, number: Int) -> Bool {
 pub fn State.listers(self, numbers: [Int]) -> Map<Int, Asn> {
   claim every number: Int {
     every asn: Asn {
-      (result.get(number) == asn)
-        == (numbers.has(number) and @publications.row(asn) is some(row) and row.has_sibling(number))
+      (result.get(number) == asn) == (numbers.has(number) and @is_lister(asn, number))
     }
   }
 
@@ -147,10 +156,26 @@ pub fn State.listers(self, numbers: [Int]) -> Map<Int, Asn> {
   found
 }
 
-// No saved dictionary has a tie. `rules` has every change prove that it keeps this true.
+// No saved dictionary has a tie, and no two list the same sibling. `rules` has every change prove
+// that it keeps this true.
 pub spec fn State.is_valid(self) -> Bool {
-  every asn: Asn {
+  @has_no_shared_siblings() and every asn: Asn {
     if @publications.row(asn) is some(row) { has_no_ties(row.dictionary.entries) }
+  }
+}
+
+// Whether the AS has a dictionary, and that lists this number.
+pub spec fn State.is_lister(self, asn: Asn, number: Int) -> Bool {
+  @publications.row(asn) is some(row) and row.has_sibling(number)
+}
+
+pub spec fn State.has_no_shared_siblings(self) -> Bool {
+  every number: Int {
+    every one: Asn {
+      every other: Asn {
+        if @is_lister(one, number) and @is_lister(other, number) { one == other }
+      }
+    }
   }
 }
 
@@ -160,17 +185,17 @@ pub proof fn new_state_is_valid() { claim State {}.is_valid() }
 pub fn State.publish(
   edit self,
   tx: Tx,
-  asn: Asn,
+  numbers: Numbers,
   operator: OperatorName,
   accepted: Accepted,
-  siblings: Siblings,
 ) -> Publication {
-  claim identical(@publications.row(asn), some(result))
-  claim @publications.differs_only_at(old @publications, asn)
+  claim identical(@publications.row(numbers.asn), some(result))
+  claim @publications.differs_only_at(old @publications, numbers.asn)
   claim result.dictionary.entries == accepted.dictionary.entries and result.operator == operator
-  claim result.siblings == siblings
-  claim result.version == ((old @publications).row(asn)?.version else 0) + 1
+  claim result.siblings == numbers.siblings
+  claim result.version == ((old @publications).row(numbers.asn)?.version else 0) + 1
 
+  Numbers { asn, siblings } = numbers
   version = (@publications.get(asn)?.version else 0) + 1
 
   // A plain count would go back with a restore from a backup, behind its followers' positions.

@@ -16,7 +16,7 @@ fn is_allowed(user_id: Str, make_edit: fn(edit State)) -> Bool {
 
 fn publish_as(edit state: State, owner: Str, asn: Asn) {
   tx = saved_state.fake_tx(owner, Moment.epoch())
-  _ = state.publish(tx, asn, "Example", Accepted([]), siblings: [])
+  _ = state.publish(tx, Numbers(asn, []), "Example", Accepted([]))
 }
 
 test "only its owner can change a dictionary" {
@@ -53,8 +53,10 @@ test "a new version names its operator and has no control character" {
 }
 
 fn allows_siblings(asn: Asn, siblings: Siblings) -> Bool {
-  tx = saved_state.fake_tx("ann", Moment.epoch())
-  is_allowed("ann", state => _ = state.publish(tx, asn, "Example", Accepted([]), siblings))
+  is_allowed("ann", state => {
+    publish_as(edit state, "ann", asn)
+    _ = state.publications.update(asn, row => row.siblings = siblings)
+  })
 }
 
 test "siblings are a public AS's other public numbers, in order" {
