@@ -208,6 +208,36 @@ fn check_crowd(url: Url, pattern: Str) {
   io.remove_tree("data")
 }
 
+// 200 dictionaries have ten siblings each, and describe everything. Each value begins with a
+// different sibling, and the path goes through one of each of the first hundred's.
+fn check_most_siblings(url: Url) {
+  server = start()
+  anything = Entry { pattern: "*:*", meaning: "Anything", category: "origin" }
+  for first in 0..200 by 20 {
+    owner = sign_up(url, "owner{first}")
+    for at in first..first + 20 {
+      publish(owner, 100_000 + at, [anything], List.filled_by(10, nth => 1 + at * 10 + nth))
+    }
+  }
+
+  api = sign_up(url, "ann")
+  communities = List.filled_by(max_values, at => "{1 + at}:1").join(" ")
+  path = List.filled_by(100, at => "{1 + at * 10}").join(" ")
+  began = Clock.monotonic()
+  found = api.post_json<Results>("/lookup", json.encode(Lookup { communities, path })).results
+  Console.print("{Clock.monotonic() - began} along a path of siblings")
+  is_right = found.size == max_values and every at, result in found {
+    result.published_by.asn == 100_000 + at / 10
+      and result.published_by.hop == (if at < 1_000 { some(at / 10 + 1) } else { none })
+      and result.runner_up?.published_by.hop == (if at < 10 { 2 } else { 1 })
+      and result.also_described_count == (if at < 1_000 { 99 } else { 100 })
+  }
+
+  if not is_right { panic("a sibling's value got the wrong answer") }
+  _ = exec.stop(server, :kill, 0s)
+  io.remove_tree("data")
+}
+
 // A release that allowed any text wrote this folder. In it, the member "early" has published for
 // AS64501, with a blank operator and an escape sequence.
 const old_data = embed "old_data/"
@@ -245,6 +275,7 @@ fn main() {
 
   // A lookup finds these two kinds of dictionary by different indexes.
   for pattern in ["*:*", "65000:*"] { check_crowd(url, pattern) }
+  check_most_siblings(url)
 
   var server = start()
   api = sign_up(url, "ann")
