@@ -14,6 +14,10 @@ pub type Group = Frozen<List<Community>>
 pub type Place = no_path | off_path | own_hop(Size) | sibling_hop(Size)
 
 pub fn Place.hop(self) -> Size? {
+  claim every hop: Size {
+    (result == hop) == (self == :own_hop(hop) or self == :sibling_hop(hop))
+  }
+
   match self {
     :own_hop(hop) | :sibling_hop(hop) => hop
     :no_path | :off_path => none

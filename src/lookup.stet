@@ -311,6 +311,14 @@ pub proof fn strangers_change_nothing(
 
   claim if first.text == second.text { first == second }
 
+  // This only makes the proof quicker.
+  prove every asn: Asn {
+    identical(
+      in_scope(before, :along(path), asn, community),
+      in_scope(after, :along(path), asn, community),
+    )
+  }
+
   prove first.status == second.status
   prove first.entry == second.entry and first.published_by == second.published_by
   prove first.runner_up == second.runner_up
