@@ -62,9 +62,42 @@ itself out too. Put those in,** or their dictionaries won't count as hops.
   Brackets only separate, and a last `i`, `e` or `?` is ignored. Any other word, more than 100 hops,
   or a path together with `dictionary` gets 400.
 
+## One dictionary for several AS numbers
+A publish can list up to ten of the network's other AS numbers as `siblings`:
+
+    curl -X PUT 127.0.0.1:8080/dictionaries/3356 -H "Authorization: Bearer $TOKEN" --json '{
+      "operator": "Near Net",
+      "siblings": [3549, 209],
+      "entries": [
+        {"pattern": "3549:*", "meaning": "Internal use", "category": "informational"},
+        {"pattern": "65000:*", "meaning": "No export to this AS", "category": "action"}
+      ]}'
+
+    curl '127.0.0.1:8080/lookup?communities=65000:1&path=3549+396982'
+
+    {"results": [{
+       "text": "65000:1", "status": "known", "community": "65000:1",
+       "entry": {"pattern": "65000:*", "meaning": "No export to this AS", "category": "action"},
+       "published_by": {"asn": 3356, "operator": "Near Net", "version": 1, "hop": 1},
+       "also_described_by": [], "also_described_count": 0}],
+     "path": [{"asn": 3549, "operator": "Near Net", "version": 1}, {"asn": 396982}]}
+
+- A value that begins with a sibling is the dictionary's own, on the path or off it. Patterns are
+  read as written, so `3356:2` doesn't describe `3549:2`.
+- A hop that's a sibling brings the dictionary onto the path. It counts once, at its nearest number.
+- **If a sibling has a dictionary of its own, that one comes first:** on its values, in a tie at its
+  hop, and in the reply's `path`. So withdraw any copies that you published for your siblings.
+- `published_by`, `also_described_by`, `dictionary`, follows and `/dictionaries` go by the number
+  that it's published under. `GET /dictionaries/3356` shows the siblings in rising order.
+- Each publish replaces the list, and a withdrawal ends it. A list gets 400 if it's too long, or has
+  a repeat, the dictionary's own number, a private number or a reserved one, and so does any sibling
+  of a private number. It gets 409 if another dictionary lists one of its numbers.
+
 ## Limits to know of
 - **Nobody checks who publishes for an AS number.** The first account to publish for one holds it,
   whether or not it runs that network.
+- **Nor does anyone check siblings.** The first dictionary to list a number holds it as a sibling, and
+  counts on every path through it. That doesn't stop anyone from publishing under that number.
 - **A stranger can give a meaning to a value that its own AS doesn't describe.** So look at who it's
   `published_by`, give a `path`, or ask for one `dictionary`.
 - **A lookup with neither takes longer the more such dictionaries there are.** Beside 8,000 that
@@ -113,34 +146,43 @@ Proved:
   dictionary or follows, or change a dictionary without giving it a new serial number, which is what
   decoded answers are kept under. No route can save a version whose operator is blank, or whose
   operator, meanings or categories fail the test for control characters.
+- **Siblings.** A list of up to ten AS numbers passes its check if and only if it has no repeat, and
+  none is private, the dictionary's own or given to a private number. No route can save any other
+  list, one that's out of order, or a sibling that another dictionary lists.
 - **Lookups,** with a `path`, a `dictionary` or neither. Each value that's read from the list has one
   result, in order. A community is `unknown` only if no dictionary that counts for it describes it.
   Otherwise it gets the matching entry that covers fewer values than any other in its dictionary,
   with that dictionary's operator, version and hop. Of those that count, its own AS's dictionary
-  comes first, then the most specific, and then the nearest hop, or without a path the lowest AS
-  number. `also_described_count` is the number of the others that describe it, and
-  `also_described_by` is the lowest ten of just those, in rising order.
-- **Paths,** once they've been read. Just the hops' dictionaries count for a community, and its own
-  AS's unless that's private. Nothing that anyone else publishes or withdraws changes its result.
-  It has a `runner_up` if and only if there's a path and a second dictionary that counts describes
-  it, and that's what would win without the first. The reply's `path` has each hop in order, with
-  the same operator and version as the results were decoded from.
+  comes first, whoever lists that AS, and next the one that lists it as a sibling. Then comes the most
+  specific, and then the nearest hop, or without a path the lowest AS number. At one hop, that
+  number's own dictionary comes first. `also_described_count` is the number of the others that
+  describe it, each counted once, and `also_described_by` is the lowest ten of just those, in rising
+  order.
+- **Paths,** once they've been read. A dictionary counts for a community just if one of its numbers
+  is a hop, or is the community's own AS and isn't private. Its `hop` is the nearest of its numbers.
+  No publish or withdrawal changes the result, unless that dictionary counts before it or after it.
+  A result has a `runner_up` if and only if there's a path and a second dictionary that counts
+  describes the value, and that's what would win without the first. The reply's `path` has each hop
+  in order, with its own dictionary or else the one that lists it, at the same operator and version
+  as the results were decoded from.
 - **News.** A reply lists a dictionary if and only if you follow it and its current version came
   after both your follow and your position. It gives that version, and its `next` is before any
   later publish. No route can move the start of a follow.
 
 Where the proofs stop:
 - The proof of a lookup supposes that the cache returns what searching that version would.
-- It also supposes that no saved dictionary has a tie. That's proved of a new store and of every
-  change, but it isn't checked as the data is loaded.
+- It also supposes that no saved dictionary has a tie, and that no two list the same sibling. That's
+  proved of a new store and of every change, but ties aren't checked as the data is loaded.
 - They end at a reply's fields, before the JSON, and say nothing of a request that fails or panics.
   They take the store, its indexes and the rest of Stet's libraries as given.
 
 Only tested:
 - That an answer after a publish or a withdrawal is the same as decoding afresh, whatever paths were
   asked about before. Both lookup routes are compared with a separate model over drawn publishes,
-  withdrawals, restarts and repeated lists, with a drawn `path`, a `dictionary` or neither. Two more
-  tests have lookups race with publishes.
+  siblings, withdrawals, restarts and repeated lists, with a drawn `path`, a `dictionary` or neither.
+  Three more tests have lookups race with publishes.
+- That bad siblings get 400 and taken ones 409, even in a race, that a refusal changes nothing, and
+  that a dictionary which was saved before siblings existed has none.
 - Reading a path's text as hops, and refusing a bad one.
 - Which characters count as control characters, that their refusal is a 400 that names the field,
   and that older data which has them still opens.
