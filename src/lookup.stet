@@ -311,7 +311,7 @@ pub proof fn strangers_change_nothing(
 
   claim if first.text == second.text { first == second }
 
-  // This only makes the proof quicker.
+  // The same dictionaries count in both states, at the same versions.
   prove every asn: Asn {
     identical(
       in_scope(before, :along(path), asn, community),
