@@ -132,9 +132,8 @@ key can do whatever a `read` key can.
 ## What's proved, and what's tested
 Proved:
 - **Communities.** One such as `64500:100` or `64500:1:2` that's read and written again is the same
-  text. Each part fits its width, and every community whose parts fit can be read. Once a bare
-  32-bit number has been picked out of a list as a value, it's read as its two halves if and only if
-  it's at least 65536.
+  text. Each part fits its width, and every community whose parts fit can be read. A number that's
+  taken for Cisco's 32-bit form is split into the right two halves.
 - **Patterns.** A text is read as a pattern if and only if each of its two or three parts is a
   number, `*` or a range that runs forward, within its width. The pattern matches just the values
   that those parts allow, its coverage is their count, and it reads back from the text that it's
@@ -142,35 +141,42 @@ Proved:
 - **Ties.** A draft whose patterns can all be read is refused as ambiguous if and only if two of
   them share a value and cover equally many. The refusal's `patterns` and `positions` are such a
   pair. Otherwise its entries are accepted as they were sent, and a publish saves what was accepted.
-- **Saved dictionaries.** No route can save one that has a tie. No route can change another member's
-  dictionary or follows, or change a dictionary without giving it a new serial number, which is what
-  decoded answers are kept under. No route can save a version whose operator is blank, or whose
-  operator, meanings or categories fail the test for control characters.
+- **Saved dictionaries.** No route can save one that has a tie, or change another member's dictionary
+  or follows. Each new version gets a higher serial number than any before it. No route can save a
+  version whose operator is blank, or whose operator, meanings or categories fail the test for control
+  characters.
 - **Siblings.** A list of up to ten AS numbers passes its check if and only if it has no repeat, and
   none is private, the dictionary's own or given to a private number. No route can save any other
   list, one that's out of order, or a sibling that another dictionary lists.
-- **Lookups,** with a `path`, a `dictionary` or neither. Each value that's read from the list has one
-  result, in order. A community is `unknown` only if no dictionary that counts for it describes it.
-  Otherwise it gets the matching entry that covers fewer values than any other in its dictionary,
-  with that dictionary's operator, version and hop. Of those that count, its own AS's dictionary
-  comes first, whoever lists that AS, and next the one that lists it as a sibling. Then comes the most
-  specific, and then the nearest hop, or without a path the lowest AS number. At one hop, that
-  number's own dictionary comes first. `also_described_count` is the number of the others that
-  describe it, each counted once, and `also_described_by` is the lowest ten of just those, in rising
-  order.
-- **Paths,** once they've been read. A dictionary counts for a community just if one of its numbers
-  is a hop, or is the community's own AS and isn't private. Its `hop` is the nearest of its numbers.
-  No publish or withdrawal changes the result, unless that dictionary counts before it or after it.
-  A result has a `runner_up` if and only if there's a path and a second dictionary that counts
-  describes the value, and that's what would win without the first. The reply's `path` has each hop
-  in order, with its own dictionary or else the one that lists it, at the same operator and version
-  as the results were decoded from.
+- **Which dictionaries count.** With `dictionary`, just that one counts, and with neither that nor a
+  `path`, all do. With a path, one counts if its number or a sibling is a hop, and its `hop` is the
+  nearest of those. It also counts for a value that begins with one of those numbers, unless that's
+  private. Along a path, publishing or withdrawing a dictionary changes a value's result only if it
+  counts for that value, before or after.
+- **Lookups.** Each value that's read from the list has one result, in order. A community is `unknown`
+  only if no dictionary that counts describes it. Otherwise it gets the winning dictionary's most
+  specific matching entry, with that dictionary's operator, version and hop. Of the dictionaries that
+  count and describe it, the winner is:
+  1. the one that's published under the value's first part, whoever published it
+  2. or else the one that lists that number as a sibling
+  3. or else the one with the most specific pattern. A tie goes to the nearest hop, and at one hop to
+     the dictionary that's published under that number. Without a path it goes to the lowest AS number.
+- **The other dictionaries.** `also_described_count` is how many others count and describe the value,
+  each counted once, and `also_described_by` is the lowest ten of them, in rising order. If there are
+  any and there's a path, `runner_up` is what would win without the winner's dictionary. Otherwise
+  there's no `runner_up`.
+- **The reply's `path`** has each hop in order, with the dictionary that's published under it, or else
+  the one that lists it. It shows the same versions as the results were decoded from.
 - **News.** A reply lists a dictionary if and only if you follow it and its current version came
   after both your follow and your position. It gives that version, and its `next` is before any
   later publish. No route can move the start of a follow.
 
 Where the proofs stop:
-- The proof of a lookup supposes that the cache returns what searching that version would.
+- They begin once a list has been read as values, and a path as hops. Which words are values, and
+  which notation each is in, is only tested. REVIEWS.md has lists that are read wrongly.
+- They don't say that a dictionary comes from the network that it names. A stranger who lists a hop as
+  a sibling counts on that path. One who publishes under your sibling comes before you on its values.
+- The proof of a lookup supposes that the cache returns what searching the current version would.
 - It also supposes that no saved dictionary has a tie, and that no two list the same sibling. That's
   proved of a new store and of every change, but ties aren't checked as the data is loaded.
 - They end at a reply's fields, before the JSON, and say nothing of a request that fails or panics.
@@ -187,9 +193,9 @@ Only tested:
 - Which characters count as control characters, that their refusal is a 400 that names the field,
   and that older data which has them still opens.
 - Splitting a pasted list at each kind of space and separator, leaving out only labels and
-  punctuation, telling extended communities from standard ones, and reading tuples and well-known
-  names. Drawn routes are printed in eight routers' formats, which were written by hand, and not
-  captured from routers.
+  punctuation, telling extended communities from standard ones, and recognizing tuples, bare numbers
+  and well-known names. Drawn routes are printed in eight routers' formats, which were written by hand,
+  and not captured from routers.
 - That the routes accept valid requests and pass them on to the proved code, and the replies' JSON,
   including a refusal's message and the order of news.
 - That a waiting follower is woken, and that `after` becomes their position. News is compared with a
