@@ -59,3 +59,68 @@ All of it was against the built server.
 - A second server on the same data, and a journal cut short. It refuses to start in both cases.
 - Dictionaries of 10,000 entries in nearly 4 MiB, 2,000 values with the longest meanings, 64 callers at
   once, and 120 KB of repeated labels or brackets. Nothing panicked.
+
+## 2027-01-07, at 4e9d15c
+
+This review looked where the one above didn't. The code is the same, so its findings still stand.
+
+### Bug
+**When the server's memory is full, a deleted account's dictionaries and `read` key stay in use.**
+1. Start the server with `STET_MEMORY=512M`. Sign up, and make a `read` key.
+2. Publish for AS100 and each number after it, 20 to an account, until a publish is refused. That
+   took 67 dictionaries and 17 s. Each has 10,000 entries with meanings of 340 characters, and
+   every pattern has a first part of its own: `1000000:1:1`, `1000001:1:1` and so on.
+3. Send `DELETE /me` as the first account. It gets 204.
+
+- **Right answer:** its 20 dictionaries and its key go. NOTES.md says that they do, just after the
+  reply and usually within a second. If they can't, the member shouldn't be told that it's done.
+- **What it did:** 90 s later all 20 were still listed, `1000001:1:1` was still `known`, and the key
+  still got 200 from `POST /lookup`. Another member got 403 for AS100. The owner can't log in any
+  more, so can't withdraw them or revoke the key. The log keeps saying that
+  `members.clean_up_removed is stuck`, and that it ran out of memory.
+- It's the same with `1G` and 144 dictionaries. With smaller publishes added after step 2, it was
+  watched for five minutes and across a restart, and nothing had gone.
+- They did go once another account was deleted, or the server was given more memory. They went within
+  seconds when there were only 60 dictionaries, and within 20 s on a full server whose patterns all
+  began with their own dictionary's AS.
+
+It takes a full server and odd dictionaries, but anyone who can sign up can bring both about.
+
+### For the owner to decide
+The worst is first.
+
+1. **One stranger can fill the server's memory.** Nothing caps the total that's published, and the
+   steps above took four accounts at 512 MB, and sixteen accounts and 75 s at 2 GB. Large publishes
+   then get 507, 503 or 500. With smaller ones added, `GET /dictionaries/:asn` of a large dictionary
+   got 503, and at times a sign-up, a withdrawal or a publish of one entry got 500. Small lookups went
+   on working. No route lets the owner remove a stranger's dictionaries, and README.md's limits don't
+   mention memory. Should there be a cap, or a way to remove an account?
+2. **A looking glass's comments are decoded as communities.**
+   `64500:1 (Internet Exchange) 64500:2 (Do not blackhole)` also gives `0:0` and `65535:666`, so a route
+   seems to be blackholed when it isn't. From the rest of a route's output, `Age: 2d 10:15:32` gives a
+   large community, and `Metric: 100000` gives `1:34464`. Each is `known` if a dictionary describes it.
+3. **A misspelled `path` is ignored by `GET /lookup`.** AS3356 publishes `65000:*`, and a stranger
+   `65000:1`. With `path=3356` the value is AS3356's. With `as_path=3356`, `Path=3356` or an empty
+   `dictionary=`, it's the stranger's, with a 200. `POST /lookup` gives 400 for `as_path`.
+4. **Some labels don't end the extended communities.** `64500:1` is unreadable in
+   `Extended: RT:1:1 Standard: 64500:1` and in `{"ext_communities": [], "std_communities": ["64500:1"]}`.
+   The other way round, `{"extended": ["64500:9"]}` is decoded as a standard community, much as in the
+   first review's bug. These too were written by hand.
+5. **`GET /dictionaries?from=100050` gives the first page,** with no error, as does any other `from`
+   that I made up. It has to be a page's `next`, as README.md says, but it looks like an AS number's place.
+
+### What was tried, and was right
+All of it was against the built server.
+- 1,500 drawn dictionaries, with ranges at both ends of each width. The 205 refusals named a real tie
+  with the right count, and about 104,000 values got the entry that a separate model gave.
+- 30,000 drawn lists of brackets, labels and odd characters, a quarter with a drawn path. Nothing
+  panicked, and none swallowed the value after it. Also about 70 lists by hand, and bad UTF-8 and JSON.
+- Data from the first ticket's build (263899e), opened by this one: dictionaries, keys, follows and a
+  follower's `after` all carried over. Going back once there are siblings is refused.
+- A write that the disk refuses, by a limit on file size. It got 507, and the last version was kept.
+- Idempotency keys across members and keys. The limit on publishes across two keys, and on lookups.
+- News: a key revoked during a wait, 110 waiting at once, 100 that hung up, a stop during a wait, a
+  number changing hands, and a follower of 16 racing publishers, who got each one's last version.
+- `GET /lookup` of up to 2,000 values beside 8,000 dictionaries (2 s), and paging through them all.
+- 180 of the slowest publishes at once. About half got 503, and a small lookup took at most 0.3 s.
+- Deleting an account with 20 of the largest dictionaries, with memory to spare: 0.6 s, or 2 s under load.
