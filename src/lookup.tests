@@ -449,3 +449,41 @@ test "on a path, a number's own dictionary comes before the one that lists it, a
       == ["3356:0-99 of AS3356, then 3356:2 of AS7, also [1,7] of 2"]
   })
 }
+
+// Ann publishes AS3356, and Bo publishes AS7 with the siblings 3356 and 2914, in either order.
+fn publish_beside_a_stranger() -> TestClient {
+  (ann, bo, is_ann_first) = (sign_up("ann"), sign_up("bo"), each(true, false))
+  for is_anns_turn in [is_ann_first, not is_ann_first] {
+    reply = if is_anns_turn {
+      put_dictionary(ann, 3356, [("3356:0-5", "Ours"), ("65000:*", "Ours")])
+    } else {
+      put_with_siblings(bo, 7, [("3356:9", "Theirs"), ("65000:1", "Theirs")], [3356, 2914])
+    }
+
+    expect reply.status() == 201
+  }
+
+  ann
+}
+
+test "a stranger who lists my number doesn't get onto my path, or count for my values" {
+  with_server(() => {
+    ann = publish_beside_a_stranger()
+    for _ in 0..2 {
+      expect outline(decode_along(ann, "65000:1 3356:9", "3356 15169"))
+        == ["65000:* of AS3356 at 1, also [] of 0", "unknown"]
+
+      kill()
+      start([])
+    }
+
+    expect outline(decode_along(ann, "65000:1 3356:9", "3356 2914")) == [
+      "65000:1 of AS7 at 2, then 65000:* of AS3356 at 1, also [3356] of 1",
+      "3356:9 of AS7 at 2, also [] of 0",
+    ]
+
+    _ = ann.delete("/dictionaries/3356")
+    expect outline(decode_along(ann, "65000:1 3356:9", "3356 15169"))
+      == ["65000:1 of AS7 at 1, also [] of 0", "3356:9 of AS7 at 1, also [] of 0"]
+  })
+}
