@@ -198,7 +198,15 @@ fn is_tie(a: [Part], b: [Part]) -> Bool {
 
 // Each entry's meaning names the step that published it, so an old answer can't pass for a new one.
 data Published { owner: Size, version: Int, step: Int, shapes: List<Shape>, siblings: List<Int> }
-data Candidate { asn: Int, hop: Int?, is_own_hop: Bool, published: Published, shape: Shape }
+
+data Candidate {
+  asn: Int,
+  numbers: List<Int>,
+  hop: Int?,
+  is_own_hop: Bool,
+  published: Published,
+  shape: Shape,
+}
 
 // What's asked for, beside the list. A `path` may have repeats.
 data Filter { only: Int? = none, path: List<Int>? = none }
@@ -216,9 +224,7 @@ fn Filter.hops(self) -> List<Int> {
 
 fn winner(candidates: [Candidate], value: [Small]) -> Candidate? {
   var own = candidates.filter(one => one.asn == value[0])
-  if own.is_empty() {
-    own = candidates.filter(one => one.published.siblings.has(value[0]))
-  }
+  if own.is_empty() { own = candidates.filter(one => one.numbers.has(value[0])) }
 
   (if own.is_empty() { copy candidates } else { own })
     .sorted_by(one => (count_values(one.shape), one.hop else 0, not one.is_own_hop, one.asn))
@@ -256,13 +262,15 @@ fn fresh_result(model: Map<Int, Published>, value: [Small], filter: Filter) -> T
   hops = filter.hops()
   var candidates = List<Candidate>()
   for asn, published in model {
-    numbers = published.siblings + [asn]
+    // While another member holds a number's dictionary, listing that number counts for nothing.
+    held_by_others = model.keys().filter(other => model.get(other)?.owner != published.owner)
+    numbers = published.siblings.filter(number => not held_by_others.has(number)) + [asn]
     if not filter.allows(asn, numbers, value) { continue }
     nearest = numbers.filter_map(number => hops.find(number)).min()
     (hop, is_own_hop) = (nearest.map(at => at + 1), nearest == hops.find(asn))
     for shape in published.shapes {
       if fits(shape, value) {
-        candidates.push(Candidate { asn, hop, is_own_hop, published, shape })
+        candidates.push(Candidate { asn, numbers, hop, is_own_hop, published, shape })
       }
     }
   }

@@ -357,6 +357,32 @@ pub proof fn nobody_overrides_an_operator(
   claim shown.published_by?.asn == asn
 }
 
+// While a member holds a number's dictionary, whether a stranger lists that number changes nothing
+// in any lookup's reply.
+pub proof fn listing_a_held_number_changes_nothing(
+  before: State,
+  after: State,
+  held: Asn,
+  stranger: Asn,
+  scope: Scope,
+  community: Community,
+  shown: Result,
+  hops: List<Hop>?,
+) {
+  require after.publications.differs_only_at(before.publications, stranger)
+  require before.publications.row(held) is some(mine)
+    and before.publications.row(stranger) is some(theirs)
+    and after.publications.row(stranger) is some(changed)
+    and mine.owner != theirs.owner
+    and identical(changed, Publication { ..theirs, siblings: changed.siblings })
+    and every number: Int {
+      number == held or changed.has_sibling(number) == theirs.has_sibling(number)
+    }
+
+  claim if is_right(shown, before, scope, community) { is_right(shown, after, scope, community) }
+  claim if is_path_of(hops, before, scope) { is_path_of(hops, after, scope) }
+}
+
 // Whether the entry is its publisher's, and beats all that match in the dictionaries that count.
 // That of the AS `without` is left out.
 spec fn wins(
