@@ -1,14 +1,9 @@
 # Notes
 
 ## Open questions
-1. **What if a sibling has a dictionary of its own?** The ticket on siblings refuses neither publish,
-   and has the dictionary that lists a number win on that number's values. Anyone could then override
-   an operator by listing its number, against rule 6. So both publishes are accepted, in either order
-   and whoever owns them, and the number's own dictionary comes first: on its values, in a tie at its
-   hop, and in the reply's `path`. The one that lists it still counts. That leaves two things. A
-   stranger can list 3356 to get onto every path through it, and then win on a value such as `65000:1`
-   by a narrower pattern. And a stranger can publish under my sibling, and then come before me on its
-   values. Should either publish get 409 instead?
+1. **Should a listing that counts for nothing still take the sibling?** If a stranger lists 3549 before
+   I do, I get 409 for listing it, even while I hold 3549's dictionary. The ticket only voids their
+   listing on that number's values and at its hop, so rule 16 stands. The 409 names their AS.
 
 ## Rules that must always hold
 1. Of a dictionary's patterns that match my value, I get the one that covers the fewest values.
@@ -34,14 +29,17 @@
 15. A dictionary counts once for a value, however many of its numbers are on the path.
 16. No two dictionaries list the same sibling, and a refused publish changes nothing.
 17. While no dictionary has siblings, they change no answer and slow no lookup.
+18. While I hold a number's dictionary, a stranger's listing that number changes no lookup's answer.
 
 ## Other rules
-- A dictionary's numbers are the one that it's published under and its siblings.
+- A dictionary's numbers are the one that it's published under and its siblings, but for any whose
+  own dictionary another member holds. Such a sibling is still shown, and counts again once that
+  dictionary has gone.
 - Without a path or a `dictionary`, every dictionary counts. With a path, one counts if any of its
   numbers is a hop, and its `hop` is the nearest of those. It also counts for a value that begins
   with one of its numbers, unless that's private (64512 to 65534, or 4200000000 to 4294967294).
 - If several dictionaries that count describe a value, the one that's published under the value's
-  first part wins, and next one that lists that as a sibling. Among the rest the most specific wins,
+  first part wins, and next one that has that among its numbers. Among the rest the most specific wins,
   and then the nearest hop, or without a path the lowest AS number. Of two at one hop, the one that's
   published under that hop's number is the nearer.
 - With a path, a result's `runner_up` is what would have won without the winner's dictionary. Its AS

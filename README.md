@@ -85,8 +85,11 @@ A publish can list up to ten of the network's other AS numbers as `siblings`:
 - A value that begins with a sibling is the dictionary's own, on the path or off it. Patterns are
   read as written, so `3356:2` doesn't describe `3549:2`.
 - A hop that's a sibling brings the dictionary onto the path. It counts once, at its nearest number.
-- **If a sibling has a dictionary of its own, that one comes first:** on its values, in a tie at its
-  hop, and in the reply's `path`. So withdraw any copies that you published for your siblings.
+- **Keep an empty dictionary under each of your siblings,** which stops strangers publishing there.
+  While another member holds a number's dictionary, listing that number counts for nothing, on its
+  values or at its hop.
+- If you hold both dictionaries, both count, and the sibling's own comes first: on the values of its
+  AS that it describes, in a tie at its hop, and in the reply's `path`.
 - `published_by`, `also_described_by`, `dictionary`, follows and `/dictionaries` go by the number
   that it's published under. `GET /dictionaries/3356` shows the siblings in rising order.
 - Each publish replaces the list, and a withdrawal ends it. A list gets 400 if it's too long, or has
@@ -97,7 +100,7 @@ A publish can list up to ten of the network's other AS numbers as `siblings`:
 - **Nobody checks who publishes for an AS number.** The first account to publish for one holds it,
   whether or not it runs that network.
 - **Nor does anyone check siblings.** The first dictionary to list a number holds it as a sibling, and
-  counts on every path through it. That doesn't stop anyone from publishing under that number.
+  counts on every path through it, until another member publishes under that number.
 - **A stranger can give a meaning to a value that its own AS doesn't describe.** So look at who it's
   `published_by`, give a `path`, or ask for one `dictionary`.
 - **A lookup with neither takes longer the more such dictionaries there are.** Beside 8,000 that
@@ -148,6 +151,9 @@ Proved:
 - **Siblings.** A list of up to ten AS numbers passes its check if and only if it has no repeat, and
   none is private, the dictionary's own or given to a private number. No route can save any other
   list, one that's out of order, or a sibling that another dictionary lists.
+- **A stranger's listing.** While a member holds a number's dictionary, whether another member lists
+  that number changes no result of any lookup, nor the reply's `path`. Below, "a sibling" leaves out
+  such a number.
 - **Which dictionaries count.** With `dictionary`, just that one counts, and with neither that nor a
   `path`, all do. With a path, one counts if its number or a sibling is a hop, and its `hop` is the
   nearest of those. It also counts for a value that begins with one of those numbers, unless that's
@@ -158,7 +164,7 @@ Proved:
   specific matching entry, with that dictionary's operator, version and hop. Of the dictionaries that
   count and describe it, the winner is:
   1. the one that's published under the value's first part, whoever published it
-  2. or else the one that lists that number as a sibling
+  2. or else the one that has that number as a sibling
   3. or else the one with the most specific pattern. A tie goes to the nearest hop, and at one hop to
      the dictionary that's published under that number. Without a path it goes to the lowest AS number.
 - **The other dictionaries.** `also_described_count` is how many others count and describe the value,
@@ -174,11 +180,12 @@ Proved:
 Where the proofs stop:
 - They begin once a list has been read as values, and a path as hops. Which words are values, and
   which notation each is in, is only tested. REVIEWS.md has lists that are read wrongly.
-- They don't say that a dictionary comes from the network that it names. A stranger who lists a hop as
-  a sibling counts on that path. One who publishes under your sibling comes before you on its values.
+- They don't say that a dictionary comes from the network that it names. A stranger who lists a hop
+  that has no dictionary counts on that path. One who publishes under your sibling takes it from you.
 - The proof of a lookup supposes that the cache returns what searching the current version would.
-- It also supposes that no saved dictionary has a tie, and that no two list the same sibling. That's
-  proved of a new store and of every change, but ties aren't checked as the data is loaded.
+- It also supposes that no saved dictionary has a tie, that no two list the same sibling, and that
+  none lists a private number. That's proved of a new store and of every change, but ties aren't
+  checked as the data is loaded.
 - They end at a reply's fields, before the JSON, and say nothing of a request that fails or panics.
   They take the store, its indexes and the rest of Stet's libraries as given.
 

@@ -34,35 +34,49 @@ fn Place.turn(self, asn: Asn) -> Int {
   }
 }
 
-pub fn place_on(path: AsPath, asn: Asn, publication: Publication) -> Place {
+fn place_on(path: AsPath, asn: Asn, siblings: [Int]) -> Place {
   claim match result {
     :no_path => false
     :off_path => true
     :own_hop(hop) => 1 <= hop <= path.hops.size and path.hops[hop - 1] == asn
-    :sibling_hop(hop) => 1 <= hop <= path.hops.size
-      and path.hops[hop - 1] != asn
-      and publication.has_sibling(path.hops[hop - 1])
+    :sibling_hop(hop) =>
+      1 <= hop <= path.hops.size and path.hops[hop - 1] != asn and siblings.has(path.hops[hop - 1])
   }
 
   claim every at, number in path.hops {
-    if number == asn or publication.has_sibling(number) {
-      result.hop() is some(hop) and hop <= at + 1
-    }
+    if number == asn or siblings.has(number) { result.hop() is some(hop) and hop <= at + 1 }
   }
 
   own = path.hops.find(asn)
-  if not publication.siblings.is_empty() {
+  if not siblings.is_empty() {
     nearer = path.hops[..own else path.hops.size]
-    if nearer.find_where(number => publication.lists(number)) is some(at) {
-      return :sibling_hop(at + 1)
-    }
+    if nearer.find_where(number => siblings.has(number)) is some(at) { return :sibling_hop(at + 1) }
   }
 
   if own is some(at) { :own_hop(at + 1) } else { :off_path }
 }
 
-// A dictionary, and the communities that it may describe.
-pub data Source { asn: Asn, place: Place = :no_path, publication: Publication, groups: List<Group> }
+// A dictionary, those of its siblings that count, and the communities that it may describe.
+pub data Source {
+  asn: Asn,
+  place: Place = :no_path,
+  publication: Publication,
+  siblings: List<Int>,
+  groups: List<Group>,
+}
+
+// Returns the source for an AS that has a dictionary, in a lookup that has no path.
+pub fn Source.new(state: State, asn: Asn, take groups: List<Group>) -> Source {
+  publication = state.publications.get(asn) else panic("that AS has no dictionary")
+  Source { asn, publication, siblings: state.counted_siblings(publication), groups }
+}
+
+// Whether it has the dictionary as it's saved, and just the siblings that count.
+pub spec fn Source.is_current(self, state: State) -> Bool {
+  identical(state.publications.row(@asn), some(@publication)) and every number: Int {
+    @siblings.has(number) == state.is_counted_sibling(@publication, number)
+  }
+}
 
 pub spec fn Source.describes(self, community: Community) -> Bool {
   holds(@groups, community) and @publication.dictionary.describes(community)
@@ -90,10 +104,7 @@ pub spec fn are_in_order(sources: [Source]) -> Bool {
 
 // Returns each dictionary that has a pattern whose first part may match.
 pub fn sources(state: State, communities: Set<Community>) -> List<Source> {
-  claim every source in result {
-    identical(state.publications.row(source.asn), some(source.publication))
-      and source.place is :no_path
-  }
+  claim every source in result { source.is_current(state) and source.place is :no_path }
 
   claim are_in_order(result)
 
@@ -128,12 +139,7 @@ pub fn sources(state: State, communities: Set<Community>) -> List<Source> {
     }
   }
 
-  var found = wanted.map((asn, groups) => Source {
-    asn,
-    publication: state.publications.get(asn) else panic("an index only has rows of its table"),
-    groups,
-  })
-
+  var found = wanted.map((asn, groups) => Source(state, asn, groups))
   prove found.all_distinct(source => source.asn)
   found.sort_by_int(source => source.asn)
   found
@@ -212,12 +218,18 @@ pub spec fn counts_along(state: State, path: AsPath, asn: Asn, community: Commun
       and not (64_512 <= first <= 65_534 or 4_200_000_000 <= first <= 4_294_967_294))
 }
 
+// This AS's dictionary is at the nearest hop that it serves.
+pub spec fn place_along(state: State, path: AsPath, asn: Asn) -> Place {
+  at = path.hops.find_where(number => state.serves(asn, number)) else return :off_path
+  if path.hops[at] == asn { :own_hop(at + 1) } else { :sibling_hop(at + 1) }
+}
+
 // Returns each dictionary that counts on this path, with the communities that it counts for. It
 // gets them by their AS numbers, so the others cost nothing.
 pub fn sources_along(state: State, communities: Set<Community>, path: AsPath) -> List<Source> {
   claim every source in result {
-    identical(state.publications.row(source.asn), some(source.publication))
-      and source.place == place_on(path, source.asn, source.publication)
+    source.is_current(state)
+      and source.place == place_along(state, path, source.asn)
       and every one: Community {
         if holds(source.groups, one) { counts_along(state, path, source.asn, one) }
       }
@@ -237,8 +249,8 @@ pub fn sources_along(state: State, communities: Set<Community>, path: AsPath) ->
   for number, group in wanted {
     invariant found.all_distinct(source => source.asn)
     invariant every source in found {
-      identical(state.publications.row(source.asn), some(source.publication))
-        and source.place == place_on(path, source.asn, source.publication)
+      source.is_current(state)
+        and source.place == place_along(state, path, source.asn)
         and not _rest.has(source.asn)
         and source.groups.size == 1
         and identical(wanted.get(source.asn), some(source.groups[0]))
@@ -252,10 +264,12 @@ pub fn sources_along(state: State, communities: Set<Community>, path: AsPath) ->
 
     asn = Asn.of(number) else continue
     publication = state.publications.get(asn) else continue
+    siblings = state.counted_siblings(publication)
     found.push(Source {
       asn,
-      place: place_on(path, asn, publication),
+      place: place_on(path, asn, siblings),
       publication,
+      siblings,
       groups: [group],
     })
   }
@@ -307,7 +321,7 @@ fn counted_by_number(state: State, communities: [Community], path: AsPath) -> Ma
     if not is_private(first_part) { wanted[first_part] = Frozen.of(alike) }
   }
 
-  listers = state.listers(path.hops + grouped.keys())
+  listers = state.counted_listers(path.hops + grouped.keys())
   for sibling, asn in listers {
     invariant if communities.all_distinct(one => one) {
       every _, group in wanted { group.all_distinct(one => one) }
@@ -410,14 +424,13 @@ pub fn Search.run(self) -> Positions {
   batch.find_all(@source.publication.dictionary, @communities)
 }
 
-// How a dictionary stands to the AS that a value begins with, from the strongest. That AS's own
-// comes before one that lists it, or anyone could override an operator by listing its number.
+// How a dictionary stands to the AS that a value begins with, from the strongest.
 pub type Standing = own | sibling | stranger
 
 fn Source.standing(self, community: Community) -> Standing {
   first = community.first_part()
   if @asn == first { return :own }
-  if @publication.lists(first) { :sibling } else { :stranger }
+  if @siblings.has(first) { :sibling } else { :stranger }
 }
 
 // One dictionary's most specific entry for a community.

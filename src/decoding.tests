@@ -78,9 +78,8 @@ test "the indexes miss no dictionary, as versions replace each other" (
     for second in 0..=4 { communities.push(:standard(u16(first), u16(second))) }
   }
 
-  everywhere = state.publications.all()
-    .to_list()
-    .map(((asn, publication)) => Source { asn, publication, groups: [Frozen.of(communities)] })
+  everywhere =
+    state.publications.all().keys().map(asn => Source(state, asn, [Frozen.of(communities)]))
   indexed = sources(state, Set.of(communities))
   expect decode_from(indexed) == decode_from(everywhere)
 }

@@ -12,7 +12,7 @@ import ./community { Community }
 import ./decoding {
   are_in_order, are_tallies_of, Decoded, is_summed_up, Pick, Place, Search, Source, Tallies,
 }
-import ./dictionary { Entry }
+import ./dictionary { Dictionary, Entry, has_no_ties }
 import ./paste { Value }
 import ./state { Asn, database, Publication, State }
 
@@ -145,13 +145,10 @@ fn sources_for(state: State, values: [Value], scope: Scope) -> List<Source> {
   match scope {
     :everyone => decoding.sources(state, communities)
     :along(path) => decoding.sources_along(state, communities, path)
-    :only(asn) => [
-      Source {
-        asn,
-        publication: error.found(state.publications.get(asn)),
-        groups: [Frozen.of(communities.keys())],
-      },
-    ]
+    :only(asn) => {
+      if not state.publications.has(asn) { fail error.not_found() }
+      [Source(state, asn, [Frozen.of(communities.keys())])]
+    }
   }
 }
 
@@ -306,6 +303,12 @@ pub proof fn strangers_change_nothing(
     }
   }
 
+  // `State.rules` lets nobody list a private number.
+  require every asn: Asn {
+    not (before.is_lister(asn, community.first_part())
+      and as_path.is_private(community.first_part()))
+  }
+
   require is_right(first, before, :along(path), community)
   require is_right(second, after, :along(path), community)
 
@@ -317,6 +320,25 @@ pub proof fn strangers_change_nothing(
       in_scope(before, :along(path), asn, community),
       in_scope(after, :along(path), asn, community),
     )
+  }
+
+  prove every asn: Asn {
+    decoding.place_along(before, path, asn) == decoding.place_along(after, path, asn)
+  }
+
+  prove every asn: Asn {
+    before.serves(asn, community.first_part()) == after.serves(asn, community.first_part())
+      or in_scope(before, :along(path), asn, community) is none
+  }
+
+  prove every entry: Entry {
+    every by: Publisher {
+      every without: Asn? {
+        if wins(entry, by, before, :along(path), community, without) {
+          wins(entry, by, after, :along(path), community, without)
+        }
+      }
+    }
   }
 
   prove first.status == second.status
@@ -381,6 +403,20 @@ pub proof fn listing_a_held_number_changes_nothing(
 
   claim if is_right(shown, before, scope, community) { is_right(shown, after, scope, community) }
   claim if is_path_of(hops, before, scope) { is_path_of(hops, after, scope) }
+
+  // Each dictionary serves the same numbers in both states.
+  prove every asn: Asn {
+    every number: Int { before.serves(asn, number) == after.serves(asn, number) }
+  }
+
+  prove every asn: Asn { scope.place_of(before, asn) == scope.place_of(after, asn) }
+  prove every asn: Asn {
+    scope.counts(before, asn, community) == scope.counts(after, asn, community)
+  }
+
+  prove every asn: Asn {
+    describes(before, scope, asn, community) == describes(after, scope, asn, community)
+  }
 }
 
 // Whether the entry is its publisher's, and beats all that match in the dictionaries that count.
@@ -396,14 +432,14 @@ spec fn wins(
   without != by.asn
     and in_scope(state, scope, by.asn, community) is some(row)
     and (by.operator, by.version, by.hop)
-      == (row.operator, row.version, scope.place_of(by.asn, row).hop())
+      == (row.operator, row.version, scope.place_of(state, by.asn).hop())
     and row.dictionary.entries.has(entry)
     and entry.pattern.matches(community)
     and every asn: Asn {
       if without != asn and in_scope(state, scope, asn, community) is some(other) {
         every rival in other.dictionary.entries {
           if rival.pattern.matches(community) {
-            beats(scope, community, (by.asn, row, entry), (asn, other, rival))
+            beats(state, scope, community, (by.asn, row, entry), (asn, other, rival))
           }
         }
       }
@@ -467,6 +503,7 @@ proof fn pick_wins(
           and without != source.asn
           and rival.pattern.matches(community) {
         beats(
+          state,
           scope,
           community,
           (pick.asn, pick.publication, pick.entry),
@@ -475,8 +512,25 @@ proof fn pick_wins(
       }
     }
   } by {
-    if source.asn != pick.asn { share_no_sibling(state, pick.asn, source.asn) }
+    if source.asn != pick.asn {
+      share_no_sibling(state, pick.asn, source.asn)
+      if scope is :along(path) { share_no_place(state, path, pick.asn, source.asn) }
+    } else {
+      narrowest_is_alone(pick.publication.dictionary, community, pick.entry, rival)
+    }
   }
+}
+
+proof fn narrowest_is_alone(
+  found_in: Dictionary,
+  community: Community,
+  entry: Entry,
+  rival: Entry,
+) {
+  require has_no_ties(found_in.entries) and found_in.gives(community, entry)
+  require found_in.entries.has(rival) and rival.pattern.matches(community)
+
+  claim rival == entry or entry.pattern.coverage() < rival.pattern.coverage()
 }
 
 proof fn share_no_sibling(state: State, one: Asn, other: Asn) {
@@ -488,9 +542,17 @@ proof fn share_no_sibling(state: State, one: Asn, other: Asn) {
   }
 }
 
+proof fn share_no_place(state: State, path: AsPath, one: Asn, other: Asn) {
+  require state.is_valid() and one != other
+
+  spec place = decoding.place_along(state, path, one)
+  claim place == :off_path or place != decoding.place_along(state, path, other)
+}
+
 // Within a dictionary the narrower entry wins outright. Between two, the value's own AS comes
-// first, and then one that lists it as a sibling.
+// first, and then one for which it counts as a sibling.
 spec fn beats(
+  state: State,
   scope: Scope,
   community: Community,
   ours: (Asn, Publication, Entry),
@@ -501,17 +563,17 @@ spec fn beats(
   if asn == rival_asn { return rival == entry or coverage < rival_coverage }
   if rival_asn == community.first_part() { return false }
   if asn == community.first_part() { return true }
-  if rival_row.has_sibling(community.first_part()) { return false }
-  if row.has_sibling(community.first_part()) { return true }
+  if state.is_counted_sibling(rival_row, community.first_part()) { return false }
+  if state.is_counted_sibling(row, community.first_part()) { return true }
   if coverage != rival_coverage { return coverage < rival_coverage }
   :along(path) = scope else return asn < rival_asn
-  scope.place_of(asn, row).hop() is some(hop)
-    and scope.place_of(rival_asn, rival_row).hop() is some(rival_hop)
+  scope.place_of(state, asn).hop() is some(hop)
+    and scope.place_of(state, rival_asn).hop() is some(rival_hop)
     and (hop < rival_hop or (hop == rival_hop and path.hops.get(hop - 1) == asn))
 }
 
-spec fn Scope.place_of(self, asn: Asn, row: Publication) -> Place {
-  if self is :along(path) { decoding.place_on(path, asn, row) } else { :no_path }
+spec fn Scope.place_of(self, state: State, asn: Asn) -> Place {
+  if self is :along(path) { decoding.place_along(state, path, asn) } else { :no_path }
 }
 
 spec fn Scope.counts(self, state: State, asn: Asn, community: Community) -> Bool {
@@ -558,8 +620,8 @@ spec fn is_path_of(shown: List<Hop>?, state: State, scope: Scope) -> Bool {
 spec fn are_sources_for(sources: [Source], state: State, values: [Value], scope: Scope) -> Bool {
   are_in_order(sources)
     and (every source in sources {
-      identical(state.publications.row(source.asn), some(source.publication))
-        and source.place == scope.place_of(source.asn, source.publication)
+      source.is_current(state)
+        and source.place == scope.place_of(state, source.asn)
         and every community: Community {
           if source.describes(community) { scope.counts(state, source.asn, community) }
         }

@@ -357,7 +357,7 @@ test "listing an AS as a sibling doesn't override its own dictionary, whichever 
       "3356:0-99 of AS3356, also [7] of 1",
       "3356:*:* of AS3356, also [7] of 1",
       "174:* of AS174, also [7] of 1",
-      "3356:100-199 of AS7, also [1] of 1",
+      "3356:100 of AS1, also [7] of 1",
     ]
   })
 }
@@ -425,12 +425,12 @@ test "answers follow a sibling that's dropped, withdrawn and listed by another d
   })
 }
 
-test "on a path, a number's own dictionary comes before the one that lists it, and both count" {
+test "a number's own dictionary comes before its member's other one that lists it, and both count" {
   with_server(() => {
     (ann, bo) = (sign_up("ann"), sign_up("bo"))
     _ = put_dictionary(ann, 3356, [("3356:0-99", "Ours"), ("65000:*", "Ours")])
-    theirs = ["3356:2", "3356:100", "65000:*", "65000:2"].map(pattern => (pattern[..], "Theirs"))
-    _ = put_with_siblings(bo, 7, theirs, [3356])
+    other = ["3356:2", "3356:100", "65000:*", "65000:2"].map(pattern => (pattern[..], "Also ours"))
+    _ = put_with_siblings(ann, 7, other, [3356])
 
     reply = decode_along(ann, "3356:2 3356:100 65000:1 65000:2", "3356")
     expect reply.json_at("path") == `[{"asn":3356,"operator":"Network 3356","version":1}]`

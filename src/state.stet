@@ -51,12 +51,6 @@ pub spec fn Publication.has_sibling(self, number: Int) -> Bool {
   any sibling in @siblings { sibling == number }
 }
 
-pub fn Publication.lists(self, number: Int) -> Bool {
-  claim result == @has_sibling(number)
-
-  @siblings.any(sibling => sibling == number)
-}
-
 // Rows that are older than this rule may break it, so it isn't a `where` on their types.
 fn Publication.is_fit_to_show(self) -> Bool {
   not @operator.is_blank()
@@ -133,9 +127,31 @@ const max_follows = 1_000
 
 pub fn State.last_serial(self) -> Int { @counters.get("serial") else 0 }
 
-// Whether the AS has a dictionary, and this number is either that AS or one of its siblings.
+// Whether the AS has a dictionary, and this number is either that AS or a sibling that counts.
 pub spec fn State.serves(self, asn: Asn, number: Int) -> Bool {
-  @publications.row(asn) is some(row) and (asn == number or row.has_sibling(number))
+  @publications.row(asn) is some(row) and (asn == number or @is_counted_sibling(row, number))
+}
+
+// A sibling counts for nothing while another member holds that number's dictionary.
+pub spec fn State.is_counted_sibling(self, publication: Publication, number: Int) -> Bool {
+  publication.has_sibling(number)
+    and not (Asn.of(number) is some(sibling)
+      and @publications.row(sibling) is some(held)
+      and held.owner != publication.owner)
+}
+
+pub fn State.counted_siblings(self, publication: Publication) -> List<Int> {
+  claim every number: Int {
+    result.has(number) == @is_counted_sibling(publication, number)
+  }
+
+  publication.siblings
+    .filter(sibling => not @is_held_by_another(sibling, publication.owner))
+    .map(sibling => Int(sibling))
+}
+
+fn State.is_held_by_another(self, number: Int, member_id: Str) -> Bool {
+  Asn.of(number) is some(asn) and @publications.get(asn) is some(row) and row.owner != member_id
 }
 
 // Returns the dictionary that lists each of these numbers, for those that are siblings.
@@ -152,6 +168,26 @@ pub fn State.listers(self, numbers: [Int]) -> Map<Int, Asn> {
   for number in numbers {
     if @publications.find(it => it.sibling, number) is some((asn, _)) { found[number] = asn }
   }
+
+  found
+}
+
+// The same, for just the siblings that count.
+pub fn State.counted_listers(self, numbers: [Int]) -> Map<Int, Asn> {
+  claim every number: Int {
+    every asn: Asn {
+      (result.get(number) == asn)
+        == (numbers.has(number)
+          and @publications.row(asn) is some(row)
+          and @is_counted_sibling(row, number))
+    }
+  }
+
+  var found = @listers(numbers)
+  found.retain((number, asn) => {
+    lister = @publications.get(asn) else panic("an index only has rows of its table")
+    not @is_held_by_another(number, lister.owner)
+  })
 
   found
 }
