@@ -80,11 +80,14 @@ A publish can list up to ten of the network's other AS numbers as `siblings`:
        "entry": {"pattern": "65000:*", "meaning": "No export to this AS", "category": "action"},
        "published_by": {"asn": 3356, "operator": "Near Net", "version": 1, "hop": 1},
        "also_described_by": [], "also_described_count": 0}],
-     "path": [{"asn": 3549, "operator": "Near Net", "version": 1}, {"asn": 396982}]}
+     "path": [
+       {"asn": 3549, "operator": "Near Net", "version": 1, "sibling_of": 3356},
+       {"asn": 396982}]}
 
 - A value that begins with a sibling is the dictionary's own, on the path or off it. Patterns are
   read as written, so `3356:2` doesn't describe `3549:2`.
 - A hop that's a sibling brings the dictionary onto the path. It counts once, at its nearest number.
+  In the reply's `path`, a hop that shows another number's dictionary has that number as `sibling_of`.
 - **Keep an empty dictionary under each of your siblings,** which stops strangers publishing there.
   While another member holds a number's dictionary, listing that number counts for nothing, on its
   values or at its hop.
@@ -172,7 +175,8 @@ Proved:
   any and there's a path, `runner_up` is what would win without the winner's dictionary. Otherwise
   there's no `runner_up`.
 - **The reply's `path`** has each hop in order, with the dictionary that's published under it, or else
-  the one that lists it. It shows the same versions as the results were decoded from.
+  the one that lists it, whose number is then its `sibling_of`. It shows the same versions as the
+  results were decoded from.
 - **News.** A reply lists a dictionary if and only if you follow it and its current version came
   after both your follow and your position. It gives that version, and its `next` is before any
   later publish. No route can move the start of a follow.

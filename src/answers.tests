@@ -109,8 +109,8 @@ test "a lookup that races with a sibling's move shows the same dictionary in its
         for _ in 0..2 {
           reply = ann.get("/lookup?communities=65000:1&path=7")
           expect reply.json_at("path.0") == match meaning(reply) {
-            "First" => `{"asn":7,"operator":"Network 1","version":1}`
-            "Second" => `{"asn":7,"operator":"Network 2","version":2}`
+            "First" => `{"asn":7,"operator":"Network 1","version":1,"sibling_of":1}`
+            "Second" => `{"asn":7,"operator":"Network 2","version":2,"sibling_of":2}`
             "unknown" => `{"asn":7}`
             else => panic("a version that doesn't list the hop was used")
           }
@@ -255,7 +255,8 @@ fn dictionary_of(model: Map<Int, Published>, number: Int) -> (Int, Published)? {
 fn network(number: Int, dictionary: (Int, Published)?) -> json.Writer {
   fields = json.object().put("asn", number)
   (asn, current) = dictionary else return fields
-  fields.put("operator", "Network {asn}").put("version", current.version)
+  shown = fields.put("operator", "Network {asn}").put("version", current.version)
+  if asn == number { shown } else { shown.put("sibling_of", asn) }
 }
 
 fn fresh_result(model: Map<Int, Published>, value: [Small], filter: Filter) -> Text {

@@ -153,8 +153,8 @@ fn sources_for(state: State, values: [Value], scope: Scope) -> List<Source> {
 }
 
 // A network on the path. It has an `operator` and a `version` if it has a dictionary, or failing
-// that if a dictionary lists it as a sibling.
-data Hop { asn: Int, operator: Text? = none, version: Int? = none }
+// that if a dictionary lists it as a sibling. Then `sibling_of` is that dictionary's number.
+data Hop { asn: Int, operator: Text? = none, version: Int? = none, sibling_of: Asn? = none }
 
 fn hops_for(state: State, scope: Scope) -> List<Hop>? {
   claim is_path_of(result, state, scope)
@@ -163,10 +163,13 @@ fn hops_for(state: State, scope: Scope) -> List<Hop>? {
   listers = state.listers(path.hops)
   path.hops.map(number => {
     asn = Asn.of(number) else return Hop { asn: number }
-    publication = state.publications.get(asn)
-      else state.publications.get(listers.get(asn) else return Hop { asn })
-      else panic("an index only has rows of its table")
-    Hop { asn, operator: publication.operator, version: publication.version }
+    if state.publications.get(asn) is some(own) {
+      return Hop { asn, operator: own.operator, version: own.version }
+    }
+
+    sibling_of = listers.get(asn) else return Hop { asn }
+    lister = state.publications.get(sibling_of) else panic("an index only has rows of its table")
+    Hop { asn, operator: lister.operator, version: lister.version, sibling_of }
   })
 }
 
@@ -600,16 +603,18 @@ spec fn is_path_of(shown: List<Hop>?, state: State, scope: Scope) -> Bool {
   shown is some(hops) and hops.size == path.hops.size and every at, hop in hops {
     hop.asn == path.hops[at]
       and if Asn.of(hop.asn) is some(asn) and state.publications.row(asn) is some(row) {
-        hop.operator == row.operator and hop.version == row.version
+        hop.operator == row.operator and hop.version == row.version and hop.sibling_of is none
       } else {
         (any asn: Asn {
           state.publications.row(asn) is some(row)
             and row.has_sibling(hop.asn)
             and hop.operator == row.operator
             and hop.version == row.version
+            and hop.sibling_of == asn
         })
           or (hop.operator is none
             and hop.version is none
+            and hop.sibling_of is none
             and every asn: Asn { not state.serves(asn, hop.asn) })
       }
   }

@@ -389,7 +389,7 @@ test "a dictionary counts once on a path, at the nearest of its numbers" {
       expect outline(reply)
         == ["65000:* of AS3356 at 1, then 65000:* of AS2914 at 2, also [2914] of 1"]
       expect reply.json_at("path")
-        == `[{"asn":3549,"operator":"Network 3356","version":1},`
+        == `[{"asn":3549,"operator":"Network 3356","version":1,"sibling_of":3356},`
           + `{"asn":2914,"operator":"Network 2914","version":1},`
           + `{"asn":3356,"operator":"Network 3356","version":1}]`
 
@@ -485,5 +485,32 @@ test "a stranger who lists my number doesn't get onto my path, or count for my v
     _ = ann.delete("/dictionaries/3356")
     expect outline(decode_along(ann, "65000:1 3356:9", "3356 15169"))
       == ["65000:1 of AS7 at 1, also [] of 0", "3356:9 of AS7 at 1, also [] of 0"]
+  })
+}
+
+test "a hop that shows another number's dictionary says whose it is" {
+  with_server(() => {
+    ann = publish_beside_a_stranger()
+    expect decode_along(ann, "65000:1 3356:9", "3356 2914").json_at("path")
+      == `[{"asn":3356,"operator":"Network 3356","version":1},`
+        + `{"asn":2914,"operator":"Network 7","version":1,"sibling_of":7}]`
+
+    _ = ann.delete("/dictionaries/3356")
+    expect decode_along(ann, "65000:1 3356:9", "3356 15169").json_at("path")
+      == `[{"asn":3356,"operator":"Network 7","version":1,"sibling_of":7},{"asn":15169}]`
+  })
+}
+
+test "an empty dictionary under my sibling keeps strangers out, and mine still serves it" {
+  with_server(() => {
+    (ann, bo) = (sign_up("ann"), sign_up("bo"))
+    _ = put_with_siblings(ann, 3356, [("3549:7", "Legacy"), ("65000:*", "Prepend")], [3549, 209])
+    expect put_dictionary(ann, 3549, []).status() == 201
+    expect put_dictionary(bo, 3549, []).status() == 403
+
+    reply = decode_along(ann, "3549:7 65000:1", "3549")
+    expect outline(reply)
+      == ["3549:7 of AS3356 at 1, also [] of 0", "65000:* of AS3356 at 1, also [] of 0"]
+    expect reply.json_at("path") == `[{"asn":3549,"operator":"Network 3549","version":1}]`
   })
 }
