@@ -97,7 +97,8 @@ A publish can list up to ten of the network's other AS numbers as `siblings`:
   that it's published under. `GET /dictionaries/3356` shows the siblings in rising order.
 - Each publish replaces the list, and a withdrawal ends it. A list gets 400 if it's too long, or has
   a repeat, the dictionary's own number, a private number or a reserved one, and so does any sibling
-  of a private number. It gets 409 if another dictionary lists one of its numbers.
+  of a private number. It gets 409 if another dictionary lists one of its numbers, and the message
+  names the lowest such number and the AS that lists it.
 
 ## Limits to know of
 - **Nobody checks who publishes for an AS number.** The first account to publish for one holds it,

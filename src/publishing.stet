@@ -102,8 +102,16 @@ fn publish(caller: SignedIn<Text>, request: Request, asn: Asn, draft: Draft) -> 
 
   database.write(request, caller, (state, tx) => {
     access.permit_changing(state, tx, numbers.asn)
-    if state.listers(numbers.siblings).any((_, lister) => lister != numbers.asn) {
-      fail error.conflict("Another dictionary lists one of these siblings.", code: "sibling_taken")
+
+    // The siblings are in rising order, so this names the lowest that's taken.
+    listers = state.listers(numbers.siblings)
+    for sibling in numbers.siblings {
+      if listers.get(sibling) is some(lister) and lister != numbers.asn {
+        fail error.conflict(
+          "AS{lister} already lists {sibling} as a sibling.",
+          code: "sibling_taken",
+        )
+      }
     }
 
     publication = state.publish(tx, numbers, draft.operator, dictionary)

@@ -325,6 +325,22 @@ test "a bad or a taken sibling is refused, and nothing changes" {
   })
 }
 
+test "the refusal of a taken sibling names the lowest, and the AS that lists it" {
+  with_server(() => {
+    (ann, bo) = publish_siblings()
+    _ = put_dictionary(ann, 3549, [])
+    expect put_with_siblings(bo, 174, [], [1, 3549, 209]).text_at("message")
+      == "AS3356 already lists 209 as a sibling."
+
+    // A number that the dictionary already lists isn't taken from it.
+    _ = put_with_siblings(bo, 174, [], [1, 4_199_999_999])
+    expect put_with_siblings(bo, 174, [], [1, 3549]).text_at("message")
+      == "AS3356 already lists 3549 as a sibling."
+    expect put_with_siblings(ann, 3356, [], [4_199_999_999, 209]).text_at("message")
+      == "AS174 already lists 4199999999 as a sibling."
+  })
+}
+
 test "a number on either side of the private ranges may have siblings, or be one" {
   with_server(() => {
     ann = sign_up("ann")
