@@ -341,3 +341,19 @@ test "any space does what a plain one does, in each router's labels and values" 
     expect read(printed.replace(" ", "{space}")) == read(printed)
   }
 }
+
+test "a comment, or a piece of a value that's too wide, isn't read as a community" {
+  expect seen("64500:1 (Internet Exchange) 64500:2 (Do not blackhole) no-export")
+    == "64500:1 ?Internet ?Exchange 64500:2 ?Do ?not ?blackhole 65535:65281"
+  expect seen("[[64500, 1], [70000, 1]]") == "64500:1 ?70000 ?1"
+  expect seen("Large Community: [396982, 1, 2]") == "?396982 ?1 ?2"
+  expect seen("(64500, 100000") == "?64500 ?100000"
+}
+
+test "a list in brackets is still read" {
+  expect seen("(no-export, blackhole)") == "65535:65281 65535:666"
+  expect seen("[219938818, 219938939]") == "3356:2 3356:123"
+  expect seen(`["no-export", "my-alias"]`) == "65535:65281 ?my-alias"
+  expect seen("(no-export RT:64500:1)") == "65535:65281 ?RT:64500:1"
+  expect seen("(see 64500:2)") == "?see 64500:2"
+}
