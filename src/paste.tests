@@ -357,3 +357,58 @@ test "a list in brackets is still read" {
   expect seen("(no-export RT:64500:1)") == "65535:65281 ?RT:64500:1"
   expect seen("(see 64500:2)") == "?see 64500:2"
 }
+
+// What can stand in brackets. `prose` is unreadable and has no colon, and `other` is neither that,
+// a name nor a bare number. Each has its text, and how it's seen by itself.
+table Sample | text: Str    | alone: Str    | kind: SampleKind {
+  well_known | "blackhole"  | "65535:666"   | :name
+  bare       | "65537"      | "1:1"         | :number
+  comment    | "not"        | "?not"        | :prose
+  small      | "7"          | "?7"          | :prose
+  wide_tuple | "(70000, 1)" | "?(70000, 1)" | :prose
+  standard   | "1:2"        | "1:2"         | :other
+  tuple      | "(1, 2)"     | "1:2"         | :other
+  wide       | "70000:1"    | "?70000:1"    | :other
+  target     | "rt 1:1"     | "?rt 1:1"     | :other
+  label      | "Community"  | ""            | :other
+}
+
+type SampleKind = name | number | prose | other
+type Around = nothing | parentheses | square_brackets
+
+// Draws what one pair holds, among other pairs. Returns its text, and how each value has to be
+// seen.
+fn draw_nested(edit rng: random.Rng, around: Around, depth: Int) -> (Text, List<Text>) {
+  own = List.filled_by(rng.below(4), _ => Sample.all[rng.below(Sample.all.size)])
+  has_prose = own.any(sample => sample.kind is :prose)
+  var text = "", expected = List<Text>()
+  for at in 0..=own.size {
+    if depth > 0 and rng.below(2) == 0 {
+      inner = if rng.below(2) == 0 { Around.parentheses } else { :square_brackets }
+      (inside, values) = draw_nested(edit rng, inner, depth - 1)
+      text.add(if inner is :parentheses { "({inside})" } else { "[{inside}]" })
+      expected.append(values)
+    }
+
+    sample = own.get(at) else break
+    text.add(" {sample.text} ")
+    is_doubted = match (sample.kind, around) {
+      (:name | :number, :parentheses) | (:number, :square_brackets) => has_prose
+      else => false
+    }
+
+    if sample is :label { continue }
+    expected.push(if is_doubted { "?{sample.text}" } else { sample.alone })
+  }
+
+  (text, expected)
+}
+
+test "a name or a bare number is read unless its innermost pair holds prose" (seed: u64) {
+  var rng = random.new(seed)
+  (text, expected) = draw_nested(edit rng, :nothing, 3)
+
+  // A bracket that closes nothing is punctuation, and a pair that's left open runs to the end.
+  unclosed = text[..(text.find_last(' ') else 0)]
+  for pasted in [text, "]){text}", unclosed] { expect seen(pasted) == expected.join(" ") }
+}
