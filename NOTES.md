@@ -30,6 +30,8 @@
 16. No two dictionaries list the same sibling, and a refused publish changes nothing.
 17. While no dictionary has siblings, they change no answer and slow no lookup.
 18. While I hold a number's dictionary, a stranger's listing that number changes no lookup's answer.
+19. A well-known name or a bare number isn't read from a comment in parentheses, nor a bare number from
+    a value's parts in square brackets.
 
 ## Other rules
 - A dictionary's numbers are the one that it's published under and its siblings, but for any whose
@@ -84,6 +86,10 @@
   are each one unreadable value, and `(65537, 65538, 65539)` is a large community.
 - An array in another, as in `[[64500, 1], [64500, 1, 2]]`, is one value if its numbers make a
   community.
+- If parentheses hold an unreadable word that has no colon, their well-known names and bare numbers
+  are unreadable too. In square brackets just the bare numbers are. Only a word's innermost pair
+  counts, and braces and angle brackets aren't pairs. A bracket closes only a pair of its own kind, and
+  an unclosed one runs to the end. A value such as `(70000, 1)` is one word in the pair around it.
 - Extended communities come back as unreadable. That's everything from a label such as
   `Ext-Community:` up to the next label, and `rt`, `ro` or `soo` with the value after it.
 - A well-known name, such as `no-export`, is read as its value, and is unknown until someone

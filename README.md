@@ -29,6 +29,10 @@ Each pasted value comes back in order, with its `text` and a `status`:
 A pattern has two 16-bit parts or three 32-bit ones, and each is a number, a range or `*`. Lists can
 be pasted in the notations of Cisco, Junos, BIRD, FRR, Huawei, Nokia and others.
 
+Where parentheses hold an unreadable word that has no colon, as in `(Do not blackhole)`, the well-known
+names and bare numbers in them are unreadable too. In such square brackets, as in `[70000, 1]`, just
+the bare numbers are.
+
 ## Decoding along an AS path
 Many networks give their own meanings to the same private values, such as `65000:*`. Give a lookup
 the route's `path`, with the nearest network first, and it uses only the dictionaries of those
@@ -101,6 +105,9 @@ A publish can list up to ten of the network's other AS numbers as `siblings`:
   names the lowest such number and the AS that lists it.
 
 ## Limits to know of
+- **Paste only a route's communities.** Its times, metrics and AS numbers can look like them:
+  `10:15:32` is read as a large community, and `100000` as `1:34464`. So can a comment that has no
+  other word, such as `(blackhole)`.
 - **Nobody checks who publishes for an AS number.** The first account to publish for one holds it,
   whether or not it runs that network.
 - **Nor does anyone check siblings.** The first dictionary to list a number holds it as a sibling, and
@@ -206,7 +213,7 @@ Only tested:
   and that older data which has them still opens.
 - Splitting a pasted list at each kind of space and separator, leaving out only labels and
   punctuation, telling extended communities from standard ones, and recognizing tuples, bare numbers
-  and well-known names. Drawn routes are printed in eight routers' formats, which were written by hand,
+  and well-known names, but not in comments. Drawn routes are printed in eight routers' formats, which were written by hand,
   and not captured from routers.
 - That the routes accept valid requests and pass them on to the proved code, and the replies' JSON,
   including a refusal's message and the order of news.

@@ -10,9 +10,10 @@ pub fn read(pasted: Str) -> List<Value> {
   words = split(spaced)
 
   // An extended community can look just like a standard one, and then only its label tells.
-  var values = List<Value>(), at = 0, is_under_extended = false
+  var found = List<(Value, Pair?)>(), at = 0, is_under_extended = false
   while at < words.size {
-    (word, next) = (words[at], words.get(at + 1) else "")
+    Word { text: word, pair } = words[at]
+    next = words.get(at + 1)?.text else ""
     if is_label(word) {
       is_under_extended = says_extended(word)
       at += 1
@@ -20,16 +21,40 @@ pub fn read(pasted: Str) -> List<Value> {
       is_under_extended = says_extended(word) or says_extended(next)
       at += 2
     } else if is_extended_pair(word, next) {
-      values.push(Value { text: "{word} {next}", community: none })
+      found.push((Value { text: "{word} {next}", community: none }, pair))
       at += 2
     } else {
-      found = if is_under_extended { none } else { read_any_notation(word) }
-      values.push(Value { text: word, community: found })
+      meant = if is_under_extended { none } else { read_any_notation(word) }
+      found.push((Value { text: word, community: meant }, pair))
       at += 1
     }
   }
 
-  values
+  without_guesses(found)
+}
+
+// A pair of parentheses or square brackets, and where it opens.
+data Pair { start: Size, is_round: Bool }
+
+// `pair` is the innermost that holds the word.
+data Word { text: Str, pair: Pair? }
+
+// A pair that holds an unreadable word with no colon isn't a list of communities. It's a comment,
+// as in "(Do not blackhole)", or a value's parts, as in "[70000, 1]", so its bare numbers aren't
+// read. Nor are the names in parentheses, but square brackets may be a JSON list of names and
+// aliases.
+fn without_guesses(found: [(Value, Pair?)]) -> List<Value> {
+  doubted = Set.of(found.filter_map(((value, pair)) => {
+    if value.community is none and not value.text.has(':') { pair?.start } else { none }
+  }))
+
+  found.map(((value, pair)) => {
+    is_guess = pair is some(around)
+      and doubted.has(around.start)
+      and (read_one_number(value.text) is not none
+        or (around.is_round and read_name(value.text) is not none))
+    if is_guess { Value { ..value, community: none } } else { value }
+  })
 }
 
 // Text from a web page, a document or a file has other spaces, and may begin with a byte-order
@@ -52,19 +77,42 @@ pub fn plain_words(text: Str) -> List<Text> {
 }
 
 // Splits the text at separators, but keeps a value such as BIRD's "(64500, 1, 2)" in one piece.
-fn split(text: Str) -> List<Str> {
-  var words = List<Str>(), at = 0
+fn split(text: Str) -> List<Word> {
+  var words = List<Word>(), open = OpenPairs {}, at = 0
   while at < text.size {
     rest = text[at..]
     size = tuple_size(rest)
       else inner_array_size(text[..at], rest)
       else spaced_size(rest)
       else word_size(rest)
-    if size > 0 and rest[..size] != ":" { words.push(rest[..size]) }
+    if size == 0 {
+      open.pass(rest[0], at)
+    } else if rest[..size] != ":" {
+      words.push(Word { text: rest[..size], pair: open.innermost() })
+    }
+
     at += max(size, 1)
   }
 
   words
+}
+
+// Where each pair that's still open began. A bracket closes only one of its own kind.
+type OpenPairs { round: List<Size> = [], square: List<Size> = [] }
+
+fn OpenPairs.pass(edit self, separator: u8, at: Size) {
+  match separator {
+    '(' => @round.push(at)
+    '[' => @square.push(at)
+    ')' => _ = @round.pop()
+    ']' => _ = @square.pop()
+    else => {}
+  }
+}
+
+fn OpenPairs.innermost(self) -> Pair? {
+  (round, square) = (@round.last() else -1, @square.last() else -1)
+  Pair { start: try Size.of(max(round, square)), is_round: round > square }
 }
 
 // A word ends at a separator, or after a label's colon, as in Huawei's "Community:no-export".

@@ -156,7 +156,15 @@ fn values_of(pieces: [Piece]) -> List<Value> {
 
 test "every value comes back in order, among any labels and punctuation" (pieces: List<Piece>) {
   listed = pieces.map(piece => piece.text()).join(each(" ", ",", ", ", ";\r\n"))
-  expect read(each(listed, "[{listed}]", "({listed})")) == values_of(pieces)
+  values = values_of(pieces)
+  expect read(each(listed, "[{listed}]")) == values
+
+  // In parentheses, an unreadable word with no colon takes the names with it.
+  has_prose = values.any(value => value.community is none and not value.text.has(':'))
+  expect read("({listed})") == values.map(value => {
+    is_name = well_known.any(((name, _)) => name == value.text)
+    if has_prose and is_name { Value { ..value, community: none } } else { value }
+  })
 }
 
 fn has_label_word(text: Str) -> Bool {
@@ -211,11 +219,16 @@ test "an alias that resembles part of a label or a type is a value of its own" (
       + values_of(before + after)[values_of(before).size..]
 }
 
-test "parentheses around a list that has a name change nothing" (numbers: List<u32>, at: u8) {
+test "parentheses around a list that has a name change nothing, if it can all be read" (
+  numbers: List<u32>,
+  at: u8,
+) {
   quote = each("", "'", "\"")
   words = [well_known[at % well_known.size].0] + numbers.map(number => "{number}")
   listed = words.map(word => "{quote}{word}{quote}").join(each(",", " ", ";")) + ", 65537"
+  is_readable = numbers.all(number => number > 0xffff)
   expect read("({listed})") == read(listed)
+    .map(value => if is_readable { value } else { Value { ..value, community: none } })
 }
 
 test "a piece of another kind of value isn't decoded as a standard community" {
@@ -411,4 +424,11 @@ test "a name or a bare number is read unless its innermost pair holds prose" (se
   // A bracket that closes nothing is punctuation, and a pair that's left open runs to the end.
   unclosed = text[..(text.find_last(' ') else 0)]
   for pasted in [text, "]){text}", unclosed] { expect seen(pasted) == expected.join(" ") }
+}
+
+test "a bracket closes only a pair of its own kind" {
+  expect seen("(not ] blackhole) 65537") == "?not ?blackhole 1:1"
+  expect seen("[(not] blackhole") == "?not ?blackhole"
+  expect seen("(not [7) 65537 blackhole] 65537 blackhole")
+    == "?not ?7 ?65537 65535:666 1:1 65535:666"
 }
