@@ -432,3 +432,27 @@ test "a bracket closes only a pair of its own kind" {
   expect seen("(not [7) 65537 blackhole] 65537 blackhole")
     == "?not ?7 ?65537 65535:666 1:1 65535:666"
 }
+
+test "a label with ext or extended among its words is of extended communities" {
+  for label in [
+    "route.ext_communities:",
+    "attrs.extended_communities:",
+    "Transitive-Extended-Community:",
+    "Extended BGP Communities:",
+  ] {
+    expect seen("{label} 64500:1") == "?64500:1"
+  }
+
+  expect seen(each("next-hop-community: 64500:1", "external-communities: 64500:1")) == "64500:1"
+}
+
+test "a label in JSON, or Standard:, begins or ends the extended communities" {
+  expect seen(`{"extended": ["64500:9"], "standard": ["64500:1"]}`) == "?64500:9 64500:1"
+  expect seen("Extended: RT:1:1 Standard: 64500:1") == "?RT:1:1 64500:1"
+  expect seen(`{"ext_communities": [], "std_communities": ["64500:1"]}`) == "64500:1"
+}
+
+test "a count of the extended communities doesn't end them" {
+  expect seen("Carried extended communities: (1 community) Route Target: 64500:1")
+    == "?Carried ?1 ?Route ?Target: ?64500:1"
+}
