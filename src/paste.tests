@@ -456,3 +456,44 @@ test "a count of the extended communities doesn't end them" {
   expect seen("Carried extended communities: (1 community) Route Target: 64500:1")
     == "?Carried ?1 ?Route ?Target: ?64500:1"
 }
+
+// Draws a label from words, and says whether one of those makes it a label of extended communities.
+fn draw_label(edit rng: random.Rng) -> (Text, Bool) {
+  kinds = ["ext", "extended", "large", "standard", "std", "external", "next", "context", "route"]
+  last = ["community", "communities"][rng.below(2)]
+  words: List<Text> = match rng.below(4) {
+    0 => [kinds[rng.below(4)]]
+    1 => [kinds[rng.below(3)], " ", ["", "bgp "][rng.below(2)], last]
+    else => List
+        .filled_by(rng.below(4), _ => (kinds[..] + ["bgp"])[rng.below(kinds.size + 1)])
+        .flat_map(word => [word, [".", "-", "_"][rng.below(3)]])
+        .map(word => copy word)
+      + [last]
+  }
+
+  cased = words.map(word => if rng.below(2) == 0 { word.upper_ascii() } else { copy word })
+  quote = ["", "\"", "'"][rng.below(3)]
+  ("{quote}{cased.join("")}{quote}:", words.has("ext") or words.has("extended"))
+}
+
+test "under any labels, each value comes back, and is decoded unless its label says extended" (
+  seed: u64,
+) {
+  var rng = random.new(seed), pasted = "", expected = List<Text>()
+  for section in 0..8 {
+    (label, is_extended) = draw_label(edit rng)
+    values = List.filled_by(rng.below(3), at => "{section}:{at}")
+    listed = if rng.below(2) == 0 {
+      "[{values.map(one => "\"{one}\"").join(",")}],"
+    } else {
+      values.join(" ")
+    }
+
+    pasted.add("{label} {listed}\n")
+    for value in values {
+      expected.push(if is_extended { "?{value}" } else { value })
+    }
+  }
+
+  expect seen(pasted) == expected.join(" ")
+}
