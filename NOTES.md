@@ -4,6 +4,10 @@
 1. **Should a listing that counts for nothing still take the sibling?** If a stranger lists 3549 before
    I do, I get 409 for listing it, even while I hold 3549's dictionary. The ticket only voids their
    listing on that number's values and at its hop, so rule 16 stands. The 409 names their AS.
+2. **Should more be recognized as labels?** The ticket says which labels are of extended communities,
+   and adds only a few. So in `Transitive-Extended Community:` the first word comes back as unreadable,
+   since it may be an alias, and the label is a plain `Community:`. `ipv6_ext_communities:` isn't a label
+   at all, since it has a digit. Values after either are decoded.
 
 ## Rules that must always hold
 1. Of a dictionary's patterns that match my value, I get the one that covers the fewest values.
@@ -77,7 +81,11 @@
 - A lookup leaves out punctuation and labels, such as `Large Community:`, and nothing else. A value
   that's pasted twice comes back twice. A word that only mentions communities, such as
   `customer-community`, isn't a label unless it ends in a colon, and comes back as unreadable. So
-  does `large` by itself. A label needs no space after it, as in `Community:no-export`.
+  does `large` by itself. A label needs no space after it, as in `Community:no-export`, if it also
+  needs no colon, is of extended communities or is `Standard:`. So `customer-community:5` is one word.
+- `large`, `ext` or `extended` just before a label is part of it, unless that's `Standard:`, or there's
+  punctuation between them and the label is one that needs its colon. A label's colon may have spaces
+  before it if a quote comes first, as in `"extended" :`.
 - `|` separates values, as `;` does. Each of Unicode's white space characters counts as a plain
   space, and so do U+200B and U+FEFF. Inside a value such as `(64500, 1)`, each comes back as a
   plain space, even a tab or a line break.
@@ -91,7 +99,8 @@
   counts, and braces and angle brackets aren't pairs. A bracket closes only a pair of its own kind, and
   an unclosed one runs to the end. A value such as `(70000, 1)` is one word in the pair around it.
 - Extended communities come back as unreadable. That's everything from a label such as
-  `Ext-Community:` up to the next label, and `rt`, `ro` or `soo` with the value after it.
+  `Ext-Community:` up to the next label, and `rt`, `ro` or `soo` with the value after it. A count such
+  as `(1 community)` doesn't end them.
 - A well-known name, such as `no-export`, is read as its value, and is unknown until someone
   describes that value.
 - A bare number is read as Cisco's 32-bit form if it's at least 65536, and is otherwise unreadable.

@@ -33,6 +33,19 @@ Where parentheses hold an unreadable word that has no colon, as in `(Do not blac
 names and bare numbers in them are unreadable too. In such square brackets, as in `[70000, 1]`, just
 the bare numbers are.
 
+Labels are left out of the results. These are recognized, in any case:
+- `Community` or `Communities`, with or without a colon. `BGP` and one of `standard`, `large`, `ext` and
+  `extended` may be joined to its front, as in `BGP.large_community` or `ExtCommunity`. So is `Extcomms`.
+- With a colon, any other word that ends in `community` or `communities` and has no digit, such as
+  `route.ext_communities:` or `std_communities:`.
+- `Standard:`, `Large:`, `Ext:`, `Ext.:` and `Extended:`.
+- `Large`, `Ext`, `Ext.` or `Extended` as the first of two words, which may have `BGP` between them, as
+  in `Extended BGP Communities:`.
+
+A quote before the colon, as in JSON, changes nothing. A label is of extended communities if it has
+`ext` or `extended` as a word, between spaces, dots, hyphens or underscores, or is like `ExtCommunity`
+or `Extcomms`. Everything from there to the next label is unreadable.
+
 ## Decoding along an AS path
 Many networks give their own meanings to the same private values, such as `65000:*`. Give a lookup
 the route's `path`, with the nearest network first, and it uses only the dictionaries of those
@@ -191,7 +204,7 @@ Proved:
 
 Where the proofs stop:
 - They begin once a list has been read as values, and a path as hops. Which words are values, and
-  which notation each is in, is only tested. REVIEWS.md has lists that are read wrongly.
+  which notation each is in, is only tested.
 - They don't say that a dictionary comes from the network that it names. A stranger who lists a hop
   that has no dictionary counts on that path. One who publishes under your sibling takes it from you.
 - The proof of a lookup supposes that the cache returns what searching the current version would.

@@ -12,14 +12,12 @@ pub fn read(pasted: Str) -> List<Value> {
   // An extended community can look just like a standard one, and then only its label tells.
   var found = List<(Value, Pair?)>(), at = 0, is_under_extended = false
   while at < words.size {
-    Word { text: word, pair } = words[at]
+    Word { text: word, pair, .. } = words[at]
     next = words.get(at + 1)?.text else ""
-    if is_label(word) {
-      is_under_extended = says_extended(word)
-      at += 1
-    } else if is_qualifier(word) and is_label(next) {
-      is_under_extended = says_extended(word) or says_extended(next)
-      at += 2
+    if label_size(words[at..]) is some(size) {
+      is_under_extended = words[at..at + size].any(one => says_extended(one.text))
+        or (is_under_extended and is_in_count(words, at))
+      at += size
     } else if is_extended_pair(word, next) {
       found.push((Value { text: "{word} {next}", community: none }, pair))
       at += 2
@@ -36,8 +34,9 @@ pub fn read(pasted: Str) -> List<Value> {
 // A pair of parentheses or square brackets, and where it opens.
 data Pair { start: Size, is_round: Bool }
 
-// `pair` is the innermost that holds the word.
-data Word { text: Str, pair: Pair? }
+// `pair` is the innermost that holds the word. `follows_punctuation` is false if there are only
+// spaces between it and the word before.
+data Word { text: Str, pair: Pair?, follows_punctuation: Bool }
 
 // A pair that holds an unreadable word with no colon isn't a list of communities. It's a comment,
 // as in "(Do not blackhole)", or a value's parts, as in "[70000, 1]", so its bare numbers aren't
@@ -78,7 +77,7 @@ pub fn plain_words(text: Str) -> List<Text> {
 
 // Splits the text at separators, but keeps a value such as BIRD's "(64500, 1, 2)" in one piece.
 fn split(text: Str) -> List<Word> {
-  var words = List<Word>(), open = OpenPairs {}, at = 0
+  var words = List<Word>(), open = OpenPairs {}, follows_punctuation = false, at = 0
   while at < text.size {
     rest = text[at..]
     size = tuple_size(rest)
@@ -87,8 +86,10 @@ fn split(text: Str) -> List<Word> {
       else word_size(rest)
     if size == 0 {
       open.pass(rest[0], at)
+      if rest[0] != ' ' { follows_punctuation = true }
     } else if rest[..size] != ":" {
-      words.push(Word { text: rest[..size], pair: open.innermost() })
+      words.push(Word { text: rest[..size], pair: open.innermost(), follows_punctuation })
+      follows_punctuation = false
     }
 
     at += max(size, 1)
@@ -115,14 +116,17 @@ fn OpenPairs.innermost(self) -> Pair? {
   Pair { start: try Size.of(max(round, square)), is_round: round > square }
 }
 
-// A word ends at a separator, or after a label's colon, as in Huawei's "Community:no-export".
+// A word ends at a separator, or after a label's colon, as in Huawei's "Community:no-export". In
+// JSON, a quote comes between a label and its colon.
 fn word_size(text: Str) -> Size {
   size = text.find_in(separators) else text.size
-  if text[..size].find(':') is some(colon) and is_usual_label(text[..colon]) {
-    colon + 1
-  } else {
-    size
+  if text[..size].find(':') is some(colon) {
+    return if needs_no_space(text[..colon]) { colon + 1 } else { size }
   }
+
+  if text.get(size) is not some('"' | '\'') or not is_label_name(text[..size]) { return size }
+  colon = text.skip(size + 1, " ")
+  if text.get(colon) == ':' { colon + 1 } else { size }
 }
 
 const tuple_ends = ascii_set("():")
@@ -166,17 +170,62 @@ fn spaced_size(text: Str) -> Size? {
   if text.get(end) == '>' and text[..end].contains(" : ") { end + 1 } else { none }
 }
 
+// Returns how many words there are in the label that these begin with, if they begin with one.
+fn label_size(words: [Word]) -> Size? {
+  if is_label(words[0].text) { return 1 }
+  if not is_qualifier(words[0].text) { return none }
+  size = if (try words.get(1)).text.lower_ascii() == "bgp" { 3 } else { 2 }
+  last = try words.get(size - 1)
+
+  // Before other labels, the first word is a value: `"large"], "extended":` or `large Standard:`.
+  name = name_in(last.text)
+  is_one_label = is_usual_label(name)
+    or (is_label(last.text) and not last.follows_punctuation and not is_standard(name))
+  if is_one_label { size } else { none }
+}
+
 // Whether the word is a label, such as "Communities" or "BGP.community:". A word that only mentions
 // communities, such as "customer-community", may be an operator's name for a value.
 fn is_label(word: Str) -> Bool {
-  name = word.strip_suffix(":") else return is_usual_label(word)
-  is_qualifier(name) or label_kind(name) is not none
+  if word.ends_with(":") { is_label_name(name_in(word)) } else { is_usual_label(word) }
 }
 
+const quotes_and_spaces = ascii_set("\"' ")
+
+// Returns a label's word without its colon, or any quote before that.
+fn name_in(label_word: Str) -> Str { label_word.trim_suffix(":").trim_chars(quotes_and_spaces) }
+
+// Whether this is a label when it has a colon after it.
+fn is_label_name(name: Str) -> Bool {
+  is_qualifier(name) or is_standard(name) or label_kind(name) is not none
+}
+
+// Whether this is a label even with a value right after its colon. Junos's "large:1:2:3" is a
+// value.
+fn needs_no_space(name: Str) -> Bool {
+  is_usual_label(name) or is_standard(name) or (is_label_name(name) and says_extended(name))
+}
+
+fn is_standard(name: Str) -> Bool { name.lower_ascii() == "standard" }
+
+const joiners = ascii_set(".-_")
+
 fn says_extended(label_word: Str) -> Bool {
-  name = label_word.trim_suffix(":")
-  kind = label_kind(name) else name.lower_ascii()
-  kind is "ext" | "ext." | "extended"
+  name = name_in(label_word)
+  means_extended(name) or name.split_in(joiners).any(part => means_extended(part))
+}
+
+fn means_extended(part: Str) -> Bool {
+  (label_kind(part) else part.lower_ascii()) is "ext" | "extended"
+}
+
+// Whether the word is the last of a count, such as "(1 community)", which labels nothing.
+fn is_in_count(words: [Word], at: Size) -> Bool {
+  words[at].pair is some(pair)
+    and words.get(at - 1) is some(before)
+    and before.pair == pair
+    and read_part(before.text) is not none
+    and words.get(at + 1)?.pair != pair
 }
 
 fn is_usual_label(name: Str) -> Bool {
@@ -189,7 +238,7 @@ fn label_kind(name: Str) -> Text? {
   lower = name.lower_ascii()
   if lower == "extcomms" { return "ext" }  // GoBGP
   kind = lower.strip_suffix("community") else lower.strip_suffix("communities") else return none
-  kind.replace(".", "").replace("-", "").replace("_", "").trim_prefix("bgp")
+  kind.replace(".", "").replace("-", "").replace("_", "").trim_prefix("bgp").trim_suffix("bgp")
 }
 
 // Whether the word can be the first of a label's two, as in "Large Community:".

@@ -168,7 +168,7 @@ test "every value comes back in order, among any labels and punctuation" (pieces
 }
 
 fn has_label_word(text: Str) -> Bool {
-  ["communit", "large", "ext"].any(word => text.lower_ascii().contains(word))
+  ["communit", "large", "ext", "standard"].any(word => text.lower_ascii().contains(word))
 }
 
 // Unicode's White_Space property, and then the zero-width space and the byte-order mark.
@@ -496,4 +496,27 @@ test "under any labels, each value comes back, and is decoded unless its label s
   }
 
   expect seen(pasted) == expected.join(" ")
+}
+
+test "a label of extended communities, or Standard:, needs no space after it" {
+  expect seen("route.ext_communities:64500:1 1:1 Standard:64500:2") == "?64500:1 ?1:1 64500:2"
+  expect seen(`{"extended":["1:1"],"communities":65537}`) == "?1:1 1:1"
+  expect seen(`{ "extended" : [ "1:1" ], "large" : [ "1:2:3" ] }`) == "?1:1 1:2:3"
+}
+
+test "a label may join its words in other ways, and have BGP between them" {
+  for label in [
+    "route.extCommunities:", "ext-bgp-communities=", "Ext. BGP Community", "Extcomms:",
+  ] {
+    expect seen("{label} 1:1 Large BGP Communities: 1:2:3") == "?1:1 1:2:3"
+  }
+}
+
+test "a value that resembles a label's word comes back, unless it's part of one" {
+  expect seen(`{"communities": ["extended"], "large": ["1:2:3"]}`) == "?extended 1:2:3"
+  expect seen("extended Standard: 1:1") == "?extended 1:1"
+  expect seen("standard to-ext ext-community-in 1:1") == "?standard ?to-ext ?ext-community-in 1:1"
+  expect seen(`extended BGP 1:1 "peer": 1:2 large bgp`)
+    == "?extended ?BGP 1:1 ?peer 1:2 ?large ?bgp"
+  expect seen("Community:: 1:1 large:1:2: 1:2") == "1:1 ?large:1:2: 1:2"
 }
