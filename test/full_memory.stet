@@ -56,18 +56,48 @@ fn publish(api: web.Client, asn: Int, entries: List<Entry>) -> u16? {
   status(api, "PUT", "/dictionaries/{asn}", web.Body.json(json.encode(Draft { entries })))
 }
 
-// Publishes for each AS number in turn until one is refused, and returns how many were accepted.
-fn fill(members: [web.Client]) -> Int {
-  var count = 0
-  loop {
-    entries = List.filled_by(10_000, at => Entry {
-      pattern: "{1_000_000 + count * 10_000 + at}:1:1",
-      meaning: ".".repeat(340),
-    })
+// How the dictionaries' first parts lie among each other, which decides how much of the index one
+// removal touches.
+type Layout = apart | interleaved | shared
 
-    if publish(members[count / per_member], first_asn + count, entries) != 201 { return count }
-    count += 1
+fn Layout.first_part(self, dictionary: Int, entry: Int) -> Int {
+  1_000_000 + match self {
+    :apart => dictionary * 10_000 + entry
+    :interleaved => entry * 1_000 + dictionary
+    :shared => entry
   }
+}
+
+// `sizes` are those of the dictionaries, in entries. Each is used until it has had `refusals`, so
+// the smaller ones leave no room at all. `restart` is the memory to start again with, if the server
+// is killed as soon as it has said that the account is deleted.
+data Trial {
+  memory: Literal,
+  layout: Layout,
+  meaning_size: Size,
+  sizes: List<Size> = [10_000, 2_000, 500, 100],
+  refusals: Int = 4,
+  restart: Literal? = none,
+}
+
+// Publishes for each AS number in turn, and returns how many dictionaries there are.
+fn fill(members: [web.Client], trial: Trial) -> Int {
+  var count = 0
+  for size in trial.sizes {
+    var refusals = 0
+    while refusals < trial.refusals {
+      entries = List.filled_by(size, at => Entry {
+        pattern: "{trial.layout.first_part(count, at)}:1:1",
+        meaning: ".".repeat(trial.meaning_size),
+      })
+
+      // A publish that ran out of memory may have been saved, and then the next gets 200.
+      answer = publish(members[count / per_member], first_asn + count, entries)
+      if answer is some(200 | 201) { count += 1 } else { refusals += 1 }
+    }
+  }
+
+  count
 }
 
 // Whether the key is refused, and none of the first member's dictionaries is there.
@@ -78,34 +108,60 @@ fn has_gone(glass: web.Client, other: web.Client) -> Bool {
     }
 }
 
-fn check_leaving(url: Url) {
-  server = start("512M")
-  members = List.filled_by(5, at => sign_up(url, "member{at}"))
+// Fills the server, deletes the first member and waits for them to go. `then` gets one who has
+// no dictionary.
+fn check_leaving<E>(url: Url, trial: Trial, then: fn(web.Client) fails E) {
+  var server = start(trial.memory)
+  members = List.filled_by(30, at => sign_up(url, "member{at}"))
   glass = with_token(url, members[0].post_json<Created>("/keys", json.encode(NewKey {})).key)
-  count = fill(members)
-  last = members[(count - 1) / per_member]
+  count = fill(members, trial)
+  other = members[count / per_member + 1]
 
   if status(members[0], "DELETE", "/me") != 204 { panic("the account wasn't deleted") }
   began = Clock.monotonic()
-  while not has_gone(glass, last) {
+  if trial.restart is some(memory) {
+    _ = exec.stop(server, :kill, 0s)
+    server = start(memory)
+  }
+
+  while not has_gone(glass, other) {
     if Clock.monotonic() - began > 30s { panic("a deleted account is still in use") }
-    _ = tasks.sleep(100ms)
+    _ = tasks.sleep(200ms)
   }
 
-  Console.print("gone after {Clock.monotonic() - began}, beside {count} dictionaries")
-  if not last.get("/lookup?communities=1000001:1:1").body.contains(`"unknown"`) {
-    panic("a deleted account's value is still known")
-  }
-
-  if publish(members[4], first_asn, [Entry { pattern: "100:1", meaning: "New" }]) != 201 {
-    panic("a deleted account's AS number isn't free")
-  }
-
+  Console.print("{trial.memory}, {count} {trial.layout}: gone after {Clock.monotonic() - began}")
+  then(other)
   _ = exec.stop(server, :kill, 0s)
   io.remove_tree("data")
 }
 
 fn main() {
   url = settings.url("URL") else panic("URL isn't set")
-  check_leaving(url)
+  for layout in Layout.all {
+    trial = Trial { memory: "128M", layout, meaning_size: 340 }
+    check_leaving(url, trial, _ => {})
+    check_leaving(url, Trial { ..trial, restart: "128M" }, _ => {})
+  }
+
+  // Here the index is most of the memory, and takes more of it after a restart.
+  mostly_index = Trial { memory: "192M", layout: :interleaved, meaning_size: 1, restart: "192M" }
+  check_leaving(url, mostly_index, _ => {})
+
+  largest = Trial {
+    memory: "512M",
+    layout: :apart,
+    meaning_size: 340,
+    sizes: [10_000],
+    refusals: 1,
+  }
+
+  check_leaving(url, largest, other => {
+    if not other.get("/lookup?communities=1000001:1:1").body.contains(`"unknown"`) {
+      panic("a deleted account's value is still known")
+    }
+
+    if publish(other, first_asn, [Entry { pattern: "100:1", meaning: "New" }]) != 201 {
+      panic("a deleted account's AS number isn't free")
+    }
+  })
 }
