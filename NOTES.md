@@ -36,6 +36,8 @@
 18. While I hold a number's dictionary, a stranger's listing that number changes no lookup's answer.
 19. A well-known name or a bare number isn't read from a comment in parentheses, nor a bare number from
     a value's parts in square brackets.
+20. Once I'm told that my account is deleted, my keys and dictionaries go within 30 seconds, however
+    full the memory is, and even across a restart.
 
 ## Other rules
 - A dictionary's numbers are the one that it's published under and its siblings, but for any whose
@@ -114,8 +116,8 @@
 - A follower's `after` still works once the data is restored from a backup, if the clock wasn't set
   back. They may be told of some versions again.
 - A follow is of an AS number, so it outlasts a withdrawal, of which followers aren't told.
-- Deleting an account deletes its dictionaries, follows and keys. Its dictionaries and `read` keys
-  go just after the reply, usually within a second.
+- Deleting an account deletes its dictionaries, follows and keys. Its keys end before the reply, and
+  its dictionaries go one at a time just after it, usually within a second.
 - A dictionary has at most 10,000 entries in a body of 4 MiB, and a lookup 2,000 values in a body of
   128 KiB or a request of 32 KB.
 - A member has at most 20 dictionaries, 1,000 follows and 100 keys of each scope, and can try 60

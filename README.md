@@ -129,7 +129,13 @@ A publish can list up to ten of the network's other AS numbers as `siblings`:
   `published_by`, give a `path`, or ask for one `dictionary`.
 - **A lookup with neither takes longer the more such dictionaries there are.** Beside 8,000 that
   each hold `*:*`, 20 values take under 0.1 s, and 2,000 take about 1.5 s. Nothing caps their
-  number, so enough of them would make a long lookup run out of time.
+  number, so enough of them would make a long lookup run out of time. A few hundred large
+  dictionaries with wildcards can make even a short lookup without a path take most of a second.
+- **Nothing caps the total that's published,** so one stranger with a few accounts can fill the
+  server's memory (`STET_MEMORY`), and no route can remove their data. Once it's three quarters full,
+  publishes get 507, 503 or 500. Other requests that need much memory fail too, such as showing a large
+  dictionary, and at times so does a sign-up, a withdrawal or `DELETE /me`. Small lookups go on working.
+  Once `DELETE /me` gets 204, the account's keys have ended, and its dictionaries go within 30 seconds.
 - **A private AS number has just one dictionary here.** If your path has that number, as a
   confederation's may, that dictionary counts, though it may be another network's.
 - A publish can't have control characters other than tabs and line feeds, or a blank operator. But a
@@ -235,6 +241,8 @@ Only tested:
 - That a stranger's two largest dictionaries make the largest lookup less than 20 times slower.
 - That the largest lookup succeeds beside 8,000 dictionaries that each describe all of its values.
   With a path that they aren't on, it takes less than three times as long as beside 40.
+- That a deleted account's keys and dictionaries go, through crashes and races, and on real servers
+  whose memory is full, with and without a restart.
 - Keys, and recovery from a crash.
 
 The quotas of dictionaries and follows are checked at run time, on every change. The limits on sizes

@@ -1,4 +1,5 @@
-import server/scenarios { anonymous, becomes_true, count_writes_containing }
+import tasks
+import server/scenarios { anonymous, becomes_true, count_writes_containing, wait }
 import ./scenes { decode, new_key, put_dictionary, sign_up, with_key, with_server }
 
 with scenarios
@@ -66,5 +67,47 @@ test "a member's keys and dictionaries end with their account" {
     expect ann.delete("/me").status() == 204
     expect becomes_true(10s, () => anonymous().get("/dictionaries/1").status() == 404)
     expect decode(script, "1:1").status() == 401
+  })
+}
+
+// This runs many times, each with a different crash, power loss or disk fault.
+test "whatever fails, an account goes with its keys and dictionaries, or they all stay" {
+  with_server(() => {
+    ann = sign_up("ann")
+    glass = with_key(new_key(ann, "read"))
+    for asn in 1..=3 { _ = put_dictionary(ann, asn, []) }
+    reply = simulate(() => {
+      answer = ann.delete("/me")
+      wait(1s)
+      answer
+    })
+
+    has_left = ann.get("/keys").status() == 401
+    if reply.end is :status(204) { expect has_left }
+    expect decode(glass, "1:1").status() == if has_left { 401 } else { 200 }
+    wait(30s)
+    expect anonymous().get("/dictionaries").int_at("dictionaries.size")
+      == if has_left { 0 } else { 3 }
+  })
+}
+
+test "members who leave at once, even as they publish, leave only the others' dictionaries" {
+  with_server(() => {
+    clients = [sign_up("ann"), sign_up("bo"), sign_up("cy")]
+    for at in 0..6 { _ = put_dictionary(clients[at % 3], at + 1, []) }
+    simulate(only: [], () => {
+      _ = tasks.map_index(5, i => {
+        if i < 2 {
+          expect clients[i].delete("/me").status() == 204
+        } else {
+          _ = put_dictionary(clients[i - 2], i + 10, [])
+        }
+      })
+    })
+
+    wait(1s)
+    listed = anonymous().get("/dictionaries")
+    size = listed.int_at("dictionaries.size")
+    expect List.filled_by(size, at => listed.int_at("dictionaries.{at}.asn")) == [3, 6, 14]
   })
 }

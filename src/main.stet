@@ -3,8 +3,10 @@
 // each one.
 
 import cores
+import net
 import settings
 import system
+import tasks
 import server/auth
 import server/config
 import server/http
@@ -40,19 +42,25 @@ fn main() {
 
   // Check the settings first, since opening the data may upgrade it, and that can't be undone.
   http_config.validate(host)
-  with saved_state.Store = database.open() {
-    // Up to four cores serve requests. They share what's provided above, and each has its own
-    // copy of anything that's created inside this call.
-    cores.each(config.core_count(port), _ => {
-      http.serve(
-        host,
-        port,
-        http_config,
-        sign_in,
-        http.coded_errors,
-        add_routes,
-        store: database.upkeep(),
-      )
-    })
+  store = database.open()
+  operator = store.operator()
+  with saved_state.Store = take store {
+    tasks.cancel_when(() => serve(host, port, http_config), () => accounts.clear_leavers(operator))
   }
+}
+
+// Up to four cores serve requests. They share what `main` provides, and each has its own copy of
+// anything that's created inside this call.
+fn serve(host: Host, port: net.Port, http_config: http.Config) {
+  cores.each(config.core_count(port), _ => {
+    http.serve(
+      host,
+      port,
+      http_config,
+      sign_in,
+      http.coded_errors,
+      add_routes,
+      store: database.upkeep(),
+    )
+  })
 }

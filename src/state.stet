@@ -116,6 +116,8 @@ pub type State {
   pub follows: store.Table<(Text, Asn), Follow> = store.Table(),  // by member and AS number
   // The last serial is a row and not a field, since changing a field wakes every long poll.
   pub counters: store.Table<Text, Int> = store.Table(),
+  // The removed members who may still have rows here, and when each was noted.
+  pub leavers: store.Table<Text, Moment> = store.Table(),
 }
 
 pub State is store.Tables
@@ -251,23 +253,27 @@ pub fn State.publish(
   publication
 }
 
-// Deletes a removed member's rows. The library calls it as that member.
+// Ends the `read` keys of a member who is being removed, and notes that their rows have to go. It's
+// small, so that it works when memory is full, and is safe to repeat.
 pub fn State.remove_member(edit self, edit tx: Tx, member_id: Str) {
-  // A new table won't compile until it's listed here.
-  State { publications: _, follows: _, counters: _ } = self
-  _ = @follows.remove_range(:under(tx.user_id))
-  for asn in @publications.all_with_key(it => it.owner, tx.user_id).keys() {
-    invariant every key: Asn {
-      identical(@publications.row(key), (old @publications).row(key))
-        or (@publications.row(key) is none and (old @publications).row(key)?.owner == tx.user_id)
-    }
-
-    if @publications.get(asn)?.owner != tx.user_id { panic("the index of owners is wrong") }
-    @publications.remove(asn)
-  }
+  tx.allow_when_full()
+  @leavers.put(tx.user_id, tx.now)
 
   // The library ends a member's own keys, but their `read` keys belong to a team.
   api_keys.revoke_team_keys(edit tx, member_id)
+}
+
+// Deletes one of a leaver's dictionaries, or once those have gone, the rest of their rows.
+pub fn State.clear_leaver(edit self, edit tx: Tx) {
+  // A new table won't compile until it's listed here.
+  State { publications: _, follows: _, counters: _, leavers: _ } = self
+  tx.allow_when_full()
+  if @publications.all_with_key(it => it.owner, tx.user_id).keys().first() is some(asn) {
+    @publications.remove(asn)
+  } else {
+    _ = @follows.remove_range(:under(tx.user_id))
+    @leavers.remove(tx.user_id)
+  }
 }
 
 pub State is saved_state.Stored {
@@ -276,7 +282,7 @@ pub State is saved_state.Stored {
   // This runs after every change, whichever route made it. If a rule is broken, nothing is saved.
   fn rules(before: State, after: State, edit tx: Tx) {
     // A new table won't compile until it's listed here.
-    State { publications, follows, counters: _ } = after
+    State { publications, follows, counters: _, leavers } = after
 
     only_owner = publications.all_old_rows(before.publications, row => row.owner == tx.user_id)
       and publications.all_new_values(before.publications, row => row.owner, id => id == tx.user_id)
@@ -288,6 +294,11 @@ pub State is saved_state.Stored {
     kept_only_own_follows =
       tx.keeps_rule("a member can change only their own follows", only_own_follows)
     proved require kept_only_own_follows
+
+    // A leaver's dictionaries are deleted, so this is part of the first rule.
+    only_own_leaving = leavers.all_changes(before.leavers, (id, _, _) => id == tx.user_id)
+    kept_only_own_leaving = tx.keeps_rule("nobody can make another member leave", only_own_leaving)
+    proved require kept_only_own_leaving
 
     // Decoded answers are kept under a dictionary's serial, so this is what ends them.
     serials_are_new = before.last_serial() <= after.last_serial()

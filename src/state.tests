@@ -96,12 +96,18 @@ test "a follow starts at the last serial, and stays there" {
   expect tx.broken_rule is not none
 }
 
+test "nobody can make another member leave" {
+  expect is_allowed("ann", state => state.leavers.put("ann", Moment.epoch()))
+  expect not is_allowed("bo", state => state.leavers.put("ann", Moment.epoch()))
+}
+
 test "a removed member's rows are deleted, and nobody else's are" {
   var state = State {}, tx = saved_state.fake_tx("ann", Moment.epoch())
-  publish_as(edit state, "ann", 1)
+  for asn in [1, 3] { publish_as(edit state, "ann", asn) }
   publish_as(edit state, "bo", 2)
   for member_id in ["ann", "bo"] { follow_as(edit state, member_id, 2) }
   state.remove_member(edit tx, "ann")
+  while state.leavers.has("ann") { state.clear_leaver(edit tx) }
   expect state.follows.size() == 1 and state.follows.has(("bo", 2))
   expect state.publications.all().keys() == [2]
 }
