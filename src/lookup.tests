@@ -514,3 +514,18 @@ test "an empty dictionary under my sibling keeps strangers out, and mine still s
     expect reply.json_at("path") == `[{"asn":3549,"operator":"Network 3549","version":1}]`
   })
 }
+
+test "a misspelled path is refused by its name, but an empty one or a name with _ is ignored" {
+  with_server(() => {
+    (_, asked) = (publish_networks(), "/lookup?communities=65000:1")
+    for name in ["as_path", "Path"] {
+      refusal = anonymous().get("{asked}&{name}=3356")
+      expect refusal.status() == 400 and refusal.text_at("field") == name
+    }
+
+    for extra in ["_=17", "path=", "dictionary="] {
+      reply = anonymous().get("{asked}&{extra}")
+      expect (reply.status(), reply.body) == (200, anonymous().get(asked).body)
+    }
+  })
+}
