@@ -529,3 +529,28 @@ test "a misspelled path is refused by its name, but an empty one or a name with 
     }
   })
 }
+
+test "GET refuses any unknown name as POST does, wherever it is, unless it begins with _" (
+  drawn: Text,
+) {
+  with_server(() => {
+    ann = sign_up("ann")
+    known = ["communities", "dictionary", "path"]
+    for name in known.flat_map(one => [drawn + one, one + drawn, one.upper_ascii()]) + [drawn] {
+      if known.has(name) { continue }
+      posted = ann.post("/lookup", json.object().put(name, "7").put("communities", "1:1").finish())
+      expect posted.status() == 400
+
+      sent = "{name.percent_encode()}=7"
+      for query in ["{sent}&communities=1:1", "communities=1:1&_=1&{sent}"] {
+        got = anonymous().get("/lookup?{query}")
+        if name.starts_with("_") {
+          expect got.body == decode(ann, "1:1").body
+        } else {
+          expect (got.status(), got.text_at("error")) == (400, posted.text_at("error"))
+          if not name.is_empty() { expect got.text_at("field") == posted.text_at("field") }
+        }
+      }
+    }
+  })
+}
