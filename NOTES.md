@@ -62,6 +62,8 @@
   word of `i`, `e` or `?`, in either case, is ignored. A repeated number counts at its first place,
   however it's written. A reserved number, such as 0 or 65535, is a hop with no dictionary.
 - A path with no words is no path, so it may go with `dictionary`. `i` alone is a path with no hops.
+- `GET /lookup` refuses the first unknown name in its query before any other fault, and gives it as
+  it was sent. An empty `path` or `dictionary` means none. Other routes ignore a query's unknown names.
 - Any other word in a path, more than 100 hops, or a path with `dictionary` gets 400, with the
   `field` `path`, even if that dictionary doesn't exist. The message quotes the first bad word. A
   colon by itself is one, and so is a label such as `Path:`.

@@ -78,6 +78,8 @@ itself out too. Put those in,** or their dictionaries won't count as hops.
 - A number may be written as `3356`, `AS3356` or `1.10`, and counts once, at its first place.
   Brackets only separate, and a last `i`, `e` or `?` is ignored. Any other word, more than 100 hops,
   or a path together with `dictionary` gets 400.
+- So does an unknown name, such as `as_path`, which is given as the `field`. `GET /lookup` ignores
+  names that begin with `_`, which pages add against caching.
 
 ## One dictionary for several AS numbers
 A publish can list up to ten of the network's other AS numbers as `siblings`:
@@ -227,7 +229,7 @@ Only tested:
   Three more tests have lookups race with publishes.
 - That bad siblings get 400 and taken ones 409, even in a race, that a refusal changes nothing, and
   that a dictionary which was saved before siblings existed has none.
-- Reading a path's text as hops, and refusing a bad one.
+- Reading a path's text as hops, and refusing a bad one or an unknown name.
 - Which characters count as control characters, that their refusal is a 400 that names the field,
   and that older data which has them still opens.
 - Splitting a pasted list at each kind of space and separator, leaving out only labels and

@@ -2,6 +2,7 @@
 import error
 import json { Json }
 import tasks
+import url
 import server/http { Anyone, Request, Response, SignedIn }
 import server/rate
 import server/verbs { Verbs }
@@ -34,8 +35,25 @@ data LookupBody is Json { communities: Text, dictionary: Asn?, path: Text? }
 type PublicLookups {}
 PublicLookups is http.Limit { rate = rate.Rate { name: "public_lookups", n: 600, per: 1m } }
 
-fn look_up_publicly(_: Anyone<PublicLookups>, request: Request, asked: LookupQuery) -> Response {
+fn look_up_publicly(
+  _: Anyone<PublicLookups>,
+  request: Request,
+  query: http.Later<LookupQuery>,
+) -> Response {
+  refuse_unknown_names(request)
+  asked = query.read()
   respond(request, asked.communities, asked.dictionary, asked.path)
+}
+
+// The library ignores a query's unknown names, and without its `path` a stranger's meaning can win.
+// Pages add a name that begins with "_" against caching.
+fn refuse_unknown_names(request: Request) {
+  (_, query) = request.target().cut('?')
+  for url.Param { name, .. } in url.parse_query(query else "") {
+    if name is not "communities" | "dictionary" | "path" and not name.starts_with("_") {
+      fail error.with_field(error.bad_request("isn't a known field", code: "unknown_name"), name)
+    }
+  }
 }
 
 fn look_up_signed_in(_: SignedIn<Text>, request: Request, asked: LookupBody) -> Response {

@@ -548,7 +548,7 @@ test "GET refuses any unknown name as POST does, wherever it is, unless it begin
           expect got.body == decode(ann, "1:1").body
         } else {
           expect (got.status(), got.text_at("error")) == (400, posted.text_at("error"))
-          if not name.is_empty() { expect got.text_at("field") == posted.text_at("field") }
+          if not name.is_empty() { expect got.text_at("field") == name }
         }
       }
     }
