@@ -72,6 +72,10 @@ pub PublicationIndexes is store.Indexes<Asn, Publication> {
   fn add_keys(edit self, _asn: Asn, publication: Publication) {
     spec entries = publication.dictionary.entries
     spec has_range = any entry in entries { entry.pattern.first.low < entry.pattern.first.high }
+    claim every id: Text {
+      @owner.has(id) == ((old @owner).has(id) or id == publication.owner)
+    }
+
     claim @has_first_range.has(true) == ((old @has_first_range).has(true) or has_range)
     claim every number: Int {
       @first_part.has(number)
