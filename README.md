@@ -35,7 +35,8 @@ the bare numbers are.
 
 Labels are left out of the results. These are recognized, in any case:
 - `Community` or `Communities`, with or without a colon. `BGP` and one of `standard`, `large`, `ext` and
-  `extended` may be joined to its front, as in `BGP.large_community` or `ExtCommunity`. So is `Extcomms`.
+  `extended` may be joined to its front, as in `BGP.large_community` or `ExtCommunity`.
+- GoBGP's `Extcomms`, with or without a colon.
 - With a colon, any other word that ends in `community` or `communities` and has no digit, such as
   `route.ext_communities:` or `std_communities:`.
 - `Standard:`, `Large:`, `Ext:`, `Ext.:` and `Extended:`.
@@ -121,8 +122,8 @@ A publish can list up to ten of the network's other AS numbers as `siblings`:
 
 ## Limits to know of
 - **Paste only a route's communities.** Its times, metrics and AS numbers can look like them:
-  `10:15:32` is read as a large community, and `100000` as `1:34464`. So can a comment that has no
-  other word, such as `(blackhole)`.
+  `10:15:32` is read as a large community, and `100000` as `1:34464`. A comment that's only a
+  well-known name, such as `(Internet)`, is read as its community.
 - **Nobody checks who publishes for an AS number.** The first account to publish for one holds it,
   whether or not it runs that network.
 - **Nor does anyone check siblings.** The first dictionary to list a number holds it as a sibling, and

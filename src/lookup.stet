@@ -343,6 +343,7 @@ pub proof fn strangers_change_nothing(
     )
   }
 
+  // They have the same places and standings, so the same entries win.
   prove every asn: Asn {
     decoding.place_along(before, path, asn) == decoding.place_along(after, path, asn)
   }
