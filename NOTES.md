@@ -1,14 +1,5 @@
 # Notes
 
-## Open questions
-1. **Should a listing that counts for nothing still take the sibling?** If a stranger lists 3549 before
-   I do, I get 409 for listing it, even while I hold 3549's dictionary. The ticket only voids their
-   listing on that number's values and at its hop, so rule 16 stands. The 409 names their AS.
-2. **Should more be recognized as labels?** The ticket says which labels are of extended communities,
-   and adds only a few. So in `Transitive-Extended Community:` the first word comes back as unreadable,
-   since it may be an alias, and the label is a plain `Community:`. `ipv6_ext_communities:` isn't a label
-   at all, since it has a digit. Values after either are decoded.
-
 ## Rules that must always hold
 1. Of a dictionary's patterns that match my value, I get the one that covers the fewest values.
 2. A dictionary with two overlapping patterns that cover equally many values is never published, and

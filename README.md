@@ -128,6 +128,11 @@ A publish can list up to ten of the network's other AS numbers as `siblings`:
   whether or not it runs that network.
 - **Nor does anyone check siblings.** The first dictionary to list a number holds it as a sibling, and
   counts on every path through it, until another member publishes under that number.
+- **A listing that counts for nothing still takes the sibling.** If a stranger lists 3549 first, you
+  get 409 for listing it, even while you hold 3549's dictionary. The message names their AS.
+- **Not every label is recognized.** In `Transitive-Extended Community:` the first word is unreadable,
+  and the label is a plain `Community:`. `ipv6_ext_communities:` isn't a label, since it has a digit.
+  Values after either are decoded, though they're extended communities.
 - **A stranger can give a meaning to a value that its own AS doesn't describe.** So look at who it's
   `published_by`, give a `path`, or ask for one `dictionary`.
 - **A lookup with neither takes longer the more such dictionaries there are.** Beside 8,000 that
