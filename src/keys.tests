@@ -1,6 +1,6 @@
 import tasks
-import server/scenarios { anonymous, becomes_true, count_writes_containing, wait }
-import ./scenes { decode, new_key, put_dictionary, sign_up, with_key, with_server }
+import server/scenarios { anonymous, becomes_true, count_writes_containing, kill, start, wait }
+import ./scenes { decode, listed_numbers, new_key, put_dictionary, sign_up, with_key, with_server }
 
 with scenarios
 
@@ -70,6 +70,30 @@ test "a member's keys and dictionaries end with their account" {
   })
 }
 
+test "whoever takes a leaver's name gets nothing of theirs, and keeps what they publish" {
+  with_server(() => {
+    (ann, bo) = (sign_up("ann"), sign_up("bo"))
+    for _ in 0..2 { _ = put_dictionary(ann, 1, []) }
+    glass = with_key(new_key(ann, "read"))
+    for member in [ann, bo] { expect member.put("/follows/1", "").status() == 204 }
+    expect ann.delete("/me").status() == 204
+    expect becomes_true(30s, () => anonymous().get("/dictionaries/1").status() == 404)
+
+    newcomer = sign_up("ann")
+    expect newcomer.get("/keys").body == `{"keys":[]}`
+    expect newcomer.get("/follows").body == `{"follows":[]}`
+    expect decode(glass, "1:1").status() == 401
+    published = put_dictionary(newcomer, 1, [])
+    expect published.status() == 201 and published.int_at("version") == 1
+    expect bo.get("/news").json_at("published") == "[{published.body}]"
+
+    kill()
+    start([])
+    wait(30s)
+    expect anonymous().get("/dictionaries/1").int_at("version") == 1
+  })
+}
+
 // This runs many times, each with a different crash, power loss or disk fault.
 test "whatever fails, an account goes with its keys and dictionaries, or they all stay" {
   with_server(() => {
@@ -106,8 +130,6 @@ test "members who leave at once, even as they publish, leave only the others' di
     })
 
     wait(1s)
-    listed = anonymous().get("/dictionaries")
-    size = listed.int_at("dictionaries.size")
-    expect List.filled_by(size, at => listed.int_at("dictionaries.{at}.asn")) == [3, 6, 14]
+    expect listed_numbers(anonymous().get("/dictionaries")) == [3, 6, 14]
   })
 }

@@ -1,4 +1,4 @@
-import server/scenarios { Reply, TestClient, anonymous, kill, start, wait }
+import server/scenarios { Reply, TestClient, anonymous, becomes_true, kill, start, wait }
 import ./scenes {
   decode, decode_along, entries_of_2914, entries_of_3356, publish_siblings, put_dictionary,
   put_with_siblings, sign_up, with_server,
@@ -515,6 +515,25 @@ test "an empty dictionary under my sibling keeps strangers out, and mine still s
   })
 }
 
+test "a listing that counts for nothing takes the sibling, and counts once the holder has left" {
+  with_server(() => {
+    (ann, bo) = (sign_up("ann"), sign_up("bo"))
+    _ = put_dictionary(ann, 3549, [])
+    _ = put_with_siblings(bo, 7, [("3549:1", "Theirs")], [3549])
+    taken = put_with_siblings(ann, 3356, [], [3549])
+    expect taken.status() == 409
+    expect taken.text_at("message") == "AS7 already lists 3549 as a sibling."
+    expect anonymous().get("/dictionaries/7").json_at("siblings") == "[3549]"
+    expect outline(decode_along(bo, "3549:1", "3549")) == ["unknown"]
+
+    expect ann.delete("/me").status() == 204
+    expect becomes_true(30s, () => anonymous().get("/dictionaries/3549").status() == 404)
+    reply = decode_along(bo, "3549:1", "3549")
+    expect outline(reply) == ["3549:1 of AS7 at 1, also [] of 0"]
+    expect reply.int_at("path.0.sibling_of") == 7
+  })
+}
+
 test "a misspelled path is refused by its name, but an empty one or a name with _ is ignored" {
   with_server(() => {
     (_, asked) = (publish_networks(), "/lookup?communities=65000:1")
@@ -527,6 +546,23 @@ test "a misspelled path is refused by its name, but an empty one or a name with 
       reply = anonymous().get("{asked}&{extra}")
       expect (reply.status(), reply.body) == (200, anonymous().get(asked).body)
     }
+  })
+}
+
+test "a bad query is refused by the field of its first fault" {
+  with_server(() => {
+    for (query, field) in [
+      ("y=2&x=1&path=foo", "y"),
+      ("path=foo", "communities"),
+      ("communities=1:1&dictionary=0", "dictionary"),
+      ("communities=1:1&path=1&path=2", "path"),
+    ] {
+      refusal = anonymous().get("/lookup?{query}")
+      expect refusal.status() == 400 and refusal.text_at("field") == field
+    }
+
+    both = anonymous().get("/lookup?communities=1:1&path=foo&dictionary=999")
+    expect path_refusal(both).contains(`"foo"`)
   })
 }
 

@@ -74,6 +74,12 @@ test "an extended community isn't taken for a standard one" {
     == "?rt 64500:1 ?(ro, 64500, 1) ?1:2 1:2:3"
 }
 
+test "rt, ro or soo, in any case, takes the value after it, unless that's a large community" {
+  expect seen("SOO 1:1 Ro: 1:2 rt 1:2:3 1:3") == "?SOO 1:1 ?Ro: 1:2 ?rt 1:2:3 1:3"
+  expect read("SOO 1:1 Ro: 1:2 rt 1:2:3 1:3").map(value => value.text)
+    == ["SOO 1:1", "Ro: 1:2", "rt", "1:2:3", "1:3"]
+}
+
 test "what can't be read is kept in its place" {
   expect seen("1:1 65536:1 01:1 100 large:1:2 é (1,65536) 1:1 rt")
     == "1:1 ?65536:1 ?01:1 ?100 ?large:1:2 ?é ?(1,65536) 1:1 ?rt"
@@ -433,6 +439,11 @@ test "a bracket closes only a pair of its own kind" {
     == "?not ?7 ?65537 65535:666 1:1 65535:666"
 }
 
+test "braces and angle brackets aren't pairs" {
+  expect seen(`{not blackhole} <not 65537>`) == "?not 65535:666 ?not 1:1"
+  expect seen(`(not {blackhole})`) == "?not ?blackhole"
+}
+
 test "a label with ext or extended among its words is of extended communities" {
   for label in [
     "route.ext_communities:",
@@ -446,6 +457,11 @@ test "a label with ext or extended among its words is of extended communities" {
   expect seen(each("next-hop-community: 64500:1", "external-communities: 64500:1")) == "64500:1"
 }
 
+test "a word that only looks like a label of extended communities is a value" {
+  expect seen("Transitive-Extended Community: 64500:1") == "?Transitive-Extended 64500:1"
+  expect seen("ipv6_ext_communities: 64500:1") == "?ipv6_ext_communities: 64500:1"
+}
+
 test "a label in JSON, or Standard:, begins or ends the extended communities" {
   expect seen(`{"extended": ["64500:9"], "standard": ["64500:1"]}`) == "?64500:9 64500:1"
   expect seen("Extended: RT:1:1 Standard: 64500:1") == "?RT:1:1 64500:1"
@@ -455,6 +471,7 @@ test "a label in JSON, or Standard:, begins or ends the extended communities" {
 test "a count of the extended communities doesn't end them" {
   expect seen("Carried extended communities: (1 community) Route Target: 64500:1")
     == "?Carried ?1 ?Route ?Target: ?64500:1"
+  expect seen("Extended: 1:1 (2 communities) 1:2 Communities 1:3") == "?1:1 ?2 ?1:2 1:3"
 }
 
 // Draws a label from words, and says whether one of those makes it a label of extended communities.
@@ -514,6 +531,7 @@ test "a label may join its words in other ways, and have BGP between them" {
 
 test "a value that resembles a label's word comes back, unless it's part of one" {
   expect seen(`{"communities": ["extended"], "large": ["1:2:3"]}`) == "?extended 1:2:3"
+  expect seen("large, Extended: 1:1") == "?large ?1:1"
   expect seen("extended Standard: 1:1") == "?extended 1:1"
   expect seen("standard to-ext ext-community-in 1:1") == "?standard ?to-ext ?ext-community-in 1:1"
   expect seen(`extended BGP 1:1 "peer": 1:2 large bgp`)

@@ -2,8 +2,8 @@ import tasks
 import unicode
 import server/scenarios { Reply, TestClient, anonymous, kill, start, wait }
 import ./scenes {
-  decode, draft, entries_of_2914, new_key, publish_siblings, put_dictionary, put_with_siblings,
-  sign_up, with_key, with_server,
+  decode, draft, entries_of_2914, listed_numbers, new_key, publish_siblings, put_dictionary,
+  put_with_siblings, sign_up, with_key, with_server,
 }
 
 with scenarios
@@ -189,6 +189,26 @@ test "dictionaries are listed in pages, by AS number" {
     expect first.int_at("dictionaries.0.entry_count") == 1
     rest = anonymous().get("/dictionaries?limit=2&from={first.text_at("next")}")
     expect rest.int_at("dictionaries.0.asn") == 4200000000 and rest.json_at("next") == "null"
+  })
+}
+
+test "a page has 50 dictionaries, unless it's given a limit from 1 to 200" {
+  with_server(() => {
+    members = [sign_up("ann"), sign_up("bo"), sign_up("cy")]
+    numbers = List.filled_by(51, at => at + 1)
+    for asn in numbers { _ = put_dictionary(members[asn % 3], asn, []) }
+
+    first = anonymous().get("/dictionaries")
+    expect listed_numbers(first) == numbers[..50]
+    expect anonymous().get("/dictionaries?foo=1").body == first.body
+    rest = anonymous().get("/dictionaries?from={first.text_at("next")}")
+    expect listed_numbers(rest) == [51] and rest.json_at("next") == "null"
+
+    expect listed_numbers(anonymous().get("/dictionaries?limit=200")) == numbers
+    for limit in [0, 201] {
+      refusal = anonymous().get("/dictionaries?limit={limit}")
+      expect refusal.status() == 400 and refusal.text_at("field") == "limit"
+    }
   })
 }
 

@@ -38,6 +38,11 @@ pub fn put_with_siblings(
   client.put("/dictionaries/{asn}", body)
 }
 
+// The AS numbers on a page of /dictionaries.
+pub fn listed_numbers(page: Reply) -> List<Int> {
+  List.filled_by(page.int_at("dictionaries.size"), at => page.int_at("dictionaries.{at}.asn"))
+}
+
 // Ann publishes AS3356 with the siblings 3549 and 209, and Bo publishes AS2914 with none.
 pub fn publish_siblings() -> (TestClient, TestClient) {
   (ann, bo) = (sign_up("ann"), sign_up("bo"))
