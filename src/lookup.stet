@@ -1,5 +1,6 @@
 // The routes that decode a pasted community list.
 import error
+import format
 import json { Json }
 import tasks
 import url
@@ -29,8 +30,12 @@ pub fn add_routes(edit router: http.Router<Text>) {
 
 // `communities` is the list as a router prints it, and `path` is the route's AS path. With
 // `dictionary`, only that AS's is used.
-data LookupQuery is http.Query { communities: Text, dictionary: Asn?, path: Text? }
-data LookupBody is Json { communities: Text, dictionary: Asn?, path: Text? }
+data Lookup is Json { communities: Text, dictionary: Asn?, path: Text? }
+
+// The same fields, in a query string.
+data LookupQuery is http.Query { fields: format.Flat<Lookup> }
+
+const known_names = format.names_of<LookupQuery, http.InQuery>()
 
 type PublicLookups {}
 PublicLookups is http.Limit { rate = rate.Rate { name: "public_lookups", n: 600, per: 1m } }
@@ -41,8 +46,7 @@ fn look_up_publicly(
   query: http.Later<LookupQuery>,
 ) -> Response {
   refuse_unknown_names(request)
-  asked = query.read()
-  respond(request, asked.communities, asked.dictionary, asked.path)
+  respond(request, query.read().fields.value)
 }
 
 // The library ignores a query's unknown names, and without its `path` a stranger's meaning can win.
@@ -50,35 +54,35 @@ fn look_up_publicly(
 fn refuse_unknown_names(request: Request) {
   (_, query) = request.target().cut('?')
   for url.Param { name, .. } in url.parse_query(query else "") {
-    if name is not "communities" | "dictionary" | "path" and not name.starts_with("_") {
+    if not known_names.has(name) and not name.starts_with("_") {
       fail error.with_field(error.bad_request("isn't a known field", code: "unknown_name"), name)
     }
   }
 }
 
-fn look_up_signed_in(_: SignedIn<Text>, request: Request, asked: LookupBody) -> Response {
-  respond(request, asked.communities, asked.dictionary, asked.path)
+fn look_up_signed_in(_: SignedIn<Text>, request: Request, asked: Lookup) -> Response {
+  respond(request, asked)
 }
 
 // Which dictionaries a lookup uses.
 type Scope = everyone | only(Asn) | along(AsPath)
 
-fn respond(request: Request, pasted: Str, dictionary: Asn?, printed_path: Text?) -> Response {
-  path = as_path.read(printed_path else "") catch bad {
+fn respond(request: Request, asked: Lookup) -> Response {
+  path = as_path.read(asked.path else "") catch bad {
     return refuse_path(match bad {
       :bad_word(word) => "\"{word}\" isn't an AS number, such as 3356, AS3356 or 1.10"
       :too_many_hops => "can have at most {as_path.max_hops} hops"
     })
   }
 
-  scope: Scope = match (dictionary, path) {
+  scope: Scope = match (asked.dictionary, path) {
     (none, none) => :everyone
     (some(asn), none) => :only(asn)
     (none, some(given)) => :along(given)
     (some(_), some(_)) => return refuse_path("can't be used together with dictionary")
   }
 
-  http.json_of(200, look_up(request, pasted, scope))
+  http.json_of(200, look_up(request, asked.communities, scope))
 }
 
 data PathRefusal is Json { error: Text = "bad_request", message: Text, field: Text = "path" }
