@@ -4,35 +4,12 @@ import ./as_path { AsPath, is_private }
 import ./batch { Positions }
 import ./community { Community }
 import ./dictionary { Entry }
+import ./lookup_spec { counts_along, is_summed_up, place_along }
+import ./scope { Place }
 import ./state { Asn, Publication, State }
 
 // Communities that a lookup's sources share.
 pub type Group = Frozen<List<Community>>
-
-// Where a dictionary is on a lookup's path. That's the nearest hop that's one of its numbers,
-// counted from 1, which is either the one that it's published under or a sibling.
-pub type Place = no_path | off_path | own_hop(Size) | sibling_hop(Size)
-
-pub fn Place.hop(self) -> Size? {
-  claim every hop: Size {
-    (result == hop) == (self == :own_hop(hop) or self == :sibling_hop(hop))
-  }
-
-  match self {
-    :own_hop(hop) | :sibling_hop(hop) => hop
-    :no_path | :off_path => none
-  }
-}
-
-// Between equally specific entries, the nearer hop comes first, and at one hop that number's own
-// dictionary. With no hop, the lower AS number does.
-fn Place.turn(self, asn: Asn) -> Int {
-  match self {
-    :own_hop(hop) => 2 * hop
-    :sibling_hop(hop) => 2 * hop + 1
-    :no_path | :off_path => asn
-  }
-}
 
 fn place_on(path: AsPath, asn: Asn, siblings: [Int]) -> Place {
   claim match result {
@@ -208,20 +185,6 @@ fn by_exact_first_part(state: State, communities: [Community]) -> Map<Asn, List<
   }
 
   wanted
-}
-
-// Whether this AS's dictionary may decode the community on a route with this path.
-pub spec fn counts_along(state: State, path: AsPath, asn: Asn, community: Community) -> Bool {
-  first = community.first_part()
-  (any number in path.hops { state.serves(asn, number) })
-    or (state.serves(asn, first)
-      and not (64_512 <= first <= 65_534 or 4_200_000_000 <= first <= 4_294_967_294))
-}
-
-// This AS's dictionary is at the nearest hop that it serves.
-pub spec fn place_along(state: State, path: AsPath, asn: Asn) -> Place {
-  at = path.hops.find_where(number => state.serves(asn, number)) else return :off_path
-  if path.hops[at] == asn { :own_hop(at + 1) } else { :sibling_hop(at + 1) }
 }
 
 // Returns each dictionary that counts on this path, with the communities that it counts for. It
@@ -611,16 +574,6 @@ pub data Pick {
 // What a community means. `other_count` other dictionaries describe it, and `others` are the
 // lowest.
 pub data Decoded { best: Pick, runner_up: Pick?, others: List<Asn>, other_count: Int }
-
-// Whether `all` is in rising order, `listed` is its first ten, and `count` is its size.
-pub spec fn is_summed_up(all: [Asn], listed: [Asn], count: Int) -> Bool {
-  count == all.size
-    and listed.size == min(all.size, 10)
-    and (every at, asn in listed { asn == all[at] })
-    and every later in 0..all.size {
-      every earlier in 0..later { all[earlier] < all[later] }
-    }
-}
 
 // Whether it's the entry that one of the sources gives for the community.
 pub spec fn Pick.is_from(self, sources: [Source], community: Community) -> Bool {

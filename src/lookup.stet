@@ -11,12 +11,15 @@ import ./access
 import ./answers
 import ./as_path { AsPath }
 import ./community { Community }
-import ./decoding {
-  are_in_order, are_tallies_of, Decoded, is_summed_up, Pick, Place, Search, Source, Tallies,
-}
+import ./decoding { are_in_order, are_tallies_of, Decoded, Pick, Search, Source, Tallies }
 import ./dictionary { Dictionary, Entry, has_no_ties }
+import ./lookup_reply { Hop, Publisher, Result, Results, RunnerUp }
+import ./lookup_spec {
+  beats, counts, is_candidate, is_path_of, is_right, place_along, place_of, wins,
+}
 import ./paste { Value }
-import ./state { Asn, database, Publication, State }
+import ./scope { Scope }
+import ./state { Asn, database, State }
 
 pub fn add_routes(edit router: http.Router<Text>) {
   router.read("GET /lookup", look_up_publicly)
@@ -63,9 +66,6 @@ fn refuse_unknown_names(request: Request) {
 fn look_up_signed_in(_: SignedIn<Text>, request: Request, asked: Lookup) -> Response {
   respond(request, asked)
 }
-
-// Which dictionaries a lookup uses.
-type Scope = everyone | only(Asn) | along(AsPath)
 
 fn respond(request: Request, asked: Lookup) -> Response {
   path = as_path.read(asked.path else "") catch bad {
@@ -174,10 +174,6 @@ fn sources_for(state: State, values: [Value], scope: Scope) -> List<Source> {
   }
 }
 
-// A network on the path. It has an `operator` and a `version` if it has a dictionary, or failing
-// that if a dictionary lists it as a sibling. Then `sibling_of` is that dictionary's number.
-data Hop { asn: Int, operator: Text? = none, version: Int? = none, sibling_of: Asn? = none }
-
 fn hops_for(state: State, scope: Scope) -> List<Hop>? {
   claim is_path_of(result, state, scope)
 
@@ -194,27 +190,6 @@ fn hops_for(state: State, scope: Scope) -> List<Hop>? {
     Hop { asn, operator: lister.operator, version: lister.version, sibling_of }
   })
 }
-
-data Results is Json { results: List<Result>, path: List<Hop>? }
-
-// A value is `unknown` if no dictionary describes it, and `unreadable` if it isn't a community.
-type Status = known | unknown | unreadable
-
-data Result {
-  text: Text,
-  status: Status,
-  community: Text? = none,
-  entry: Entry? = none,
-  published_by: Publisher? = none,
-  also_described_by: List<Asn>? = none,
-  also_described_count: Int? = none,
-  runner_up: RunnerUp? = none,
-}
-
-// What would have won without the winner's dictionary. Only a lookup with a path has one.
-data RunnerUp { entry: Entry, published_by: Publisher }
-
-data Publisher { asn: Asn, operator: Text, version: Int, hop: Size? }
 
 fn results(values: [Value], sources: [Source], tallies: Tallies) -> List<Result> {
   claim result.size == values.size
@@ -283,195 +258,6 @@ fn publisher(pick: Pick) -> Publisher {
   Publisher { asn, operator: publication.operator, version: publication.version, hop: place.hop() }
 }
 
-// Whether this is the result that a community has to get. It's worded in terms of the saved
-// entries alone, and not of how they're searched.
-spec fn is_right(shown: Result, state: State, scope: Scope, community: Community) -> Bool {
-  shown.community == community.text() and match shown.status {
-    :unreadable => false
-    :unknown => shown == (Result { text: shown.text, status: :unknown, community: shown.community })
-      and every asn: Asn { not describes(state, scope, asn, community) }
-    :known => shown.entry is some(entry)
-      and shown.published_by is some(by)
-      and shown.also_described_by is some(others)
-      and shown.also_described_count is some(count)
-      and wins(entry, by, state, scope, community, without: none)
-      and (any all: List<Asn> {
-        is_summed_up(all, others, count) and every asn: Asn {
-          all.has(asn) == (asn != by.asn and describes(state, scope, asn, community))
-        }
-      })
-      and match shown.runner_up {
-        none => scope is not :along(_)
-          or every asn: Asn { asn == by.asn or not describes(state, scope, asn, community) }
-        some(next) => scope is :along(_)
-          and wins(next.entry, next.published_by, state, scope, community, without: by.asn)
-      }
-  }
-}
-
-// Whatever is published or withdrawn, a value's result stays the same, unless one of that
-// dictionary's numbers, before or after, is a hop or is the value's own AS and public.
-pub proof fn strangers_change_nothing(
-  path: AsPath,
-  community: Community,
-  before: State,
-  after: State,
-  first: Result,
-  second: Result,
-) {
-  require every asn: Asn {
-    identical(before.publications.row(asn), after.publications.row(asn)) or every number: Int {
-      if before.serves(asn, number) or after.serves(asn, number) {
-        not path.hops.has(number)
-          and (number != community.first_part() or as_path.is_private(number))
-      }
-    }
-  }
-
-  // `State.rules` lets nobody list a private number.
-  require every asn: Asn {
-    not (before.is_lister(asn, community.first_part())
-      and as_path.is_private(community.first_part()))
-  }
-
-  require is_right(first, before, :along(path), community)
-  require is_right(second, after, :along(path), community)
-
-  claim if first.text == second.text { first == second }
-
-  // The same dictionaries count in both states, at the same versions.
-  prove every asn: Asn {
-    identical(
-      in_scope(before, :along(path), asn, community),
-      in_scope(after, :along(path), asn, community),
-    )
-  }
-
-  // They have the same places and standings, so the same entries win.
-  prove every asn: Asn {
-    decoding.place_along(before, path, asn) == decoding.place_along(after, path, asn)
-  }
-
-  prove every asn: Asn {
-    before.serves(asn, community.first_part()) == after.serves(asn, community.first_part())
-      or in_scope(before, :along(path), asn, community) is none
-  }
-
-  prove every entry: Entry {
-    every by: Publisher {
-      every without: Asn? {
-        if wins(entry, by, before, :along(path), community, without) {
-          wins(entry, by, after, :along(path), community, without)
-        }
-      }
-    }
-  }
-
-  prove first.status == second.status
-  prove first.entry == second.entry and first.published_by == second.published_by
-  prove first.runner_up == second.runner_up
-  prove every one: List<Asn> {
-    every other: List<Asn> {
-      if one.strictly_sorted((a, b) => a < b)
-          and other.strictly_sorted((a, b) => a < b)
-          and every asn: Asn { one.has(asn) == other.has(asn) } {
-        identical(one, other)
-      }
-    }
-  } by {
-    same_members_sorted(one, other, (a, b) => a < b)
-  }
-}
-
-// Whatever others publish or list as their siblings, an operator's description of its own AS's
-// value is the one that's shown, unless its number is private or another dictionary was asked for.
-pub proof fn nobody_overrides_an_operator(
-  state: State,
-  scope: Scope,
-  asn: Asn,
-  community: Community,
-  shown: Result,
-) {
-  require asn == community.first_part()
-  require state.publications.row(asn) is some(row) and row.dictionary.describes(community)
-  require match scope {
-    :everyone => true
-    :only(chosen) => chosen == asn
-    :along(path) => path.hops.has(asn) or not as_path.is_private(asn)
-  }
-
-  require is_right(shown, state, scope, community)
-
-  claim shown.published_by?.asn == asn
-}
-
-// While a member holds a number's dictionary, whether a stranger lists that number changes nothing
-// in any lookup's reply.
-pub proof fn listing_a_held_number_changes_nothing(
-  before: State,
-  after: State,
-  held: Asn,
-  stranger: Asn,
-  scope: Scope,
-  community: Community,
-  shown: Result,
-  hops: List<Hop>?,
-) {
-  require after.publications.differs_only_at(before.publications, stranger)
-  require before.publications.row(held) is some(mine)
-    and before.publications.row(stranger) is some(theirs)
-    and after.publications.row(stranger) is some(changed)
-    and mine.owner != theirs.owner
-    and identical(changed, Publication { ..theirs, siblings: changed.siblings })
-    and every number: Int {
-      number == held or changed.has_sibling(number) == theirs.has_sibling(number)
-    }
-
-  claim if is_right(shown, before, scope, community) { is_right(shown, after, scope, community) }
-  claim if is_path_of(hops, before, scope) { is_path_of(hops, after, scope) }
-
-  // Each dictionary serves the same numbers in both states.
-  prove every asn: Asn {
-    every number: Int { before.serves(asn, number) == after.serves(asn, number) }
-  }
-
-  prove every asn: Asn { scope.place_of(before, asn) == scope.place_of(after, asn) }
-  prove every asn: Asn {
-    scope.counts(before, asn, community) == scope.counts(after, asn, community)
-  }
-
-  prove every asn: Asn {
-    describes(before, scope, asn, community) == describes(after, scope, asn, community)
-  }
-}
-
-// Whether the entry is its publisher's, and beats all that match in the dictionaries that count.
-// That of the AS `without` is left out.
-spec fn wins(
-  entry: Entry,
-  by: Publisher,
-  state: State,
-  scope: Scope,
-  community: Community,
-  without: Asn?,
-) -> Bool {
-  without != by.asn
-    and in_scope(state, scope, by.asn, community) is some(row)
-    and (by.operator, by.version, by.hop)
-      == (row.operator, row.version, scope.place_of(state, by.asn).hop())
-    and row.dictionary.entries.has(entry)
-    and entry.pattern.matches(community)
-    and every asn: Asn {
-      if without != asn and in_scope(state, scope, asn, community) is some(other) {
-        every rival in other.dictionary.entries {
-          if rival.pattern.matches(community) {
-            beats(state, scope, community, (by.asn, row, entry), (asn, other, rival))
-          }
-        }
-      }
-    }
-}
-
 // The best of the sources is the best of the saved entries.
 proof fn result_is_right(
   value: Value,
@@ -492,7 +278,7 @@ proof fn result_is_right(
   claim is_right(result_for(value, decoded), state, scope, community)
 
   prove every asn: Asn {
-    describes(state, scope, asn, community)
+    is_candidate(state, scope, asn, community)
       == any source in sources { source.asn == asn and source.describes(community) }
   }
 
@@ -571,76 +357,8 @@ proof fn share_no_sibling(state: State, one: Asn, other: Asn) {
 proof fn share_no_place(state: State, path: AsPath, one: Asn, other: Asn) {
   require state.is_valid() and one != other
 
-  spec place = decoding.place_along(state, path, one)
-  claim place == :off_path or place != decoding.place_along(state, path, other)
-}
-
-// Within a dictionary the narrower entry wins outright. Between two, the value's own AS comes
-// first, and then one for which it counts as a sibling.
-spec fn beats(
-  state: State,
-  scope: Scope,
-  community: Community,
-  ours: (Asn, Publication, Entry),
-  theirs: (Asn, Publication, Entry),
-) -> Bool {
-  ((asn, row, entry), (rival_asn, rival_row, rival)) = (ours, theirs)
-  (coverage, rival_coverage) = (entry.pattern.coverage(), rival.pattern.coverage())
-  if asn == rival_asn { return rival == entry or coverage < rival_coverage }
-  if rival_asn == community.first_part() { return false }
-  if asn == community.first_part() { return true }
-  if state.is_counted_sibling(rival_row, community.first_part()) { return false }
-  if state.is_counted_sibling(row, community.first_part()) { return true }
-  if coverage != rival_coverage { return coverage < rival_coverage }
-  :along(path) = scope else return asn < rival_asn
-  scope.place_of(state, asn).hop() is some(hop)
-    and scope.place_of(state, rival_asn).hop() is some(rival_hop)
-    and (hop < rival_hop or (hop == rival_hop and path.hops.get(hop - 1) == asn))
-}
-
-spec fn Scope.place_of(self, state: State, asn: Asn) -> Place {
-  if self is :along(path) { decoding.place_along(state, path, asn) } else { :no_path }
-}
-
-spec fn Scope.counts(self, state: State, asn: Asn, community: Community) -> Bool {
-  match self {
-    :everyone => true
-    :only(chosen) => asn == chosen
-    :along(path) => decoding.counts_along(state, path, asn, community)
-  }
-}
-
-// This AS's dictionary, if it has one that counts for the community.
-spec fn in_scope(state: State, scope: Scope, asn: Asn, community: Community) -> Publication? {
-  if scope.counts(state, asn, community) { state.publications.row(asn) } else { none }
-}
-
-spec fn describes(state: State, scope: Scope, asn: Asn, community: Community) -> Bool {
-  in_scope(state, scope, asn, community) is some(row) and row.dictionary.describes(community)
-}
-
-// Whether these are the hops in order, each with its own dictionary or else the one that lists it,
-// or none if there's no path.
-spec fn is_path_of(shown: List<Hop>?, state: State, scope: Scope) -> Bool {
-  :along(path) = scope else return shown is none
-  shown is some(hops) and hops.size == path.hops.size and every at, hop in hops {
-    hop.asn == path.hops[at]
-      and if Asn.of(hop.asn) is some(asn) and state.publications.row(asn) is some(row) {
-        hop.operator == row.operator and hop.version == row.version and hop.sibling_of is none
-      } else {
-        (any asn: Asn {
-          state.publications.row(asn) is some(row)
-            and row.has_sibling(hop.asn)
-            and hop.operator == row.operator
-            and hop.version == row.version
-            and hop.sibling_of == asn
-        })
-          or (hop.operator is none
-            and hop.version is none
-            and hop.sibling_of is none
-            and every asn: Asn { not state.serves(asn, hop.asn) })
-      }
-  }
+  spec place = place_along(state, path, one)
+  claim place == :off_path or place != place_along(state, path, other)
 }
 
 // Whether these are only current dictionaries, each once and for values that it counts for, and
@@ -649,14 +367,14 @@ spec fn are_sources_for(sources: [Source], state: State, values: [Value], scope:
   are_in_order(sources)
     and (every source in sources {
       source.is_current(state)
-        and source.place == scope.place_of(state, source.asn)
+        and source.place == place_of(state, scope, source.asn)
         and every community: Community {
-          if source.describes(community) { scope.counts(state, source.asn, community) }
+          if source.describes(community) { counts(state, scope, source.asn, community) }
         }
     })
     and every value in values {
       every asn: Asn {
-        if value.community is some(community) and describes(state, scope, asn, community) {
+        if value.community is some(community) and is_candidate(state, scope, asn, community) {
           any source in sources { source.asn == asn and source.describes(community) }
         }
       }
