@@ -4,7 +4,7 @@ import server/cached
 import server/http { Request }
 import ./batch { Positions }
 import ./community { Community }
-import ./decoding { Search }
+import ./source { Search }
 import ./state { Asn }
 
 // A publish doesn't have to remove old answers, and so can't race with a lookup that's adding one.

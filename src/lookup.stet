@@ -10,15 +10,17 @@ import server/verbs { Verbs }
 import ./access
 import ./answers
 import ./as_path { AsPath }
+import ./choosing
 import ./community { Community }
-import ./decoding { are_in_order, are_tallies_of, Decoded, Pick, Search, Source, Tallies }
 import ./dictionary { Dictionary, Entry, has_no_ties }
 import ./lookup_reply { Hop, Publisher, Result, Results, RunnerUp }
 import ./lookup_spec {
   beats, counts, is_candidate, is_path_of, is_right, place_along, place_of, wins,
 }
 import ./paste { Value }
+import ./ranking { are_tallies_of, Decoded, Pick, Tallies }
 import ./scope { Scope }
+import ./source { are_in_order, Search, Source }
 import ./state { Asn, database, State }
 
 pub fn add_routes(edit router: http.Router<Text>) {
@@ -148,7 +150,7 @@ fn look_up(request: Request, pasted: Str, scope: Scope) -> Results {
     }
 
     search = Search(source)
-    decoding.add_matches(edit tallies, search, answers.for_search(request, search))
+    ranking.add_matches(edit tallies, search, answers.for_search(request, search))
   }
 
   shown = request.compute(() => results(values, sources, tallies))
@@ -165,8 +167,8 @@ fn sources_for(state: State, values: [Value], scope: Scope) -> List<Source> {
 
   communities = Set.of(values.filter_map(value => value.community))
   match scope {
-    :everyone => decoding.sources(state, communities)
-    :along(path) => decoding.sources_along(state, communities, path)
+    :everyone => choosing.sources(state, communities)
+    :along(path) => choosing.sources_along(state, communities, path)
     :only(asn) => {
       if not state.publications.has(asn) { fail error.not_found() }
       [Source(state, asn, [Frozen.of(communities.keys())])]
@@ -211,7 +213,7 @@ fn results(values: [Value], sources: [Source], tallies: Tallies) -> List<Result>
     }
   }
 
-  decoded = decoding.combine(sources, tallies)
+  decoded = ranking.combine(sources, tallies)
   prove every state: State {
     every scope: Scope {
       every value in values {
@@ -271,7 +273,7 @@ proof fn result_is_right(
   require are_sources_for(sources, state, values, scope) and state.is_valid()
   require values.has(value) and value.community == community
   require match decoded.get(community) {
-    none => not any source in sources { source.describes(community) }
+    none => not any source in sources { source.has_match(community) }
     some(found) => found.is_best_of(sources, community)
   }
 
@@ -279,7 +281,7 @@ proof fn result_is_right(
 
   prove every asn: Asn {
     is_candidate(state, scope, asn, community)
-      == any source in sources { source.asn == asn and source.describes(community) }
+      == any source in sources { source.asn == asn and source.has_match(community) }
   }
 
   if decoded.get(community) is some(found) {
@@ -304,14 +306,14 @@ proof fn pick_wins(
   require any value in values { value.community == community }
   require pick.is_from(sources, community) and without != pick.asn
   require every source in sources {
-    if source.describes(community) and without != source.asn { pick.is_ahead_of(source, community) }
+    if source.has_match(community) and without != source.asn { pick.is_ahead_of(source, community) }
   }
 
   claim wins(pick.entry, publisher(pick), state, scope, community, without)
 
   prove every source in sources {
     every rival in source.publication.dictionary.entries {
-      if source.describes(community)
+      if source.has_match(community)
           and without != source.asn
           and rival.pattern.matches(community) {
         beats(
@@ -369,13 +371,13 @@ spec fn are_sources_for(sources: [Source], state: State, values: [Value], scope:
       source.is_current(state)
         and source.place == place_of(state, scope, source.asn)
         and every community: Community {
-          if source.describes(community) { counts(state, scope, source.asn, community) }
+          if source.has_match(community) { counts(state, scope, source.asn, community) }
         }
     })
     and every value in values {
       every asn: Asn {
         if value.community is some(community) and is_candidate(state, scope, asn, community) {
-          any source in sources { source.asn == asn and source.describes(community) }
+          any source in sources { source.asn == asn and source.has_match(community) }
         }
       }
     }

@@ -19,13 +19,3 @@ pub fn Place.hop(self) -> Size? {
     :no_path | :off_path => none
   }
 }
-
-// Between equally specific entries, the nearer hop comes first, and at one hop that number's own
-// dictionary. With no hop, the lower AS number does.
-pub fn Place.turn(self, asn: Asn) -> Int {
-  match self {
-    :own_hop(hop) => 2 * hop
-    :sibling_hop(hop) => 2 * hop + 1
-    :no_path | :off_path => asn
-  }
-}

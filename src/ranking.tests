@@ -1,8 +1,9 @@
 import server/saved_state
+import ./choosing { sources }
 import ./community
 import ./dictionary { Accepted, Tie }
 import ./pattern { Pattern }
-import ./state { Numbers }
+import ./state { Numbers, State }
 
 fn add(edit state: State, asn: Asn, patterns: [Str]) {
   entries = patterns.map(text => Entry {
