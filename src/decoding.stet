@@ -5,13 +5,11 @@ import tasks
 import server/http { Request }
 import ./answers
 import ./as_path { AsPath }
-import ./choosing
+import ./choosing { are_sources_for, sources_for }
 import ./community { Community }
 import ./dictionary { Dictionary, Entry, has_no_ties }
 import ./lookup_reply { Hop, Publisher, Result, Results, RunnerUp }
-import ./lookup_spec {
-  beats, counts, is_candidate, is_path_of, is_right, place_along, place_of, wins,
-}
+import ./lookup_spec { beats, is_candidate, is_path_of, is_right, place_along, wins }
 import ./paste { Value }
 import ./ranking { are_tallies_of, Decoded, Pick, Tallies }
 import ./scope { Scope }
@@ -85,41 +83,6 @@ pub fn look_up(request: Request, pasted: Str, scope: Scope) -> Results {
   prove any results(_, _, _) returned computed { identical(computed, shown) }
   prove shown.size == values.size
   Results { results: shown, path }
-}
-
-fn sources_for(state: State, values: [Value], scope: Scope) -> List<Source> {
-  claim fails == (scope is :only(asn) and state.publications.row(asn) is none)
-  claim if succeeds { are_sources_for(result, state, values, scope) }
-
-  communities = Set.of(values.filter_map(value => value.community))
-  match scope {
-    :everyone => choosing.sources(state, communities)
-    :along(path) => choosing.sources_along(state, communities, path)
-    :only(asn) => {
-      if not state.publications.has(asn) { fail error.not_found() }
-      [Source(state, asn, [Frozen.of(communities.keys())])]
-    }
-  }
-}
-
-// Whether these are only current dictionaries, each once and for values that it counts for, and
-// miss none that describes a value.
-spec fn are_sources_for(sources: [Source], state: State, values: [Value], scope: Scope) -> Bool {
-  are_in_order(sources)
-    and (every source in sources {
-      source.is_current(state)
-        and source.place == place_of(state, scope, source.asn)
-        and every community: Community {
-          if source.has_match(community) { counts(state, scope, source.asn, community) }
-        }
-    })
-    and every value in values {
-      every asn: Asn {
-        if value.community is some(community) and is_candidate(state, scope, asn, community) {
-          any source in sources { source.asn == asn and source.has_match(community) }
-        }
-      }
-    }
 }
 
 fn hops_for(state: State, scope: Scope) -> List<Hop>? {

@@ -1,7 +1,8 @@
 import server/saved_state
-import ./choosing { sources }
+import ./choosing { sources_for }
 import ./community
 import ./dictionary { Accepted, Tie }
+import ./paste
 import ./pattern { Pattern }
 import ./state { Numbers, State }
 
@@ -28,7 +29,7 @@ fn decode_from(searched: [Source]) -> Map<Community, Decoded> {
 
 fn answer(state: State, text: Str) -> Text {
   value = community.read(text) else panic("that isn't a community")
-  searched = sources(state, Set.of([value]))
+  searched = sources_for(state, paste.read(text), :everyone)
   decoded = decode_from(searched)
   found = decoded.get(value) else return "unknown"
   "{found.best.entry.pattern} of AS{found.best.asn}, also {found.others}"
@@ -79,8 +80,10 @@ test "the indexes miss no dictionary, as versions replace each other" (
     for second in 0..=4 { communities.push(:standard(u16(first), u16(second))) }
   }
 
-  everywhere =
-    state.publications.all().keys().map(asn => Source(state, asn, [Frozen.of(communities)]))
-  indexed = sources(state, Set.of(communities))
+  everywhere = state.publications.all()
+    .keys()
+    .map(asn => Source(state, :everyone, asn, [Frozen.of(communities)]))
+  values = communities.map(one => paste.Value { text: one.text(), community: one })
+  indexed = sources_for(state, values, :everyone)
   expect decode_from(indexed) == decode_from(everywhere)
 }

@@ -1,7 +1,9 @@
 // A dictionary that a lookup searches, and what it's searched for.
+import ./as_path { AsPath }
 import ./batch { Positions }
 import ./community { Community }
-import ./scope { Place }
+import ./lookup_spec { place_of }
+import ./scope { Place, Scope }
 import ./state { Asn, Publication, State }
 
 // Communities that a lookup's sources share, since it may have thousands of them.
@@ -10,16 +12,43 @@ pub type Group = Frozen<List<Community>>
 // A dictionary, those of its siblings that count, and the communities that it may describe.
 pub data Source {
   asn: Asn,
-  place: Place = :no_path,
+  place: Place,
   publication: Publication,
   siblings: List<Int>,
   groups: List<Group>,
 }
 
-// Returns the source for an AS that has a dictionary, in a lookup that has no path.
-pub fn Source.new(state: State, asn: Asn, take groups: List<Group>) -> Source {
+// Returns the source for an AS that has a dictionary.
+pub fn Source.new(state: State, scope: Scope, asn: Asn, take groups: List<Group>) -> Source {
+  claim result.asn == asn and identical(result.groups, old groups)
+  claim result.is_current(state) and result.place == place_of(state, scope, asn)
+
   publication = state.publications.get(asn) else panic("that AS has no dictionary")
-  Source { asn, publication, siblings: state.counted_siblings(publication), groups }
+  siblings = state.counted_siblings(publication)
+  place = if scope is :along(path) { place_on(path, asn, siblings) } else { :no_path }
+  Source { asn, place, publication, siblings, groups }
+}
+
+fn place_on(path: AsPath, asn: Asn, siblings: [Int]) -> Place {
+  claim match result {
+    :no_path => false
+    :off_path => true
+    :own_hop(hop) => 1 <= hop <= path.hops.size and path.hops[hop - 1] == asn
+    :sibling_hop(hop) =>
+      1 <= hop <= path.hops.size and path.hops[hop - 1] != asn and siblings.has(path.hops[hop - 1])
+  }
+
+  claim every at, number in path.hops {
+    if number == asn or siblings.has(number) { result.hop() is some(hop) and hop <= at + 1 }
+  }
+
+  own = path.hops.find(asn)
+  if not siblings.is_empty() {
+    nearer = path.hops[..own else path.hops.size]
+    if nearer.find_where(number => siblings.has(number)) is some(at) { return :sibling_hop(at + 1) }
+  }
+
+  if own is some(at) { :own_hop(at + 1) } else { :off_path }
 }
 
 // Whether it has the dictionary as it's saved, and just the siblings that count.
