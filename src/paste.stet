@@ -1,6 +1,8 @@
 // Reads a community list as a router prints it.
 import ./community { Community, read_part }
 
+part labels
+
 // A value as it was pasted. `community` is none if it isn't a standard or a large community.
 pub data Value { text: Text, community: Community? }
 
@@ -10,19 +12,18 @@ pub fn read(pasted: Str) -> List<Value> {
   words = split(spaced)
 
   // An extended community can look just like a standard one, and then only its label tells.
-  var found = List<(Value, Pair?)>(), at = 0, is_under_extended = false
+  var found = List<(Value, Pair?)>(), at = 0, section = Section.ordinary
   while at < words.size {
     Word { text: word, pair, .. } = words[at]
     next = words.get(at + 1)?.text else ""
-    if label_size(words[at..]) is some(size) {
-      is_under_extended = words[at..at + size].any(one => says_extended(one.text))
-        or (is_under_extended and is_in_count(words, at))
-      at += size
+    if label_at(words, at) is some(label) {
+      section = label.begins else section
+      at += label.size
     } else if is_extended_pair(word, next) {
       found.push((Value { text: "{word} {next}", community: none }, pair))
       at += 2
     } else {
-      meant = if is_under_extended { none } else { read_any_notation(word) }
+      meant = if section is :extended { none } else { read_any_notation(word) }
       found.push((Value { text: word, community: meant }, pair))
       at += 1
     }
@@ -111,9 +112,14 @@ fn OpenPairs.pass(edit self, separator: u8, at: Size) {
   }
 }
 
+// Returns the pair that opened last, or none if no pair is open.
 fn OpenPairs.innermost(self) -> Pair? {
-  (round, square) = (@round.last() else -1, @square.last() else -1)
-  Pair { start: try Size.of(max(round, square)), is_round: round > square }
+  match (@round.last(), @square.last()) {
+    (none, none) => none
+    (some(start), none) => Pair { start, is_round: true }
+    (none, some(start)) => Pair { start, is_round: false }
+    (some(round), some(square)) => Pair { start: max(round, square), is_round: round > square }
+  }
 }
 
 // A word ends at a separator, or after a label's colon, as in Huawei's "Community:no-export". In
@@ -121,10 +127,11 @@ fn OpenPairs.innermost(self) -> Pair? {
 fn word_size(text: Str) -> Size {
   size = text.find_in(separators) else text.size
   if text[..size].find(':') is some(colon) {
-    return if needs_no_space(text[..colon]) { colon + 1 } else { size }
+    ends_label = read_label_word(text[..colon]) is some(word) and word.may_touch_value()
+    return if ends_label { colon + 1 } else { size }
   }
 
-  if text.get(size) is not some('"' | '\'') or not is_label_name(text[..size]) { return size }
+  if text.get(size) is not some('"' | '\'') or read_label_word(text[..size]) is none { return size }
   colon = text.skip(size + 1, " ")
   if text.get(colon) == ':' { colon + 1 } else { size }
 }
@@ -169,80 +176,6 @@ fn spaced_size(text: Str) -> Size? {
   end = text.skip(1, spaced_contents)
   if text.get(end) == '>' and text[..end].contains(" : ") { end + 1 } else { none }
 }
-
-// Returns how many words there are in the label that these begin with, if they begin with one.
-fn label_size(words: [Word]) -> Size? {
-  if is_label(words[0].text) { return 1 }
-  if not is_qualifier(words[0].text) { return none }
-  size = if (try words.get(1)).text.lower_ascii() == "bgp" { 3 } else { 2 }
-  last = try words.get(size - 1)
-
-  // Before other labels, the first word is a value: `"large"], "extended":` or `large Standard:`.
-  name = name_in(last.text)
-  is_one_label = is_usual_label(name)
-    or (is_label(last.text) and not last.follows_punctuation and not is_standard(name))
-  if is_one_label { size } else { none }
-}
-
-// Whether the word is a label, such as "Communities" or "BGP.community:". A word that only mentions
-// communities, such as "customer-community", may be an operator's name for a value.
-fn is_label(word: Str) -> Bool {
-  if word.ends_with(":") { is_label_name(name_in(word)) } else { is_usual_label(word) }
-}
-
-const quotes_and_spaces = ascii_set("\"' ")
-
-// Returns a label's word without its colon, or any quote before that.
-fn name_in(label_word: Str) -> Str { label_word.trim_suffix(":").trim_chars(quotes_and_spaces) }
-
-// Whether this is a label when it has a colon after it.
-fn is_label_name(name: Str) -> Bool {
-  is_qualifier(name) or is_standard(name) or label_kind(name) is not none
-}
-
-// Whether this is a label even with a value right after its colon. Junos's "large:1:2:3" is a
-// value.
-fn needs_no_space(name: Str) -> Bool {
-  is_usual_label(name) or is_standard(name) or (is_label_name(name) and says_extended(name))
-}
-
-fn is_standard(name: Str) -> Bool { name.lower_ascii() == "standard" }
-
-const joiners = ascii_set(".-_")
-
-fn says_extended(label_word: Str) -> Bool {
-  name = name_in(label_word)
-  means_extended(name) or name.split_in(joiners).any(part => means_extended(part))
-}
-
-fn means_extended(part: Str) -> Bool {
-  (label_kind(part) else part.lower_ascii()) is "ext" | "extended"
-}
-
-// Whether the word is the last of a count, such as "(1 community)", which labels nothing.
-fn is_in_count(words: [Word], at: Size) -> Bool {
-  words[at].pair is some(pair)
-    and words.get(at - 1) is some(before)
-    and before.pair == pair
-    and read_part(before.text) is not none
-    and words.get(at + 1)?.pair != pair
-}
-
-fn is_usual_label(name: Str) -> Bool {
-  label_kind(name) is some(kind) and kind is "" | "standard" | "large" | "ext" | "extended"
-}
-
-// Returns what comes before "community" in a label, such as "large" for "BGP.large_community".
-fn label_kind(name: Str) -> Text? {
-  if name.bytes.any(byte => byte.is_digit()) { return none }
-  lower = name.lower_ascii()
-  if lower == "extcomms" { return "ext" }  // GoBGP
-  kind = lower.strip_suffix("community") else lower.strip_suffix("communities") else return none
-  kind.replace(".", "").replace("-", "").replace("_", "").trim_prefix("bgp").trim_suffix("bgp")
-}
-
-// Whether the word can be the first of a label's two, as in "Large Community:".
-fn is_qualifier(word: Str) -> Bool { word.lower_ascii() is "large" | "extended" | "ext" | "ext." }
 
 // Some routers print an extended community as "rt 64500:1", whose second word looks like a standard
 // community but isn't one.

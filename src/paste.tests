@@ -252,9 +252,9 @@ test "an array is one value only if it's in another, and its numbers make a comm
 data Route { standard: List<(u16, u16)>, extended: List<(u16, u32)>, large: List<(u32, u32, u32)> }
 
 // How a router prints one kind of community. In `value`, A, B and C stand for the parts.
-data Section { label: Text, value: Text, separator: Text = " ", end: Text = "\n" }
+data Format { label: Text, value: Text, separator: Text = " ", end: Text = "\n" }
 
-fn Section.text(self, values: [List<Int>]) -> Text {
+fn Format.text(self, values: [List<Int>]) -> Text {
   listed = values.map(parts => {
     var text = copy @value
     for at, part in parts { text = text.replace(["A", "B", "C"][at], "{part}") }
@@ -264,47 +264,47 @@ fn Section.text(self, values: [List<Int>]) -> Text {
   @label + listed.join(@separator) + @end
 }
 
-// Each has the sections for standard, extended and large communities.
-const routers: List<[Section; 3]> = [
+// Each has the formats for standard, extended and large communities.
+const routers: List<[Format; 3]> = [
   [  // Cisco and FRR
-    Section { label: "Community: ", value: "A:B" },
-    Section { label: "Extended Community: ", value: "RT:A:B" },
-    Section { label: "Large Community: ", value: "A:B:C" },
+    Format { label: "Community: ", value: "A:B" },
+    Format { label: "Extended Community: ", value: "RT:A:B" },
+    Format { label: "Large Community: ", value: "A:B:C" },
   ],
   [  // Junos
-    Section { label: "Communities: ", value: "A:B", end: " " },
-    Section { label: "", value: "target:A:B", end: " " },
-    Section { label: "", value: "large:A:B:C", end: " " },
+    Format { label: "Communities: ", value: "A:B", end: " " },
+    Format { label: "", value: "target:A:B", end: " " },
+    Format { label: "", value: "large:A:B:C", end: " " },
   ],
   [  // BIRD
-    Section { label: "BGP.community: ", value: "(A,B)" },
-    Section { label: "BGP.ext_community: ", value: "(rt, A, B)" },
-    Section { label: "BGP.large_community: ", value: "(A, B, C)" },
+    Format { label: "BGP.community: ", value: "(A,B)" },
+    Format { label: "BGP.ext_community: ", value: "(rt, A, B)" },
+    Format { label: "BGP.large_community: ", value: "(A, B, C)" },
   ],
   [  // Huawei
-    Section { label: "Community:", value: "<A:B>", separator: ", " },
-    Section { label: "Ext-Community:", value: "RT <A : B>", separator: ",\n    " },
-    Section { label: "Large-Community:", value: "<A:B:C>", separator: ", " },
+    Format { label: "Community:", value: "<A:B>", separator: ", " },
+    Format { label: "Ext-Community:", value: "RT <A : B>", separator: ",\n    " },
+    Format { label: "Large-Community:", value: "<A:B:C>", separator: ", " },
   ],
   [  // H3C
-    Section { label: "Community      : ", value: "<A:B>", separator: ", " },
-    Section { label: "Ext-Community  : ", value: "<RT: A:B>", separator: ", " },
-    Section { label: "Large-Community: ", value: "<A:B:C>", separator: ", " },
+    Format { label: "Community      : ", value: "<A:B>", separator: ", " },
+    Format { label: "Ext-Community  : ", value: "<RT: A:B>", separator: ", " },
+    Format { label: "Large-Community: ", value: "<A:B:C>", separator: ", " },
   ],
   [  // OpenBGPD
-    Section { label: "Communities: ", value: "A:B" },
-    Section { label: "Ext. Communities: ", value: "bdc A:B" },
-    Section { label: "Large Communities: ", value: "A:B:C" },
+    Format { label: "Communities: ", value: "A:B" },
+    Format { label: "Ext. Communities: ", value: "bdc A:B" },
+    Format { label: "Large Communities: ", value: "A:B:C" },
   ],
   [  // GoBGP
-    Section { label: `{Communities: `, value: "A:B", separator: ", ", end: "} " },
-    Section { label: `{Extcomms: `, value: "[A:B]", separator: ", ", end: "} " },
-    Section { label: `{LargeCommunity: [ `, value: "A:B:C", separator: ", ", end: "]} " },
+    Format { label: `{Communities: `, value: "A:B", separator: ", ", end: "} " },
+    Format { label: `{Extcomms: `, value: "[A:B]", separator: ", ", end: "} " },
+    Format { label: `{LargeCommunity: [ `, value: "A:B:C", separator: ", ", end: "]} " },
   ],
   [  // ExaBGP
-    Section { label: `"community": [ `, value: "[ A, B ]", separator: ", ", end: " ], " },
-    Section { label: `"extended-community": [`, value: `"target:A:B"`, separator: ",", end: "], " },
-    Section { label: `"large-community":[`, value: "[A,B,C]", separator: ",", end: "], " },
+    Format { label: `"community": [ `, value: "[ A, B ]", separator: ", ", end: " ], " },
+    Format { label: `"extended-community": [`, value: `"target:A:B"`, separator: ",", end: "], " },
+    Format { label: `"large-community":[`, value: "[A,B,C]", separator: ",", end: "], " },
   ],
 ]
 
@@ -354,8 +354,8 @@ test "every value comes back in order, whatever is before, between and after the
 }
 
 test "any space does what a plain one does, in each router's labels and values" {
-  sections = routers[each(0..routers.size)]
-  printed = sections.map(section => section.text([[64500, 1, 2], [100, 65537, 3]])).join("")
+  formats = routers[each(0..routers.size)]
+  printed = formats.map(format => format.text([[64500, 1, 2], [100, 65537, 3]])).join("")
   for space in spaces.chars {
     expect read(printed.replace(" ", "{space}")) == read(printed)
   }
