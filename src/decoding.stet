@@ -89,7 +89,7 @@ fn hops_for(state: State, scope: Scope) -> List<Hop>? {
   claim is_path_of(result, state, scope)
 
   :along(path) = scope else return none
-  listers = state.listers(path.hops)
+  listers = state.counted_listers(path.hops)
   path.hops.map(number => {
     asn = Asn.of(number) else return Hop { asn: number }
     if state.publications.get(asn) is some(own) {

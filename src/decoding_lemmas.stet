@@ -93,7 +93,7 @@ proof fn share_no_sibling(state: State, one: Asn, other: Asn) {
 
   claim if state.publications.row(one) is some(row)
       and state.publications.row(other) is some(rival) {
-    every sibling in row.siblings { not rival.has_sibling(sibling) }
+    every sibling in row.siblings { not rival.lists(sibling) }
   }
 }
 

@@ -116,7 +116,7 @@ pub proof fn listing_a_held_number_changes_nothing(
     and mine.owner != theirs.owner
     and identical(changed, Publication { ..theirs, siblings: changed.siblings })
     and every number: Int {
-      number == held or changed.has_sibling(number) == theirs.has_sibling(number)
+      number == held or changed.lists(number) == theirs.lists(number)
     }
 
   claim if is_right(shown, before, scope, community) { is_right(shown, after, scope, community) }

@@ -143,7 +143,7 @@ pub spec fn is_path_of(shown: List<Hop>?, state: State, scope: Scope) -> Bool {
       } else {
         (any asn: Asn {
           state.publications.row(asn) is some(row)
-            and row.has_sibling(hop.asn)
+            and row.lists(hop.asn)
             and hop.operator == row.operator
             and hop.version == row.version
             and hop.sibling_of == asn

@@ -103,7 +103,8 @@ fn publish(caller: SignedIn<Text>, request: Request, asn: Asn, draft: Draft) -> 
   database.write(request, caller, (state, tx) => {
     access.permit_changing(state, tx, numbers.asn)
 
-    // The siblings are in rising order, so this names the lowest that's taken.
+    // A listing takes a sibling whether or not it counts. They're in rising order, so this names
+    // the lowest that's taken.
     listers = state.listers(numbers.siblings)
     for sibling in numbers.siblings {
       if listers.get(sibling) is some(lister) and lister != numbers.asn {

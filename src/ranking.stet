@@ -8,13 +8,15 @@ import ./scope { Place }
 import ./source { are_in_order, have_no_repeats, holds, Search, Source }
 import ./state { Asn, Publication }
 
-// How a dictionary stands to the AS that a value begins with, from the strongest.
-pub type Standing = own | sibling | stranger
+// How a dictionary stands to the AS that a value begins with, from the strongest: it's published
+// under that number, has it as a counted sibling, or neither. So a member's other dictionary is as
+// `unrelated` as a stranger's, unless it lists the number.
+pub type Standing = own | counted_sibling | unrelated
 
 fn standing_of(source: Source, community: Community) -> Standing {
   first = community.first_part()
   if source.asn == first { return :own }
-  if source.siblings.has(first) { :sibling } else { :stranger }
+  if source.counted_siblings.has(first) { :counted_sibling } else { :unrelated }
 }
 
 // One dictionary's most specific entry for a community.
@@ -34,12 +36,12 @@ fn turn_of(place: Place, asn: Asn) -> Int {
 
 // Whether this dictionary's entry is shown in preference to the other's.
 fn Match.outranks(self, other: Match) -> Bool {
-  // However specific a stranger's pattern is, it can't override an operator on its own AS's values.
+  // However specific another dictionary is, it can't override an operator on its own AS's values.
   claim if (@standing is :own) != (other.standing is :own) { result == (@standing is :own) }
 
-  // Nor can it on those of a sibling.
-  claim if (@standing is :stranger) != (other.standing is :stranger) {
-    result == (other.standing is :stranger)
+  // Nor can an unrelated one on those of a counted sibling.
+  claim if (@standing is :unrelated) != (other.standing is :unrelated) {
+    result == (other.standing is :unrelated)
   }
 
   claim if @standing == other.standing {

@@ -14,7 +14,7 @@ pub data Source {
   asn: Asn,
   place: Place,
   publication: Publication,
-  siblings: List<Int>,
+  counted_siblings: List<Int>,
   groups: List<Group>,
 }
 
@@ -24,28 +24,31 @@ pub fn Source.new(state: State, scope: Scope, asn: Asn, take groups: List<Group>
   claim result.is_current(state) and result.place == place_of(state, scope, asn)
 
   publication = state.publications.get(asn) else panic("that AS has no dictionary")
-  siblings = state.counted_siblings(publication)
-  place = if scope is :along(path) { place_on(path, asn, siblings) } else { :no_path }
-  Source { asn, place, publication, siblings, groups }
+  counted_siblings = state.counted_siblings(publication)
+  place = if scope is :along(path) { place_on(path, asn, counted_siblings) } else { :no_path }
+  Source { asn, place, publication, counted_siblings, groups }
 }
 
-fn place_on(path: AsPath, asn: Asn, siblings: [Int]) -> Place {
+fn place_on(path: AsPath, asn: Asn, counted_siblings: [Int]) -> Place {
   claim match result {
     :no_path => false
     :off_path => true
     :own_hop(hop) => 1 <= hop <= path.hops.size and path.hops[hop - 1] == asn
-    :sibling_hop(hop) =>
-      1 <= hop <= path.hops.size and path.hops[hop - 1] != asn and siblings.has(path.hops[hop - 1])
+    :sibling_hop(hop) => 1 <= hop <= path.hops.size
+      and path.hops[hop - 1] != asn
+      and counted_siblings.has(path.hops[hop - 1])
   }
 
   claim every at, number in path.hops {
-    if number == asn or siblings.has(number) { result.hop() is some(hop) and hop <= at + 1 }
+    if number == asn or counted_siblings.has(number) { result.hop() is some(hop) and hop <= at + 1 }
   }
 
   own = path.hops.find(asn)
-  if not siblings.is_empty() {
+  if not counted_siblings.is_empty() {
     nearer = path.hops[..own else path.hops.size]
-    if nearer.find_where(number => siblings.has(number)) is some(at) { return :sibling_hop(at + 1) }
+    if nearer.find_where(number => counted_siblings.has(number)) is some(at) {
+      return :sibling_hop(at + 1)
+    }
   }
 
   if own is some(at) { :own_hop(at + 1) } else { :off_path }
@@ -54,7 +57,7 @@ fn place_on(path: AsPath, asn: Asn, siblings: [Int]) -> Place {
 // Whether it has the dictionary as it's saved, and just the siblings that count.
 pub spec fn Source.is_current(self, state: State) -> Bool {
   identical(state.publications.row(@asn), some(@publication)) and every number: Int {
-    @siblings.has(number) == state.is_counted_sibling(@publication, number)
+    @counted_siblings.has(number) == state.is_counted_sibling(@publication, number)
   }
 }
 

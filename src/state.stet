@@ -6,12 +6,14 @@ import server/store
 import ./as_path { is_private }
 import ./dictionary { Accepted, Dictionary, has_no_controls, has_no_ties }
 
+part siblings
+
 // An AS number that a network can have. RFC 7607 and RFC 7300 reserve the three that are left out.
 pub type Asn = Int where 1 <= it <= 0xffff_fffe and it != 0xffff
 
 pub type OperatorName = Text where 1 <= it.char_count() <= 100
 
-// A network's other AS numbers, which its dictionary also serves.
+// The other AS numbers that a dictionary lists. siblings.stet says which of them count.
 pub type Siblings = List<Asn> where it.size <= 10, "can have at most 10 numbers"
 
 // The current version of an AS's dictionary. `owner` is a member's id, and isn't shown to anyone.
@@ -24,31 +26,7 @@ pub data Publication {
   serial: Int,
   published_at: Moment,
   dictionary: Frozen<Dictionary>,
-  siblings: Siblings = [],
-}
-
-// Whether the dictionary of this AS may be saved with these siblings.
-fn are_fit_siblings(asn: Asn, siblings: [Asn]) -> Bool {
-  every at, sibling in siblings {
-    not is_private(asn)
-      and not is_private(sibling)
-      and sibling != asn
-      and (at == 0 or siblings[at - 1] < sibling)
-  }
-}
-
-// The AS numbers that a dictionary may be published with.
-pub type Numbers { pub readonly asn: Asn, pub readonly siblings: Siblings }
-  claim are_fit_siblings(@asn, @siblings)
-
-pub fn Numbers.new(asn: Asn, siblings: Siblings) -> Numbers {
-  proved require are_fit_siblings(asn, siblings)
-
-  Numbers { asn, siblings }
-}
-
-pub spec fn Publication.has_sibling(self, number: Int) -> Bool {
-  any sibling in @siblings { sibling == number }
+  siblings: Siblings = [],  // as listed, whether or not they count
 }
 
 // Rows that are older than this rule may break it, so it isn't a `where` on their types.
@@ -84,7 +62,7 @@ pub PublicationIndexes is store.Indexes<Asn, Publication> {
     }
 
     claim every number: Int {
-      @sibling.has(number) == ((old @sibling).has(number) or publication.has_sibling(number))
+      @sibling.has(number) == ((old @sibling).has(number) or publication.lists(number))
     }
 
     claim @has_siblings.has(true)
@@ -133,91 +111,11 @@ const max_follows = 1_000
 
 pub fn State.last_serial(self) -> Int { @counters.get("serial") else 0 }
 
-// Whether the AS has a dictionary, and this number is either that AS or a sibling that counts.
-pub spec fn State.serves(self, asn: Asn, number: Int) -> Bool {
-  @publications.row(asn) is some(row) and (asn == number or @is_counted_sibling(row, number))
-}
-
-// A sibling counts for nothing while another member holds that number's dictionary.
-pub spec fn State.is_counted_sibling(self, publication: Publication, number: Int) -> Bool {
-  publication.has_sibling(number)
-    and not (Asn.of(number) is some(sibling)
-      and @publications.row(sibling) is some(held)
-      and held.owner != publication.owner)
-}
-
-pub fn State.counted_siblings(self, publication: Publication) -> List<Int> {
-  claim every number: Int {
-    result.has(number) == @is_counted_sibling(publication, number)
-  }
-
-  publication.siblings
-    .filter(sibling => not @is_held_by_another(sibling, publication.owner))
-    .map(sibling => Int(sibling))
-}
-
-fn State.is_held_by_another(self, number: Int, member_id: Str) -> Bool {
-  Asn.of(number) is some(asn) and @publications.get(asn) is some(row) and row.owner != member_id
-}
-
-// Returns the dictionary that lists each of these numbers, for those that are siblings.
-pub fn State.listers(self, numbers: [Int]) -> Map<Int, Asn> {
-  claim every number: Int {
-    every asn: Asn {
-      (result.get(number) == asn) == (numbers.has(number) and @is_lister(asn, number))
-    }
-  }
-
-  // Asking for each number would slow a lookup along a path even while there are no siblings.
-  var found = Map<Int, Asn>()
-  if @publications.count_by(it => it.has_siblings, true) == 0 { return found }
-  for number in numbers {
-    if @publications.find(it => it.sibling, number) is some((asn, _)) { found[number] = asn }
-  }
-
-  found
-}
-
-// The same, for just the siblings that count.
-pub fn State.counted_listers(self, numbers: [Int]) -> Map<Int, Asn> {
-  claim every number: Int {
-    every asn: Asn {
-      (result.get(number) == asn)
-        == (numbers.has(number)
-          and @publications.row(asn) is some(row)
-          and @is_counted_sibling(row, number))
-    }
-  }
-
-  var found = @listers(numbers)
-  found.retain((number, asn) => {
-    lister = @publications.get(asn) else panic("an index only has rows of its table")
-    not @is_held_by_another(number, lister.owner)
-  })
-
-  found
-}
-
 // No saved dictionary has a tie, and no two list the same sibling. `rules` has every change prove
 // that it keeps this true.
 pub spec fn State.is_valid(self) -> Bool {
   @has_no_shared_siblings() and every asn: Asn {
     if @publications.row(asn) is some(row) { has_no_ties(row.dictionary.entries) }
-  }
-}
-
-// Whether the AS has a dictionary, and that lists this number.
-pub spec fn State.is_lister(self, asn: Asn, number: Int) -> Bool {
-  @publications.row(asn) is some(row) and row.has_sibling(number)
-}
-
-pub spec fn State.has_no_shared_siblings(self) -> Bool {
-  every number: Int {
-    every one: Asn {
-      every other: Asn {
-        if @is_lister(one, number) and @is_lister(other, number) { one == other }
-      }
-    }
   }
 }
 
