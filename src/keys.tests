@@ -1,6 +1,5 @@
-import tasks
-import server/scenarios { anonymous, becomes_true, count_writes_containing, kill, start, wait }
-import ./scenes { decode, listed_numbers, new_key, put_dictionary, sign_up, with_key, with_server }
+import server/scenarios { count_writes_containing }
+import ./scenes { decode, new_key, put_dictionary, sign_up, with_key, with_server }
 
 with scenarios
 
@@ -56,80 +55,5 @@ test "a member has at most 100 keys of each scope" {
       for _ in 0..100 { expect new_key(ann, scope).status() == 201 }
       expect new_key(ann, scope).status() == 409
     }
-  })
-}
-
-test "a member's keys and dictionaries end with their account" {
-  with_server(() => {
-    ann = sign_up("ann")
-    script = with_key(new_key(ann, each("read", "publish")))
-    _ = put_dictionary(ann, 1, [])
-    expect ann.delete("/me").status() == 204
-    expect becomes_true(10s, () => anonymous().get("/dictionaries/1").status() == 404)
-    expect decode(script, "1:1").status() == 401
-  })
-}
-
-test "whoever takes a leaver's name gets nothing of theirs, and keeps what they publish" {
-  with_server(() => {
-    (ann, bo) = (sign_up("ann"), sign_up("bo"))
-    for _ in 0..2 { _ = put_dictionary(ann, 1, []) }
-    glass = with_key(new_key(ann, "read"))
-    for member in [ann, bo] { expect member.put("/follows/1", "").status() == 204 }
-    expect ann.delete("/me").status() == 204
-    expect becomes_true(30s, () => anonymous().get("/dictionaries/1").status() == 404)
-
-    newcomer = sign_up("ann")
-    expect newcomer.get("/keys").body == `{"keys":[]}`
-    expect newcomer.get("/follows").body == `{"follows":[]}`
-    expect decode(glass, "1:1").status() == 401
-    published = put_dictionary(newcomer, 1, [])
-    expect published.status() == 201 and published.int_at("version") == 1
-    expect bo.get("/news").json_at("published") == "[{published.body}]"
-
-    kill()
-    start([])
-    wait(30s)
-    expect anonymous().get("/dictionaries/1").int_at("version") == 1
-  })
-}
-
-// This runs many times, each with a different crash, power loss or disk fault.
-test "whatever fails, an account goes with its keys and dictionaries, or they all stay" {
-  with_server(() => {
-    ann = sign_up("ann")
-    glass = with_key(new_key(ann, "read"))
-    for asn in 1..=3 { _ = put_dictionary(ann, asn, []) }
-    reply = simulate(() => {
-      answer = ann.delete("/me")
-      wait(1s)
-      answer
-    })
-
-    has_left = ann.get("/keys").status() == 401
-    if reply.end is :status(204) { expect has_left }
-    expect decode(glass, "1:1").status() == if has_left { 401 } else { 200 }
-    wait(30s)
-    expect anonymous().get("/dictionaries").int_at("dictionaries.size")
-      == if has_left { 0 } else { 3 }
-  })
-}
-
-test "members who leave at once, even as they publish, leave only the others' dictionaries" {
-  with_server(() => {
-    clients = [sign_up("ann"), sign_up("bo"), sign_up("cy")]
-    for at in 0..6 { _ = put_dictionary(clients[at % 3], at + 1, []) }
-    simulate(only: [], () => {
-      _ = tasks.map_index(5, i => {
-        if i < 2 {
-          expect clients[i].delete("/me").status() == 204
-        } else {
-          _ = put_dictionary(clients[i - 2], i + 10, [])
-        }
-      })
-    })
-
-    wait(1s)
-    expect listed_numbers(anonymous().get("/dictionaries")) == [3, 6, 14]
   })
 }

@@ -15,12 +15,14 @@ import server/saved_state
 import ./accounts
 import ./following
 import ./keys
+import ./leaving
 import ./lookup
 import ./publishing
 import ./state { database }
 
 fn add_routes(edit router: http.Router<Text>) {
   accounts.add_routes(edit router)
+  leaving.add_routes(edit router)
   keys.add_routes(edit router)
   publishing.add_routes(edit router)
   lookup.add_routes(edit router)
@@ -45,7 +47,7 @@ fn main() {
   store = database.open()
   operator = store.operator()
   with saved_state.Store = take store {
-    tasks.cancel_when(() => serve(host, port, http_config), () => accounts.clear_leavers(operator))
+    tasks.cancel_when(() => serve(host, port, http_config), () => leaving.run_cleanup(operator))
   }
 }
 

@@ -1,6 +1,5 @@
 // The stored data, and the rules that it follows. Rows are kept in memory, and each change is
 // synced to a log on disk before its response is sent.
-import server/api_keys
 import server/saved_state { Tx }
 import server/store
 import ./as_path { is_private }
@@ -98,7 +97,8 @@ pub type State {
   pub follows: store.Table<(Text, Asn), Follow> = store.Table(),  // by member and AS number
   // The last serial is a row and not a field, since changing a field wakes every long poll.
   pub counters: store.Table<Text, Int> = store.Table(),
-  // The removed members who may still have rows here, and when each was noted.
+  // The removed members who may still have rows here (see leaving.stet), and when each was noted.
+  // No code reads that time. It stays because dropping it would change the layout of saved data.
   pub leavers: store.Table<Text, Moment> = store.Table(),
 }
 
@@ -153,29 +153,6 @@ pub fn State.publish(
   @counters.put("serial", serial)
   @publications.put(asn, publication)
   publication
-}
-
-// Ends the `read` keys of a member who is being removed, and notes that their rows have to go. It's
-// small, so that it works when memory is full, and is safe to repeat.
-pub fn State.remove_member(edit self, edit tx: Tx, member_id: Str) {
-  tx.allow_when_full()
-  @leavers.put(tx.user_id, tx.now)
-
-  // The library ends a member's own keys, but their `read` keys belong to a team.
-  api_keys.revoke_team_keys(edit tx, member_id)
-}
-
-// Deletes one of a leaver's dictionaries, or once those have gone, the rest of their rows.
-pub fn State.clear_leaver(edit self, edit tx: Tx) {
-  // A new table won't compile until it's listed here.
-  State { publications: _, follows: _, counters: _, leavers: _ } = self
-  tx.allow_when_full()
-  if @publications.all_with_key(it => it.owner, tx.user_id).keys().first() is some(asn) {
-    @publications.remove(asn)
-  } else {
-    _ = @follows.remove_range(:under(tx.user_id))
-    @leavers.remove(tx.user_id)
-  }
 }
 
 pub State is saved_state.Stored {

@@ -14,7 +14,7 @@ fn is_allowed(user_id: Str, make_edit: fn(edit State)) -> Bool {
   tx.broken_rule is none
 }
 
-fn publish_as(edit state: State, owner: Str, asn: Asn) {
+pub fn publish_as(edit state: State, owner: Str, asn: Asn) {
   tx = saved_state.fake_tx(owner, Moment.epoch())
   _ = state.publish(tx, Numbers(asn, []), "Example", Accepted([]))
 }
@@ -73,7 +73,7 @@ test "a member has at most 20 dictionaries" {
   expect not is_allowed("ann", state => for asn in 2..=21 { publish_as(edit state, "ann", asn) })
 }
 
-fn follow_as(edit state: State, member_id: Str, asn: Asn) {
+pub fn follow_as(edit state: State, member_id: Str, asn: Asn) {
   state.follows.put((member_id, asn), Follow { since_serial: state.last_serial() })
 }
 
@@ -99,15 +99,4 @@ test "a follow starts at the last serial, and stays there" {
 test "nobody can make another member leave" {
   expect is_allowed("ann", state => state.leavers.put("ann", Moment.epoch()))
   expect not is_allowed("bo", state => state.leavers.put("ann", Moment.epoch()))
-}
-
-test "a removed member's rows are deleted, and nobody else's are" {
-  var state = State {}, tx = saved_state.fake_tx("ann", Moment.epoch())
-  for asn in [1, 3] { publish_as(edit state, "ann", asn) }
-  publish_as(edit state, "bo", 2)
-  for member_id in ["ann", "bo"] { follow_as(edit state, member_id, 2) }
-  state.remove_member(edit tx, "ann")
-  while state.leavers.has("ann") { state.clear_leaver(edit tx) }
-  expect state.follows.size() == 1 and state.follows.has(("bo", 2))
-  expect state.publications.all().keys() == [2]
 }
