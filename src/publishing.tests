@@ -1,12 +1,14 @@
+// siblings.tests has the tests of a publish's siblings.
 import tasks
 import unicode
 import server/scenarios { Reply, TestClient, anonymous, kill, start, wait }
 import ./scenes {
-  decode, draft, entries_of_2914, listed_numbers, new_key, publish_siblings, put_dictionary,
-  put_with_siblings, sign_up, with_key, with_server,
+  decode, draft, listed_numbers, new_key, put_dictionary, sign_up, with_key, with_server,
 }
 
 with scenarios
+
+// ---- Versions
 
 test "each publish is a new version, and survives a crash" {
   with_server(() => {
@@ -18,34 +20,6 @@ test "each publish is a new version, and survives a crash" {
     start([])
     second = put_dictionary(ann, 64500, [])
     expect second.status() == 200 and second.int_at("version") == 2
-  })
-}
-
-test "only its owner can replace a dictionary" {
-  with_server(() => {
-    expect put_dictionary(sign_up("ann"), 64500, []).status() == 201
-    expect put_dictionary(sign_up("bo"), 64500, []).status() == 403
-    expect put_dictionary(anonymous(), 64500, []).status() == 401
-  })
-}
-
-test "nobody can publish for a reserved AS number" {
-  with_server(() => {
-    ann = sign_up("ann")
-    for asn in ["0", "65535", "4294967295", "4294967296", "-1", "x"] {
-      expect ann.put("/dictionaries/{asn}", draft("Example", [])).status() == 404
-    }
-  })
-}
-
-test "when two members publish for a new AS at once, only one gets it" {
-  with_server(() => {
-    rivals = [sign_up("ann"), sign_up("bo")]
-    statuses = simulate(only: [], () => {
-      tasks.map_index(2, i => put_dictionary(rivals[i], 64500, []).status())
-    })
-
-    expect statuses.sorted() == [201, 403]
   })
 }
 
@@ -64,6 +38,63 @@ test "anyone can read a dictionary, and a new version replaces all of the old on
       == `[{"pattern":"64500:1:*","meaning":"Learned in Zürich","category":"origin"}]`
   })
 }
+
+// This runs many times, each with a different crash, power loss or disk fault.
+test "whatever fails, an acknowledged publish is kept and a retry doesn't count twice" {
+  with_server(() => {
+    ann = sign_up("ann").with_header("idempotency-key", "first")
+    reply = simulate(() => put_dictionary(ann, 64500, [("64500:1", "Customer")]))
+    if reply.end is :status(201) {
+      expect anonymous().get("/dictionaries/64500").text_at("entries.0.meaning") == "Customer"
+    }
+
+    expect put_dictionary(ann, 64500, [("64500:1", "Customer")]).status() == 201
+    expect anonymous().get("/dictionaries/64500").int_at("version") == 1
+  })
+}
+
+// ---- Who holds an AS number
+
+test "only its owner can replace a dictionary" {
+  with_server(() => {
+    expect put_dictionary(sign_up("ann"), 64500, []).status() == 201
+    expect put_dictionary(sign_up("bo"), 64500, []).status() == 403
+    expect put_dictionary(anonymous(), 64500, []).status() == 401
+  })
+}
+
+test "only its owner can withdraw a dictionary, which frees its AS number" {
+  with_server(() => {
+    (ann, bo) = (sign_up("ann"), sign_up("bo"))
+    _ = put_dictionary(ann, 64500, [])
+    expect bo.delete("/dictionaries/64500").status() == 403
+    expect ann.delete("/dictionaries/64500").status() == 204
+    expect ann.delete("/dictionaries/64500").status() == 404
+    expect put_dictionary(bo, 64500, []).status() == 201
+  })
+}
+
+test "when two members publish for a new AS at once, only one gets it" {
+  with_server(() => {
+    rivals = [sign_up("ann"), sign_up("bo")]
+    statuses = simulate(only: [], () => {
+      tasks.map_index(2, i => put_dictionary(rivals[i], 64500, []).status())
+    })
+
+    expect statuses.sorted() == [201, 403]
+  })
+}
+
+test "nobody can publish for a reserved AS number" {
+  with_server(() => {
+    ann = sign_up("ann")
+    for asn in ["0", "65535", "4294967295", "4294967296", "-1", "x"] {
+      expect ann.put("/dictionaries/{asn}", draft("Example", [])).status() == 404
+    }
+  })
+}
+
+// ---- Entries and texts
 
 test "a tie is refused with both patterns as they were sent, and the old version stays" {
   with_server(() => {
@@ -88,21 +119,6 @@ test "a bad entry is refused by its position" {
     blank = put_dictionary(ann, 64500, [("64500:1", " ")])
     expect blank.status() == 400 and blank.text_at("field") == "entries[0].meaning"
     expect anonymous().get("/dictionaries/64500").status() == 404
-  })
-}
-
-test "a dictionary may have 10,000 entries, and one more is refused whole" {
-  with_server(() => {
-    ann = sign_up("ann")
-    patterns = List.filled_by(10_001, at => "1:{at}")
-    too_many = put_dictionary(ann, 1, patterns.map(pattern => (pattern[..], "Customer")))
-    expect too_many.status() == 400 and too_many.text_at("field") == "entries"
-    expect anonymous().get("/dictionaries/1").status() == 404
-
-    // An early tie shows that the size was accepted, and saves comparing every pair. test/run.stet
-    // publishes this many.
-    tied = put_dictionary(ann, 1, List.filled(10_000, ("1:1", "Customer")))
-    expect tied.status() == 422 and tied.json_at("positions") == "[0,1]"
   })
 }
 
@@ -138,102 +154,6 @@ test "an operator may have 100 characters, a meaning 500 and a category 40, and 
     expect shown.int_at("version") == 2 and shown.text_at("operator") == operator
     expect shown.text_at("entries.0.meaning") == meaning
     expect shown.text_at("entries.0.category") == category
-  })
-}
-
-test "a member can try 60 publishes a minute, counting refusals and those of their keys" {
-  with_server(() => {
-    (ann, bo) = (sign_up("ann"), sign_up("bo"))
-    pipeline = with_key(new_key(ann, "publish"))
-    for version in 1..=20 {
-      expect put_dictionary(ann, 1, []).int_at("version") == version
-      expect put_dictionary(pipeline, 2, []).int_at("version") == version
-      expect put_dictionary(ann, 1, [("1:1", "a"), ("1:1", "b")]).status() == 422
-    }
-
-    wait(50s)
-    for client in [ann, pipeline] { expect put_dictionary(client, 1, []).status() == 429 }
-    expect anonymous().get("/dictionaries/1").int_at("version") == 20
-    expect put_dictionary(bo, 3, []).status() == 201
-    wait(15s)
-    expect put_dictionary(ann, 1, []).int_at("version") == 21
-  })
-}
-
-test "a member with 20 dictionaries can replace one, and can add one only after a withdrawal" {
-  with_server(() => {
-    ann = sign_up("ann")
-    for asn in 1..=20 { expect put_dictionary(ann, asn, []).status() == 201 }
-    expect put_dictionary(ann, 21, []).status() == 409
-    expect put_dictionary(ann, 20, []).status() == 200
-    _ = ann.delete("/dictionaries/1")
-    expect put_dictionary(ann, 21, []).status() == 201
-  })
-}
-
-test "a publish's body may have 4 MiB" {
-  with_server(() => {
-    (ann, body) = (sign_up("ann"), draft("Example", []))
-    padded = body + " ".repeat((4 << 20) - body.size)
-    expect ann.put("/dictionaries/1", padded).status() == 201
-    expect ann.put("/dictionaries/1", padded + " ").status() == 413
-  })
-}
-
-test "dictionaries are listed in pages, by AS number" {
-  with_server(() => {
-    ann = sign_up("ann")
-    for asn in [4200000000, 7, 64500] { _ = put_dictionary(ann, asn, [("1:1", "Customer")]) }
-    first = anonymous().get("/dictionaries?limit=2")
-    expect first.int_at("dictionaries.0.asn") == 7 and first.int_at("dictionaries.1.asn") == 64500
-    expect first.int_at("dictionaries.0.entry_count") == 1
-    rest = anonymous().get("/dictionaries?limit=2&from={first.text_at("next")}")
-    expect rest.int_at("dictionaries.0.asn") == 4200000000 and rest.json_at("next") == "null"
-  })
-}
-
-test "a page has 50 dictionaries, unless it's given a limit from 1 to 200" {
-  with_server(() => {
-    members = [sign_up("ann"), sign_up("bo"), sign_up("cy")]
-    numbers = List.filled_by(51, at => at + 1)
-    for asn in numbers { _ = put_dictionary(members[asn % 3], asn, []) }
-
-    first = anonymous().get("/dictionaries")
-    expect listed_numbers(first) == numbers[..50]
-    expect anonymous().get("/dictionaries?foo=1").body == first.body
-    rest = anonymous().get("/dictionaries?from={first.text_at("next")}")
-    expect listed_numbers(rest) == [51] and rest.json_at("next") == "null"
-
-    expect listed_numbers(anonymous().get("/dictionaries?limit=200")) == numbers
-    for limit in [0, 201] {
-      refusal = anonymous().get("/dictionaries?limit={limit}")
-      expect refusal.status() == 400 and refusal.text_at("field") == "limit"
-    }
-  })
-}
-
-test "only its owner can withdraw a dictionary, which frees its AS number" {
-  with_server(() => {
-    (ann, bo) = (sign_up("ann"), sign_up("bo"))
-    _ = put_dictionary(ann, 64500, [])
-    expect bo.delete("/dictionaries/64500").status() == 403
-    expect ann.delete("/dictionaries/64500").status() == 204
-    expect ann.delete("/dictionaries/64500").status() == 404
-    expect put_dictionary(bo, 64500, []).status() == 201
-  })
-}
-
-// This runs many times, each with a different crash, power loss or disk fault.
-test "whatever fails, an acknowledged publish is kept and a retry doesn't count twice" {
-  with_server(() => {
-    ann = sign_up("ann").with_header("idempotency-key", "first")
-    reply = simulate(() => put_dictionary(ann, 64500, [("64500:1", "Customer")]))
-    if reply.end is :status(201) {
-      expect anonymous().get("/dictionaries/64500").text_at("entries.0.meaning") == "Customer"
-    }
-
-    expect put_dictionary(ann, 64500, [("64500:1", "Customer")]).status() == 201
-    expect anonymous().get("/dictionaries/64500").int_at("version") == 1
   })
 }
 
@@ -295,139 +215,92 @@ test "an operator's name is blank whenever a meaning would be" {
   })
 }
 
-test "a dictionary shows its siblings in rising order, and goes by its own number alone" {
-  with_server(() => {
-    (_, bo) = publish_siblings()
-    kill()
-    start([])
-    expect anonymous().get("/dictionaries/3356").json_at("siblings") == "[209,3549]"
-    expect not anonymous().get("/dictionaries/2914").body.contains("siblings")
+// ---- Limits
 
-    listed = anonymous().get("/dictionaries")
-    expect listed.int_at("dictionaries.size") == 2 and not listed.body.contains("siblings")
-    expect (listed.int_at("dictionaries.0.asn"), listed.int_at("dictionaries.1.asn"))
-      == (2914, 3356)
-    expect anonymous().get("/dictionaries/3549").status() == 404
-    expect anonymous().get("/lookup?communities=3549:7&dictionary=3549").status() == 404
-    expect bo.put("/follows/3549", "").status() == 404
-    expect bo.delete("/dictionaries/3549").status() == 404
-  })
-}
-
-fn is_bad_siblings(reply: Reply) -> Bool {
-  (reply.status(), reply.text_at("error")) == (400, "bad_request")
-    and reply.text_at("field").starts_with("siblings")
-}
-
-test "a bad or a taken sibling is refused, and nothing changes" {
-  with_server(() => {
-    (ann, bo) = publish_siblings()
-    before = anonymous().get("/dictionaries/2914").body
-    taken = put_with_siblings(bo, 2914, entries_of_2914, [3549])
-    expect (taken.status(), taken.text_at("error")) == (409, "sibling_taken")
-    expect put_with_siblings(ann, 1299, [], [7, 209]).status() == 409
-
-    for number in [2914, 65_000, 0, 65_535, 4_294_967_295, 4_294_967_296, -1] {
-      expect is_bad_siblings(put_with_siblings(bo, 2914, entries_of_2914, [number]))
-    }
-
-    lists: List<List<Int>> = [[7, 7], [7, 8, 7], [7, 2914], List.filled_by(11, at => at + 1)]
-    for list in lists {
-      expect is_bad_siblings(put_with_siblings(bo, 2914, entries_of_2914, list))
-    }
-
-    expect anonymous().get("/dictionaries/2914").body == before
-    expect is_bad_siblings(put_with_siblings(bo, 65_001, [], [7]))
-    expect anonymous().get("/dictionaries").int_at("dictionaries.size") == 2
-    expect put_with_siblings(bo, 174, [("174:1", "Peer")], List.filled_by(10, at => at + 1))
-        .status()
-      == 201
-  })
-}
-
-test "the refusal of a taken sibling names the lowest, and the AS that lists it" {
-  with_server(() => {
-    (ann, bo) = publish_siblings()
-    _ = put_dictionary(ann, 3549, [])
-    expect put_with_siblings(bo, 174, [], [1, 3549, 209]).text_at("message")
-      == "AS3356 already lists 209 as a sibling."
-
-    // A number that the dictionary already lists isn't taken from it.
-    _ = put_with_siblings(bo, 174, [], [1, 4_199_999_999])
-    expect put_with_siblings(bo, 174, [], [1, 3549]).text_at("message")
-      == "AS3356 already lists 3549 as a sibling."
-    expect put_with_siblings(ann, 3356, [], [4_199_999_999, 209]).text_at("message")
-      == "AS174 already lists 4199999999 as a sibling."
-  })
-}
-
-test "a number on either side of the private ranges may have siblings, or be one" {
+test "a dictionary may have 10,000 entries, and one more is refused whole" {
   with_server(() => {
     ann = sign_up("ann")
-    for private in [64_512, 65_534, 4_200_000_000, 4_294_967_294] {
-      expect is_bad_siblings(put_with_siblings(ann, 1, [], [private]))
-      expect is_bad_siblings(put_with_siblings(ann, private, [], [1]))
-      expect put_with_siblings(ann, private, [], []).status() == 201
-    }
+    patterns = List.filled_by(10_001, at => "1:{at}")
+    too_many = put_dictionary(ann, 1, patterns.map(pattern => (pattern[..], "Customer")))
+    expect too_many.status() == 400 and too_many.text_at("field") == "entries"
+    expect anonymous().get("/dictionaries/1").status() == 404
 
-    for at, public in [64_511, 65_536, 4_199_999_999] {
-      expect put_with_siblings(ann, at + 1, [], [public]).status() == 201
-      expect put_with_siblings(ann, public, [], [at + 11]).status() == 201
-    }
+    // An early tie shows that the size was accepted, and saves comparing every pair. test/run.stet
+    // publishes this many.
+    tied = put_dictionary(ann, 1, List.filled(10_000, ("1:1", "Customer")))
+    expect tied.status() == 422 and tied.json_at("positions") == "[0,1]"
   })
 }
 
-test "siblings are a list of numbers, or null" {
+test "a publish's body may have 4 MiB" {
+  with_server(() => {
+    (ann, body) = (sign_up("ann"), draft("Example", []))
+    padded = body + " ".repeat((4 << 20) - body.size)
+    expect ann.put("/dictionaries/1", padded).status() == 201
+    expect ann.put("/dictionaries/1", padded + " ").status() == 413
+  })
+}
+
+test "a member with 20 dictionaries can replace one, and can add one only after a withdrawal" {
   with_server(() => {
     ann = sign_up("ann")
-    start_of_body = `{"operator":"Example","entries":[],"siblings":`
-    for bad in ["7", `"7"`, `["7"]`, "[7.5]", "[null]", "[[7]]", "[99999999999999999999]"] {
-      expect is_bad_siblings(ann.put("/dictionaries/1", start_of_body + bad + "}"))
-    }
-
-    for empty in ["null", "[]"] {
-      _ = put_with_siblings(ann, 1, [], [7])
-      expect ann.put("/dictionaries/1", start_of_body + empty + "}").status() == 200
-      expect not anonymous().get("/dictionaries/1").body.contains("siblings")
-    }
+    for asn in 1..=20 { expect put_dictionary(ann, asn, []).status() == 201 }
+    expect put_dictionary(ann, 21, []).status() == 409
+    expect put_dictionary(ann, 20, []).status() == 200
+    _ = ann.delete("/dictionaries/1")
+    expect put_dictionary(ann, 21, []).status() == 201
   })
 }
 
-test "bad siblings are refused before a tie, and another's dictionary before a taken sibling" {
-  with_server(() => {
-    (ann, _) = publish_siblings()
-    tied = [("1:1", "a"), ("1:1", "b")]
-    expect put_with_siblings(ann, 2914, tied, [209, 209]).status() == 400
-    expect put_with_siblings(ann, 2914, tied, [209]).status() == 422
-    expect put_with_siblings(ann, 2914, [], [209]).status() == 403
-  })
-}
-
-test "a sibling is free again once it's left out, or its dictionary or its member has gone" {
+test "a member can try 60 publishes a minute, counting refusals and those of their keys" {
   with_server(() => {
     (ann, bo) = (sign_up("ann"), sign_up("bo"))
-    for asn in 1..=4 { _ = put_with_siblings(ann, asn, [], [asn + 10, asn + 20]) }
-    expect put_with_siblings(ann, 1, [], [21]).status() == 200
-    expect put_with_siblings(bo, 5, [], [21]).status() == 409
-    _ = put_dictionary(ann, 2, [])
-    _ = ann.delete("/dictionaries/3")
-    expect put_with_siblings(bo, 5, [], [11, 12, 22, 13, 23]).status() == 201
+    pipeline = with_key(new_key(ann, "publish"))
+    for version in 1..=20 {
+      expect put_dictionary(ann, 1, []).int_at("version") == version
+      expect put_dictionary(pipeline, 2, []).int_at("version") == version
+      expect put_dictionary(ann, 1, [("1:1", "a"), ("1:1", "b")]).status() == 422
+    }
 
-    expect put_with_siblings(bo, 5, [], [14]).status() == 409
-    expect ann.delete("/me").status() == 204
-    wait(5s)
-    expect put_with_siblings(bo, 5, [], [14, 21]).status() == 200
+    wait(50s)
+    for client in [ann, pipeline] { expect put_dictionary(client, 1, []).status() == 429 }
+    expect anonymous().get("/dictionaries/1").int_at("version") == 20
+    expect put_dictionary(bo, 3, []).status() == 201
+    wait(15s)
+    expect put_dictionary(ann, 1, []).int_at("version") == 21
   })
 }
 
-test "when two members list one sibling at once, only one gets it" {
-  with_server(() => {
-    rivals = [sign_up("ann"), sign_up("bo")]
-    statuses = simulate(only: [], () => {
-      tasks.map_index(2, i => put_with_siblings(rivals[i], i + 1, [], [i + 3, 7]).status())
-    })
+// ---- Pages of dictionaries
 
-    expect statuses.sorted() == [201, 409]
-    expect anonymous().get("/dictionaries").int_at("dictionaries.size") == 1
+test "dictionaries are listed in pages, by AS number" {
+  with_server(() => {
+    ann = sign_up("ann")
+    for asn in [4200000000, 7, 64500] { _ = put_dictionary(ann, asn, [("1:1", "Customer")]) }
+    first = anonymous().get("/dictionaries?limit=2")
+    expect first.int_at("dictionaries.0.asn") == 7 and first.int_at("dictionaries.1.asn") == 64500
+    expect first.int_at("dictionaries.0.entry_count") == 1
+    rest = anonymous().get("/dictionaries?limit=2&from={first.text_at("next")}")
+    expect rest.int_at("dictionaries.0.asn") == 4200000000 and rest.json_at("next") == "null"
+  })
+}
+
+test "a page has 50 dictionaries, unless it's given a limit from 1 to 200" {
+  with_server(() => {
+    members = [sign_up("ann"), sign_up("bo"), sign_up("cy")]
+    numbers = List.filled_by(51, at => at + 1)
+    for asn in numbers { _ = put_dictionary(members[asn % 3], asn, []) }
+
+    first = anonymous().get("/dictionaries")
+    expect listed_numbers(first) == numbers[..50]
+    expect anonymous().get("/dictionaries?foo=1").body == first.body
+    rest = anonymous().get("/dictionaries?from={first.text_at("next")}")
+    expect listed_numbers(rest) == [51] and rest.json_at("next") == "null"
+
+    expect listed_numbers(anonymous().get("/dictionaries?limit=200")) == numbers
+    for limit in [0, 201] {
+      refusal = anonymous().get("/dictionaries?limit={limit}")
+      expect refusal.status() == 400 and refusal.text_at("field") == "limit"
+    }
   })
 }

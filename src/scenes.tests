@@ -38,26 +38,20 @@ pub fn put_with_siblings(
   client.put("/dictionaries/{asn}", body)
 }
 
+// Four networks, of which three describe the private value 65000:174.
+pub fn publish_networks() -> TestClient {
+  ann = sign_up("ann")
+  _ = put_dictionary(ann, 3356, [("3356:2", "Europe"), ("65000:*", "Don't announce")])
+  _ = put_dictionary(ann, 2914, [("65000:*", "Prepend"), ("65000:0", "Prepend to all")])
+  _ = put_dictionary(ann, 174, [("174:21000", "North America")])
+  _ = put_dictionary(ann, 101, [("*:*", "Anything"), ("65000:174", "Not ours to say")])
+  ann
+}
+
 // The AS numbers on a page of /dictionaries.
 pub fn listed_numbers(page: Reply) -> List<Int> {
   List.filled_by(page.int_at("dictionaries.size"), at => page.int_at("dictionaries.{at}.asn"))
 }
-
-// Ann publishes AS3356 with the siblings 3549 and 209, and Bo publishes AS2914 with none.
-pub fn publish_siblings() -> (TestClient, TestClient) {
-  (ann, bo) = (sign_up("ann"), sign_up("bo"))
-  expect put_with_siblings(ann, 3356, entries_of_3356, [3549, 209]).status() == 201
-  expect put_dictionary(bo, 2914, entries_of_2914).status() == 201
-  (ann, bo)
-}
-
-pub const entries_of_3356: [(Str, Str)] = [
-  ("3356:2", "Europe"),
-  ("3549:*", "Legacy"),
-  ("65000:*", "Don't announce"),
-]
-
-pub const entries_of_2914: [(Str, Str)] = [("3549:7", "From our peer"), ("65000:*", "Prepend")]
 
 pub fn decode(client: TestClient, pasted: Str) -> Reply {
   client.post("/lookup", json.object().put("communities", pasted).finish())
@@ -70,6 +64,46 @@ pub fn decode_along(client: TestClient, pasted: Str, path: Str) -> Reply {
   got = client.get("/lookup?communities={pasted.percent_encode()}&path={path.percent_encode()}")
   expect (got.status(), got.body) == (posted.status(), posted.body)
   posted
+}
+
+// A result's publisher, the others that it lists, and their count.
+pub fn describers(reply: Reply, at: Int) -> (Int, Text, Int) {
+  (
+    reply.int_at("results.{at}.published_by.asn"),
+    reply.json_at("results.{at}.also_described_by"),
+    reply.int_at("results.{at}.also_described_count"),
+  )
+}
+
+// A line for each result, with its winner, any runner-up, and the others that it lists and counts.
+pub fn outline(reply: Reply) -> List<Text> {
+  expect reply.status() == 200
+  body = json.parse(reply.body)
+  var lines = List<Text>()
+  for result in body.at("results").items() {
+    if result.at("status").text() != "known" {
+      lines.push(result.at("status").text())
+      continue
+    }
+
+    (_, others, count) = describers(reply, lines.size)
+    next = result.at("runner_up")
+    then = if next.at("entry").at("pattern").opt_text() is none {
+      ""
+    } else {
+      ", then {meaning_line(next)}"
+    }
+
+    lines.push("{meaning_line(result)}{then}, also {others} of {count}")
+  }
+
+  lines
+}
+
+fn meaning_line(meaning: json.Node) -> Text {
+  by = meaning.at("published_by")
+  hop = by.at("hop").opt_int().map(hop => " at {hop}") else ""
+  "{meaning.at("entry").at("pattern").text()} of AS{by.at("asn").int()}{hop}"
 }
 
 pub fn new_key(client: TestClient, scope: Str) -> Reply {
