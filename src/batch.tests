@@ -1,5 +1,6 @@
 import random { Rng }
 import ./pattern { Span }
+import ./samples { entry_of }
 
 // The numbers are few, so that patterns overlap and values repeat. `widest` is the part's own edge.
 fn draw_number(edit rng: Rng, widest: u32) -> u32 {
@@ -14,13 +15,11 @@ fn draw_span(edit rng: Rng, widest: u32) -> Span {
 fn draw_entry(edit rng: Rng) -> Entry {
   is_large = rng.below(2) == 0
   widest: u32 = if is_large { 0xffff_ffff } else { 0xffff }
-  pattern = Pattern {
+  entry_of(Pattern {
     first: draw_span(edit rng, widest),
     second: draw_span(edit rng, widest),
     third: if is_large { draw_span(edit rng, widest) } else { none },
-  }
-
-  Entry { pattern, meaning: "meaning", category: "origin" }
+  })
 }
 
 fn draw_community(edit rng: Rng) -> Community {

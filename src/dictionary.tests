@@ -1,16 +1,10 @@
-import ./community
 import ./pattern { Span }
+import ./samples { community_of, entries_of, entry_of }
 
-fn entry(pattern: Pattern) -> Entry { Entry { pattern, meaning: "meaning", category: "origin" } }
-
-fn dictionary_of(patterns: [Str]) -> Dictionary {
-  Dictionary(patterns.map(text => entry(Pattern.read(text) else panic("that isn't a pattern"))))
-}
+fn dictionary_of(patterns: [Str]) -> Dictionary { Dictionary(entries_of(patterns)) }
 
 fn winner(patterns: [Str], text: Str) -> Str? {
-  patterns[
-    try dictionary_of(patterns).find(community.read(text) else panic("that isn't a community"))
-  ]
+  patterns[try dictionary_of(patterns).find(community_of(text))]
 }
 
 test "the pattern that covers the fewest values wins, wherever it's listed" {
@@ -72,7 +66,7 @@ fn SmallPattern.values(self) -> List<Community> {
 test "refusals and winners agree with a model that counts values" (patterns: List<SmallPattern>) {
   var entries = List<Entry>(), sets = List<List<Community>>()
   for small in patterns {
-    (values, added) = (small.values(), entry(small.pattern()))
+    (values, added) = (small.values(), entry_of(small.pattern()))
     if sets.any(set => set.size == values.size and set.any(value => values.has(value))) {
       expect Dictionary(entries + [added]) fails Tie { .. }
     } else {

@@ -1,9 +1,7 @@
-import ./community
-
-fn pattern(text: Str) -> Pattern { Pattern.read(text) else panic("that isn't a pattern") }
+import ./samples { community_of, pattern_of }
 
 fn matches(pattern_text: Str, text: Str) -> Bool {
-  pattern(pattern_text).matches(community.read(text) else panic("that isn't a community"))
+  pattern_of(pattern_text).matches(community_of(text))
 }
 
 test "a range includes both of its ends, in either half" {
@@ -19,15 +17,16 @@ test "a wildcard matches all of its part, but only in its own kind of community"
 }
 
 test "coverage counts the values that a pattern matches" {
-  expect pattern("1:1").coverage() == 1 and pattern("1:1:1").coverage() == 1
-  expect pattern("1-3:10-19").coverage() == 30
-  expect pattern("1:*").coverage() == 65_536 and pattern("1:1:*").coverage() == 1 << 32
-  expect pattern("*:*:*").coverage() == i128(1) << 96
+  expect pattern_of("1:1").coverage() == 1 and pattern_of("1:1:1").coverage() == 1
+  expect pattern_of("1-3:10-19").coverage() == 30
+  expect pattern_of("1:*").coverage() == 65_536 and pattern_of("1:1:*").coverage() == 1 << 32
+  expect pattern_of("*:*:*").coverage() == i128(1) << 96
 }
 
 test "patterns overlap only if a value matches both" {
-  expect pattern("1:*").overlaps(pattern("*:1")) and pattern("1:1-5").overlaps(pattern("1:5-9"))
-  expect not pattern("1:1-5").overlaps(pattern(each("1:6-9", "2:1-5", "1:1-5:*")))
+  expect pattern_of("1:*").overlaps(pattern_of("*:1"))
+    and pattern_of("1:1-5").overlaps(pattern_of("1:5-9"))
+  expect not pattern_of("1:1-5").overlaps(pattern_of(each("1:6-9", "2:1-5", "1:1-5:*")))
 }
 
 test "a malformed, backward or too wide pattern is refused" {
@@ -37,8 +36,8 @@ test "a malformed, backward or too wide pattern is refused" {
 }
 
 test "a pattern is written in its shortest form" {
-  expect "{pattern("5-5:0-65535")}" == "5:*"
-  expect "{pattern("0-65535:0-4294967295:1-2")}" == "0-65535:*:1-2"
+  expect "{pattern_of("5-5:0-65535")}" == "5:*"
+  expect "{pattern_of("0-65535:0-4294967295:1-2")}" == "0-65535:*:1-2"
 }
 
 test "a pattern is read back from its text" (written: Pattern) {

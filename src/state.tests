@@ -1,7 +1,7 @@
 // These tests break each rule in `State.rules` on purpose. The routes never do, so nothing else
 // would notice if a rule were weakened or removed.
 import ./dictionary { Entry }
-import ./pattern { Pattern }
+import ./samples { pattern_of }
 
 // Returns whether the rules let `user_id` make this edit, starting from a State in which Ann has
 // published for AS1.
@@ -37,7 +37,7 @@ test "a changed dictionary gets a new serial" {
 }
 
 fn allows_texts(operator: Str, meaning: Str, category: Str) -> Bool {
-  pattern = Pattern.read("1:1") else panic("that isn't a pattern")
+  pattern = pattern_of("1:1")
   dictionary = Frozen.of(Dictionary([Entry { pattern, meaning, category }]))
   is_allowed("ann", state => {
     publish_as(edit state, "ann", 1)
