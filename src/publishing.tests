@@ -225,8 +225,8 @@ test "a dictionary may have 10,000 entries, and one more is refused whole" {
     expect too_many.status() == 400 and too_many.text_at("field") == "entries"
     expect anonymous().get("/dictionaries/1").status() == 404
 
-    // An early tie shows that the size was accepted, and saves comparing every pair. test/run.stet
-    // publishes this many.
+    // An early tie shows that the size was accepted, and saves comparing every pair.
+    // test/largest.stet publishes this many.
     tied = put_dictionary(ann, 1, List.filled(10_000, ("1:1", "Customer")))
     expect tied.status() == 422 and tied.json_at("positions") == "[0,1]"
   })

@@ -1,59 +1,19 @@
 // Checks that a deleted account's keys and dictionaries go when the server's memory is full, which
-// a simulation can't show. It starts in an empty folder, with the program's path in PROGRAM and its
-// address in URL.
+// a simulation can't show.
 import exec
-import io
 import json { Json }
-import settings
 import tasks
 import web
+import ./support/service { discard, Entry, password, sign_up, start, try_publish, with_token }
 
-data Login is Json { name: Text, password: Text = "a long password" }
-data Joined is Json { token: Text }
-
-data NewKey is Json {
-  label: Text = "glass",
-  scope: Text = "read",
-  password: Text = "a long password",
-}
-
+data NewKey is Json { label: Text = "glass", scope: Text = "read", password: Text }
 data Created is Json { key: Text }
-data Entry is Json { pattern: Text, meaning: Text, category: Text = "origin" }
-data Draft is Json { operator: Text = "Example", entries: List<Entry> }
 
 const first_asn = 100
 const per_member = 20
 
-// Starts the server, and waits until it says that it's ready. Its log has a trace for each request
-// that ran out of memory, so it's left out.
-fn start(memory: Literal) -> exec.Child {
-  program = settings.program("PROGRAM") else panic("PROGRAM isn't set")
-  options = exec.Start {
-    output: :pipe,
-    settings: [exec.EnvVar { name: "STET_MEMORY", value: "{memory}" }],
-    overrides: exec.any_environment(),
-  }
-
-  :started(server) = exec.start(program, options) else panic("the server didn't start")
-  if Exec.stream(server, :output)?.next() is none { panic("the server didn't start") }
-  server
-}
-
-fn with_token(url: Url, token: Text) -> web.Client {
-  web.Client { site: web.site(url), auth: web.bearer_from_secret(copy token, url) }
-}
-
-fn sign_up(url: Url, name: Str) -> web.Client {
-  anyone = web.Client { site: web.site(url) }
-  with_token(url, anyone.post_json<Joined>("/join", json.encode(Login { name })).token)
-}
-
 fn status(api: web.Client, method: Str, path: Url, body: web.Body = :empty) -> u16? {
   api.send(path, web.Request { method, body }).status()
-}
-
-fn publish(api: web.Client, asn: Int, entries: List<Entry>) -> u16? {
-  status(api, "PUT", "/dictionaries/{asn}", web.Body.json(json.encode(Draft { entries })))
 }
 
 // How the dictionaries' first parts lie among each other, which decides how much of the index one
@@ -89,10 +49,11 @@ fn fill(members: [web.Client], trial: Trial) -> Int {
       entries = List.filled_by(size, at => Entry {
         pattern: "{trial.layout.first_part(count, at)}:1:1",
         meaning: ".".repeat(trial.meaning_size),
+        category: "origin",
       })
 
       // A publish that ran out of memory may have been saved, and then the next gets 200.
-      answer = publish(members[count / per_member], first_asn + count, entries)
+      answer = try_publish(members[count / per_member], first_asn + count, entries)
       if answer is some(200 | 201) { count += 1 } else { refusals += 1 }
     }
   }
@@ -113,7 +74,8 @@ fn has_gone(glass: web.Client, other: web.Client) -> Bool {
 fn check_leaving<E>(url: Url, trial: Trial, then: fn(web.Client) fails E) {
   var server = start(trial.memory)
   members = List.filled_by(30, at => sign_up(url, "member{at}"))
-  glass = with_token(url, members[0].post_json<Created>("/keys", json.encode(NewKey {})).key)
+  created = members[0].post_json<Created>("/keys", json.encode(NewKey { password }))
+  glass = with_token(url, created.key)
   count = fill(members, trial)
   other = members[count / per_member + 1]
 
@@ -131,12 +93,11 @@ fn check_leaving<E>(url: Url, trial: Trial, then: fn(web.Client) fails E) {
 
   Console.print("{trial.memory}, {count} {trial.layout}: gone after {Clock.monotonic() - began}")
   then(other)
-  _ = exec.stop(server, :kill, 0s)
-  io.remove_tree("data")
+  discard(server)
 }
 
 fn main() {
-  url = settings.url("URL") else panic("URL isn't set")
+  url = service.address()
   for layout in Layout.all {
     trial = Trial { memory: "128M", layout, meaning_size: 340 }
     check_leaving(url, trial, _ => {})
@@ -160,7 +121,8 @@ fn main() {
       panic("a deleted account's value is still known")
     }
 
-    if publish(other, first_asn, [Entry { pattern: "100:1", meaning: "New" }]) != 201 {
+    entry = Entry { pattern: "100:1", meaning: "New", category: "origin" }
+    if try_publish(other, first_asn, [entry]) != 201 {
       panic("a deleted account's AS number isn't free")
     }
   })
