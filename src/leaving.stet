@@ -1,7 +1,7 @@
 // Deleting an account, which has two stages so that it works when memory is full:
 // 1. One small change removes the account, ends its keys and notes the member as a leaver.
 // 2. A task then deletes each leaver's rows, a dictionary at a time.
-// Both stages act as that member, so they're always `tx.user_id`.
+// Both stages act as that member, so `tx.user_id` is always their id.
 import tasks
 import server/account
 import server/api_keys
